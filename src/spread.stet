@@ -1,0 +1,117 @@
+// The sums of money that are possible at some moment, and how likely each one is.
+//
+// A likelihood is a whole number of equally likely ways, so nothing is ever rounded.
+import big { Nat }
+
+pub data Point { cents: Int, ways: Nat }
+
+pub type Spread { pub readonly points: List<Point> }
+  // Equal sums are always merged.
+  claim is_rising(@points)
+
+pub spec fn is_rising(points: [Point]) -> Bool {
+  every j in 0..points.size {
+    every i in 0..j { points[i].cents < points[j].cents }
+  }
+}
+
+// A family's cash, and whether it has been below zero before. The claims say what a spread holds by
+// saying how often it leaves each possible purse short.
+pub spec data Purse { cash: Int, has_dipped: Bool }
+
+pub spec fn Purse.plus(self, cents: Int) -> Purse {
+  Purse { cash: @cash + cents, has_dipped: @has_dipped }
+}
+
+pub spec fn Purse.is_short(self) -> Bool { @has_dipped or @cash < 0 }
+
+// The number of ways for `purse` to be short, once one of the points is added to it.
+pub spec fn ways_short(points: [Point], purse: Purse) -> Int {
+  claim result >= 0
+
+  points.sum(point => if purse.plus(point.cents).is_short() { point.ways.value() } else { 0 })
+}
+
+pub fn Spread.empty() -> Spread { Spread { points: [] } }
+
+pub fn Spread.certain(cents: Int) -> Spread {
+  Spread { points: [Point { cents, ways: Nat.from_u64(1) }] }
+}
+
+// Adds each sum in `source`, as it would be after `change`.
+pub fn Spread.add_changed(edit self, source: Spread, change: Point) {
+  claim every purse: Purse {
+    ways_short(@points, purse)
+      == ways_short(old @points, purse)
+        + change.ways.value() * ways_short(source.points, purse.plus(change.cents))
+  }
+
+  var merged = List<Point>(), next = 0
+  merged.reserve(@points.size + source.points.size)
+  for at, point in take replace(edit @points, []) {
+    invariant 0 <= next <= source.points.size and is_rising(merged)
+    invariant every done in merged {
+      (at == (old @points).size or done.cents < (old @points)[at].cents)
+        and (next == source.points.size or done.cents < source.points[next].cents + change.cents)
+    }
+
+    invariant every purse: Purse {
+      ways_short(merged, purse)
+        == ways_short((old @points)[..at], purse)
+          + change.ways.value() * ways_short(source.points[..next], purse.plus(change.cents))
+    }
+
+    while next < source.points.size and source.points[next].cents + change.cents < point.cents {
+      invariant 0 <= next <= source.points.size and is_rising(merged)
+      invariant every done in merged {
+        done.cents < point.cents
+          and (next == source.points.size or done.cents < source.points[next].cents + change.cents)
+      }
+
+      merged.push(source.points[next].after(change))
+      next += 1
+    }
+
+    if next < source.points.size and source.points[next].cents + change.cents == point.cents {
+      ways = point.ways.add(source.points[next].ways.mul(change.ways))
+      merged.push(Point { cents: point.cents, ways })
+      next += 1
+    } else {
+      merged.push(point)
+    }
+  }
+
+  for at in next..source.points.size {
+    invariant is_rising(merged)
+    invariant every done in merged {
+      at == source.points.size or done.cents < source.points[at].cents + change.cents
+    }
+
+    merged.push(source.points[at].after(change))
+  }
+
+  @points = merged
+}
+
+fn Point.after(self, change: Point) -> Point {
+  Point { cents: @cents + change.cents, ways: @ways.mul(change.ways) }
+}
+
+// Removes the sums that are below zero, and returns the number of ways that they had.
+pub fn Spread.remove_negative(edit self) -> Nat {
+  claim result.value() == ways_short(old @points, Purse { cash: 0, has_dipped: false })
+  claim @points == (old @points).filter(point => point.cents >= 0)
+
+  end = @points.partition_point(point => point.cents < 0)
+  removed = total_ways(@points[..end])
+  @points.remove_range(0, end)
+  removed
+}
+
+pub fn total_ways(points: [Point]) -> Nat {
+  claim result.value() == points.sum(point => point.ways.value())
+
+  var total = Nat.zero()
+  for point in points { total = total.add(point.ways) }
+  total
+}

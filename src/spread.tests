@@ -1,0 +1,22 @@
+fn point(cents: Int, ways: u64) -> Point { Point { cents, ways: Nat.from_u64(ways) } }
+
+// Builds a spread from pairs of cents and ways, in any order.
+fn spread_of(pairs: [(i8, u8)]) -> Spread {
+  var spread = Spread.empty()
+  for (cents, ways) in pairs { spread.add_changed(Spread.certain(0), point(cents, ways)) }
+  spread
+}
+
+test "equal sums are merged, and the rest are kept in order" {
+  var spread = spread_of([(5, 1), (-3, 2), (5, 4)])
+  expect spread.points == [point(-3, 2), point(5, 5)]
+
+  spread.add_changed(spread_of([(-20, 1), (4, 2), (9, 3)]), point(1, 10))
+  expect spread.points == [point(-19, 10), point(-3, 2), point(5, 25), point(10, 30)]
+}
+
+test "zero isn't negative" {
+  var spread = spread_of([(-7, 1), (-1, 2), (0, 4), (1, 8)])
+  expect spread.remove_negative() == Nat.from_u64(3)
+  expect spread.points == [point(0, 4), point(1, 8)]
+}
