@@ -1,0 +1,21 @@
+// What a family expects of its month.
+import big { Nat }
+import time { Date }
+
+// The size of a bill or a paycheck.
+pub type Cents = Int where it >= 0
+
+// One of the things that may happen. Its chance is its share of all the ways in its list.
+pub data Choice<T> { value: T, ways: Nat } where not ways.is_zero()
+
+pub table Kind | sign: Int {
+  bill         | -1
+  pay          | 1
+}
+
+// A bill or a paycheck. It lands once, on one of its dates and for one of its amounts.
+pub data Entry { kind: Kind, name: Text, amounts: List<Choice<Cents>>, dates: List<Choice<Date>> }
+  where amounts.size > 0 and dates.size > 0
+
+// `cash` is the opening balance in cents, which is negative if the account is overdrawn.
+pub data Plan { cash: Int, entries: List<Entry> }
