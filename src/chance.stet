@@ -3,15 +3,53 @@ import big { Nat }
 
 pub data Chance { ways: Nat, out_of: Nat } where not out_of.is_zero() and ways.compare(out_of) <= 0
 
+// Reads a percentage such as 5% or 2.5%, or a fraction such as 1/3. Returns none above 100%.
+pub fn Chance.read(text: Str) -> Chance? {
+  (ways, out_of) = try read_fraction(text)
+  if out_of.is_zero() or ways.compare(out_of) > 0 { return none }
+  Chance { ways, out_of }
+}
+
+fn read_fraction(text: Str) -> (Nat, Nat)? {
+  if text.cut('/') is (top, some(bottom)) {
+    return (try Nat.parse_decimal(top), try Nat.parse_decimal(bottom))
+  }
+
+  (whole, after_point) = (try text.strip_suffix("%")).cut('.')
+  decimals = after_point else "0"
+  if whole.is_empty() or decimals.is_empty() { return none }
+  (try Nat.parse_decimal("{whole}{decimals}"), Nat.from_u64(10).pow(decimals.size + 2))
+}
+
+// Returns the smallest whole numbers that are in the same proportions as the chances, or none
+// unless the chances add up to exactly 100%.
+pub fn shares_of_whole(chances: [Chance]) -> List<Nat>? {
+  var whole = Nat.from_u64(1)
+  for chance in chances {
+    out_of = chance.in_lowest_terms().out_of
+    whole = whole.mul(quotient(out_of, whole.gcd(out_of)))
+  }
+
+  shares = chances.map(chance => quotient(chance.ways.mul(whole), chance.out_of))
+  var total = Nat.zero()
+  for share in shares { total = total.add(share) }
+  if total == whole { shares } else { none }
+}
+
 // Returns -1, 0 or 1 as this chance is less than, equal to or greater than `other`.
 pub fn Chance.compare(self, other: Chance) -> Int {
   @ways.mul(other.out_of).compare(other.ways.mul(@out_of))
 }
 
+fn Chance.in_lowest_terms(self) -> Chance {
+  common = @ways.gcd(@out_of)
+  Chance { ways: quotient(@ways, common), out_of: quotient(@out_of, common) }
+}
+
 // The chance as a fraction in its lowest terms, such as 3/40.
 pub fn Chance.fraction(self) -> Text {
-  common = @ways.gcd(@out_of)
-  "{quotient(@ways, common)}/{quotient(@out_of, common)}"
+  lowest = @in_lowest_terms()
+  "{lowest.ways}/{lowest.out_of}"
 }
 
 // The chance in hundredths of a percent, with a half rounded up.

@@ -28,3 +28,25 @@ test "only the impossible is 0%, and only the certain is 100%" {
   expect chance(19_999, 20_000).percent() == ">99.99%"
   expect chance(7, 7).percent() == "100%"
 }
+
+test "percentages and fractions are read exactly" {
+  expect Chance.read("5%")?.fraction() == "1/20"
+  expect Chance.read("0.125%")?.fraction() == "1/800"
+  expect Chance.read("100%")?.fraction() == "1/1"
+  expect Chance.read("0%")?.fraction() == "0/1"
+  expect Chance.read("2/6")?.fraction() == "1/3"
+}
+
+test "what isn't plainly a chance is refused" {
+  expect Chance.read(each("", "%", "5", "0.05", "-5%", "5.%", ".5%", "1.2.3%", "100.01%")) is none
+  expect Chance.read(each("4/3", "0/0", "1/", "/2", "1/2%", "1/2/3")) is none
+}
+
+fn shares(chances: [Chance]) -> Text? { shares_of_whole(chances).map(found => "{found}") }
+
+test "chances become shares only if they add up to exactly 100%" {
+  expect shares([chance(60, 100), chance(30, 100), chance(10, 100)]) == "[6, 3, 1]"
+  expect shares([chance(1, 3), chance(50, 100), chance(0, 5), chance(1, 6)]) == "[2, 3, 0, 1]"
+  expect shares([chance(33, 100), chance(33, 100), chance(33, 100)]) is none
+  expect shares([chance(1, 2), chance(501, 1000)]) is none
+}
