@@ -1,0 +1,154 @@
+// Reads a plan from its text, which README.md describes.
+import big { Nat }
+import time { Date }
+import ./chance { Chance, shares_of_whole }
+import ./money
+import ./plan { Cents, Choice, Entry, Kind, Plan }
+
+// `line` is none if the mistake is in the plan as a whole.
+pub data Mistake { line: Int?, message: Text }
+
+// A line that isn't blank or a comment, split into its first word and the rest.
+type Line { number: Int, keyword: Str, words: List<Str> }
+
+fn Line.mistake(self, take message: Text) -> Mistake { Mistake { line: @number, message } }
+
+pub fn read(text: Str) -> Plan {
+  lines = split_lines(text)
+  var cash: Int? = none, entries = List<Entry>(), at = 0
+  while at < lines.size {
+    line = lines[at]
+    at += 1
+    if Kind.from_name(line.keyword) is some(kind) {
+      start = at
+      while at < lines.size and is_detail(lines[at]) { at += 1 }
+      entries.push(read_entry(kind, line, lines[start..at]))
+    } else if line.keyword == "cash" {
+      set_once(edit cash, read_cash(line), line)
+    } else {
+      fail line.mistake("'{line.keyword}' belongs under a 'bill' or 'pay' line")
+    }
+  }
+
+  opening = cash
+    else fail Mistake { line: none, message: "add your opening cash, as in: cash 250.00" }
+  check_sums_fit(opening, entries)
+  Plan { cash: opening, entries }
+}
+
+const heading_keywords: List<Text> = ["cash", "bill", "pay"]
+const detail_keywords: List<Text> = ["amount", "date"]
+
+fn is_detail(line: Line) -> Bool { detail_keywords.has(line.keyword) }
+
+fn split_lines(text: Str) -> List<Line> {
+  var lines = List<Line>()
+  for index, written in text.trim_prefix("\u{FEFF}").lines() {
+    var words = written.words().list()
+    if words.is_empty() or words[0].starts_with("#") { continue }
+    keyword = words.remove(0)
+    line = Line { number: index + 1, keyword, words }
+    if not (heading_keywords.has(keyword) or is_detail(line)) {
+      known = (heading_keywords + detail_keywords).join(", ")
+      fail line.mistake("a line can't begin with '{keyword}', only with one of: {known}")
+    }
+
+    lines.push(line)
+  }
+
+  lines
+}
+
+fn set_once<T>(edit slot: T?, take value: T, line: Line) {
+  if slot is not none { fail line.mistake("this is a second '{line.keyword}' line") }
+  slot = value
+}
+
+fn read_cash(line: Line) -> Int {
+  money.read(line.words.join(" ")) else fail line.mistake("expected one sum, as in: cash 250.00")
+}
+
+fn read_entry(kind: Kind, heading: Line, details: [Line]) -> Entry {
+  name = heading.words.join(" ")
+  if name.is_empty() {
+    fail heading.mistake("expected a name after '{heading.keyword}'")
+  }
+
+  var amounts: List<Choice<Cents>>? = none, dates: List<Choice<Date>>? = none
+  for line in details {
+    if line.keyword == "amount" {
+      set_once(edit amounts, read_choices(line, word => read_amount(line, word)), line)
+    } else {
+      set_once(edit dates, read_choices(line, word => read_date(line, word)), line)
+    }
+  }
+
+  Entry {
+    kind,
+    amounts: amounts else fail heading.mistake("'{name}' needs an 'amount' line"),
+    dates: dates else fail heading.mistake("'{name}' needs a 'date' line"),
+    name,
+  }
+}
+
+fn read_amount(line: Line, word: Str) -> Cents {
+  cents = money.read(word) else fail line.mistake("'{word}' isn't an amount such as 1,250.50")
+  Cents.of(cents) else fail line.mistake("write an amount without a minus sign, even for a bill")
+}
+
+fn read_date(line: Line, word: Str) -> Date {
+  Date.parse(word) else fail line.mistake("'{word}' isn't a date such as 2027-01-15")
+}
+
+// Reads "A (70%) or B (30%)", or "A or B" if they're equally likely. A choice at 0% is left out.
+fn read_choices<T: Copy>(line: Line, read_value: fn(Str) -> T fails Mistake) -> List<Choice<T>> {
+  var values = List<T>(), chances = List<Chance>()
+  for words in line.words.split_where(word => word == "or") {
+    if not (1 <= words.size <= 2) {
+      fail line.mistake("expected one {line.keyword}, or several as in: A (70%) or B (30%)")
+    }
+
+    values.push(read_value(words[0]))
+    if words.size == 2 { chances.push(read_bracketed_chance(line, words[1])) }
+  }
+
+  if chances.is_empty() {
+    return values.map(value => Choice { value, ways: Nat.from_u64(1) })
+  }
+
+  if chances.size < values.size {
+    fail line.mistake("give a chance for every choice, or for none")
+  }
+
+  shares = shares_of_whole(chances)
+    else fail line.mistake("the chances don't add up to exactly 100% (for a third, write 1/3)")
+
+  var choices = List<Choice<T>>()
+  for at, ways in shares {
+    if not ways.is_zero() { choices.push(Choice { value: values[at], ways }) }
+  }
+
+  choices
+}
+
+fn read_bracketed_chance(line: Line, word: Str) -> Chance {
+  if word.strip_prefix("(")?.strip_suffix(")") is some(inside)
+      and Chance.read(inside) is some(chance) {
+    return chance
+  }
+
+  fail line.mistake("expected 'or', or a chance such as (30%) or (1/3), but found '{word}'")
+}
+
+// No balance or cushion is larger than all of a plan's sums put together, so none overflows if that
+// total doesn't.
+fn check_sums_fit(cash: Int, entries: [Entry]) {
+  var total = cash.abs()
+  for entry in entries {
+    largest = entry.amounts.map(amount => amount.value).max() else panic("an entry has an amount")
+    total = total.checked_add(largest) else fail Mistake {
+      line: none,
+      message: "the sums add up to more than {money.show(Int.max_value())}, which is too much to count",
+    }
+  }
+}

@@ -1,0 +1,76 @@
+import ./model { january }
+
+fn choice<T>(take value: T, ways: u64) -> Choice<T> { Choice { value, ways: Nat.from_u64(ways) } }
+
+// What's wrong with a plan, as in "3: the message".
+fn complaint(text: Str) -> Text {
+  _ = read(text) catch e { return "{e.line else 0}: {e.message}" }
+  "nothing"
+}
+
+fn with_amount(amount: Str) -> Text { "cash 0\nbill Gas\namount {amount}\ndate 2027-01-05" }
+
+test "a plan is read with its choices in their proportions" {
+  plan = read("""
+    # January
+    pay Sam's   shifts #2
+      date 2027-01-15 (70%) or 2027-01-18 (30%)
+      amount $1,020.50 (1/4) or 0 (75%) or 9 (0%)
+
+    cash -12.30
+    bill Power
+    \tamount 80 or 95
+    \tdate 2027-01-09
+    """)
+
+  expect plan.cash == -1230
+  expect plan.entries == [
+    Entry {
+      kind: :pay,
+      name: "Sam's shifts #2",
+      amounts: [choice<Cents>(102_050, 1), choice<Cents>(0, 3)],
+      dates: [choice(january(15), 7), choice(january(18), 3)],
+    },
+    Entry {
+      kind: :bill,
+      name: "Power",
+      amounts: [choice<Cents>(8000, 1), choice<Cents>(9500, 1)],
+      dates: [choice(january(9), 1)],
+    },
+  ]
+}
+
+test "a file from a Windows editor is read" { expect read("\u{FEFF}cash 5\r\n\r\n").cash == 500 }
+
+test "a line that's missing, repeated or out of place is pointed out" {
+  expect complaint("") == "0: add your opening cash, as in: cash 250.00"
+  expect complaint("cash 1\n\ncash 2") == "3: this is a second 'cash' line"
+  expect complaint("cash 1 or 2") == "1: expected one sum, as in: cash 250.00"
+  expect complaint("cash 1\nbil Gas")
+    .starts_with("2: a line can't begin with 'bil', only with one of: cash,")
+  expect complaint("cash 1\namount 5") == "2: 'amount' belongs under a 'bill' or 'pay' line"
+  expect complaint("bill") == "1: expected a name after 'bill'"
+  expect complaint("bill Gas\namount 5\npay Sam") == "1: 'Gas' needs a 'date' line"
+  expect complaint("bill Gas\ndate 2027-01-05") == "1: 'Gas' needs an 'amount' line"
+  expect complaint("bill Gas\namount 5\namount 6") == "3: this is a second 'amount' line"
+  expect complaint("bill Gas\ndate 2027-02-29") == "2: '2027-02-29' isn't a date such as 2027-01-15"
+}
+
+test "a mistake in a list of choices is pointed out" {
+  expect complaint(with_amount("5.001")) == "3: '5.001' isn't an amount such as 1,250.50"
+  expect complaint(with_amount("-5")) == "3: write an amount without a minus sign, even for a bill"
+  expect complaint(with_amount(each("", "5 or", "or 5", "5 or or 6", "5 (50%) 6 (50%)")))
+    == "3: expected one amount, or several as in: A (70%) or B (30%)"
+  expect complaint(with_amount("5 6"))
+    == "3: expected 'or', or a chance such as (30%) or (1/3), but found '6'"
+  expect complaint(with_amount("5 (100%) or 6")) == "3: give a chance for every choice, or for none"
+  expect complaint(with_amount(each("5 (60%)", "5 (0%)", "5 (60%) or 6 (41%)")))
+    == "3: the chances don't add up to exactly 100% (for a third, write 1/3)"
+}
+
+test "sums that are too large to count are refused" {
+  largest = with_amount("92233720368547758.07")
+  expect complaint(largest) == "nothing"
+  expect complaint("{largest}\npay Sam\namount 0.01\ndate 2027-01-05")
+    == "0: the sums add up to more than $92,233,720,368,547,758.07, which is too much to count"
+}
