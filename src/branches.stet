@@ -29,3 +29,7 @@ pub fn Branches.land(edit self, landing: Landing) {
 
 // Drops the branches that are still waiting for an entry that has no dates left.
 pub fn Branches.insist_on(edit self, entry: Size) { @spreads.retain((landed, _) => landed[entry]) }
+
+pub fn Branches.cap_at_zero(edit self) {
+  for _, edit spread in @spreads { spread.cap_at_zero() }
+}

@@ -15,6 +15,7 @@ pub type Amounts = List<(Amount, Weight)> where 1 <= it.size <= 3
 pub type Days = List<(DayNumber, Weight)> where 1 <= it.size <= 3
 pub data Item { kind: Kind, amounts: Amounts, days: Days }
 pub type Items = List<Item> where it.size <= 4
+pub type Risk = Int where 0 <= it <= 12  // in twelfths, so that it often ties with a chance
 pub data Month { cash: Cash, items: Items }
 
 pub fn january(day: Int) -> Date { Date.of(2027, 1, day) else panic("January has that day") }
@@ -79,4 +80,23 @@ pub fn Month.first_short_on(self, day: Int) -> Chance {
 
 pub fn Month.short_by(self, day: Int) -> Chance {
   @chance_that(balances => balances[..day + 1].any(balance => balance < 0))
+}
+
+pub fn Month.short_with(self, extra: Int) -> Chance {
+  @chance_that(balances => balances.any(balance => balance + extra < 0))
+}
+
+// Adds a cent at a time until the risk is met.
+pub fn Month.cushion(self, risk: Risk) -> Int {
+  outcomes = @outcomes()
+  all_weight = outcomes.sum(outcome => outcome.weight)
+  var extra = 0
+  loop {
+    short_weight = outcomes.sum(outcome => {
+      if outcome.balances.any(balance => balance + extra < 0) { outcome.weight } else { 0 }
+    })
+
+    if 12 * short_weight <= risk * all_weight { return extra }
+    extra += 1
+  }
 }

@@ -108,6 +108,20 @@ pub fn Spread.remove_negative(edit self) -> Nat {
   removed
 }
 
+// Turns every sum that's above zero into zero.
+pub fn Spread.cap_at_zero(edit self) {
+  claim every purse: Purse {
+    ways_short(@points, purse)
+      == ways_short(old @points, Purse { cash: purse.cash, has_dipped: purse.is_short() })
+  }
+
+  start = @points.partition_point(point => point.cents < 0)
+  if start == @points.size { return }
+  ways = total_ways(@points[start..])
+  @points.truncate(start)
+  @points.push(Point { cents: 0, ways })
+}
+
 pub fn total_ways(points: [Point]) -> Nat {
   claim result.value() == points.sum(point => point.ways.value())
 

@@ -20,3 +20,9 @@ test "zero isn't negative" {
   expect spread.remove_negative() == Nat.from_u64(3)
   expect spread.points == [point(0, 4), point(1, 8)]
 }
+
+test "capping merges all that isn't negative" {
+  var spread = spread_of([(-1, 2), (0, 4), (1, 8)])
+  spread.cap_at_zero()
+  expect spread.points == [point(-1, 2), point(0, 12)]
+}

@@ -1,0 +1,63 @@
+// How a month looks as a whole: its chance of running short, and the cushion that it needs.
+//
+// Both follow from how far the balance dips below the opening cash. Working from the last day back
+// to the first finds every possible dip in one pass, whatever the cash is.
+import big { Nat }
+import ./branches { Branches }
+import ./chance { Chance }
+import ./spread { Point, Spread, total_ways }
+import ./timeline { Timeline }
+
+// `cushion` is the extra opening cash that's needed, in cents.
+pub data Outlook { short: Chance, cushion: Int, short_with_cushion: Chance }
+
+pub fn Outlook.of(timeline: Timeline, cash: Int, risk: Chance) -> Outlook {
+  dips = lowest_points(timeline)
+  cushion = smallest_cushion(dips, cash, risk)
+  Outlook {
+    short: chance_short(dips, cash),
+    cushion,
+    short_with_cushion: chance_short(dips, cash + cushion),
+  }
+}
+
+// The lowest balance that the month reaches, if it starts from zero.
+fn lowest_points(timeline: Timeline) -> Spread {
+  var branches = Branches.new(timeline.entry_count, 0)
+  for at, step in reverse timeline.steps {
+    match step {
+      :may_land(landing) => {
+        branches.land(landing)
+        if not timeline.steps[..at].any(earlier => earlier.may_land_entry(landing.entry)) {
+          branches.insist_on(landing.entry)
+        }
+      }
+      // The lowest balance from here on is never above the one that's counted here.
+      :count(_) => branches.cap_at_zero()
+    }
+  }
+
+  branches.spreads.swap_remove(List.filled(timeline.entry_count, true))
+    else panic("every entry has a date")
+}
+
+fn chance_short(dips: Spread, cash: Int) -> Chance {
+  var ways = Nat.zero()
+  for dip in dips.points {
+    if cash + dip.cents < 0 { ways = ways.add(dip.ways) }
+  }
+
+  Chance { ways, out_of: total_ways(dips.points) }
+}
+
+// Leaves the deepest dips uncovered for as long as the risk allows, and covers the next one.
+fn smallest_cushion(dips: Spread, cash: Int, risk: Chance) -> Int {
+  allowed = risk.ways.mul(total_ways(dips.points))
+  var uncovered = Nat.zero()
+  for dip in dips.points {
+    uncovered = uncovered.add(dip.ways)
+    if uncovered.mul(risk.out_of).compare(allowed) > 0 { return max(0, -(cash + dip.cents)) }
+  }
+
+  0
+}

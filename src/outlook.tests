@@ -1,0 +1,36 @@
+import ./model { Item, Month, Risk, chance }
+
+fn outlook(month: Month, risk: Chance) -> Outlook {
+  Outlook.of(Timeline.of(month.plan()), month.cash, risk)
+}
+
+// The bill is 3, 5 or 9 cents, with chances of 1/2, 1/4 and 1/4. Pay comes too late to help.
+fn tight_month(cash: model.Cash) -> Month {
+  bill = Item { kind: :bill, amounts: [(3, 2), (5, 1), (9, 1)], days: [(1, 1)] }
+  Month { cash, items: [bill, Item { kind: :pay, amounts: [(9, 1)], days: [(2, 1)] }] }
+}
+
+test "a chance that's exactly the chosen risk meets it" {
+  expect outlook(tight_month(1), chance(1, 4)).cushion == 4
+  expect outlook(tight_month(1), chance(249_999, 1_000_000)).cushion == 8
+}
+
+test "no risk covers the worst case, and any risk needs nothing" {
+  expect outlook(tight_month(1), chance(0, 1)).cushion == 8
+  expect outlook(tight_month(1), chance(1, 1)).cushion == 0
+}
+
+test "spare cash isn't a negative cushion" {
+  expect outlook(tight_month(15), chance(0, 1)).cushion == 0
+}
+
+test "a cushion has to clear an opening overdraft" {
+  expect outlook(Month { cash: -2, items: [] }, chance(1, 2)).cushion == 2
+}
+
+test "the chance and the cushion are those of listing every outcome" (month: Month, risk: Risk) {
+  found = outlook(month, chance(risk, 12))
+  expect found.short.fraction() == month.short_with(0).fraction()
+  expect found.cushion == month.cushion(risk)
+  expect found.short_with_cushion.fraction() == month.short_with(found.cushion).fraction()
+}
