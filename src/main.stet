@@ -1,19 +1,22 @@
-// payday PLAN [--exact]
+// payday PLAN [--risk CHANCE] [--exact]
 //
 // Only this module reaches the outside world. The others work on plain values.
 import cli
 import io
 import system
+import ./chance { Chance }
 import ./reader
 import ./report
 
 // Finds the exact chance that a household's cash dips below zero, given uncertain bills and pay.
 data Options {
   plan: cli.FileOrDash,  // the file that lists your cash, bills and pay, or - for standard input
-  exact: Bool,           // show chances as exact fractions, not as rounded percentages
+  // the chance of running short that you can live with, such as 5%, in place of the plan's
+  risk: Text?,
+  exact: Bool,  // show chances as exact fractions, not as rounded percentages
 }
 
-Options is cli.Cli { plan as "PLAN" }
+Options is cli.Cli { plan as "PLAN", risk as "--risk CHANCE" }
 
 table Trouble | exit_code: u8 {
   bad_plan    | 1
@@ -27,6 +30,12 @@ fn complain(trouble: Trouble, message: Str) -> u8 {
 
 fn main() -> u8 {
   options = cli.read<Options>("payday") catch e { return cli.report(e) }
+  var asked_risk: Chance? = none
+  if options.risk is some(written) {
+    asked_risk = Chance.read(written)
+      else return cli.report(cli.invalid("payday", "--risk takes a chance such as 5% or 1/20"))
+  }
+
   bytes = io.reader_or_stdin(options.plan.path()).read_all() catch e {
     return complain(:unreadable, "{e}")
   }
@@ -37,7 +46,14 @@ fn main() -> u8 {
     return complain(:bad_plan, "{place}{mistake.message}")
   }
 
-  output = report.write(plan, if options.exact { :fractions } else { :percentages })
+  risk = asked_risk
+    else plan.risk
+    else return complain(
+      :bad_plan,
+      "add the chance of running short that you can live with, as in: risk 5%",
+    )
+
+  output = report.write(plan, risk, if options.exact { :fractions } else { :percentages })
   io.with_stdout(add => add(output)) catch e {
     return complain(:lost_output, "the output is incomplete: {e}")
   }

@@ -1,11 +1,13 @@
 // These tests run the real main on a simulated machine.
 import tasks
 import server/scenarios { CommandResult, run_command, start_command, write_file }
+import ./model
 
 // Small enough to work out by hand. The rent is short on the 5th if the pay is late (1/4). If it
 // isn't, the power is short on the 9th when the pay is low and the bill is high (3/4 * 1/3 * 1/2).
 const small_plan = """
   cash 100
+  risk 25%
   pay Shifts
     amount 500 (1/3) or 700 (2/3)
     date 2027-01-04 (75%) or 2027-01-06 (25%)
@@ -32,6 +34,9 @@ test "the whole report" with scenarios {
     Wed 2027-01-06           0%         25.00%  Shifts
     Sat 2027-01-09       12.50%         37.50%  Power
 
+    Cushion for a risk of at most 25.00%: $30.25
+    With that much more at the start, the chance is 25.00%.
+
     """
 
   with_tool(() => {
@@ -45,6 +50,19 @@ test "--exact shows fractions" with scenarios {
     output = run_command("plan --exact").stdout
     expect output.starts_with("Chance of running short: 3/8\n")
     expect output.contains("Sat 2027-01-09          1/8            3/8  Power\n")
+  })
+}
+
+test "--risk replaces the plan's risk, and one of them has to be given" with scenarios {
+  with_tool(() => {
+    expect run_command("plan --risk 0%").stdout.contains("at most 0%: $450.00\n")
+    expect run_command("plan --risk 3/8").stdout.contains("at most 37.50%: none needed\n")
+    expect run_command("plan --risk 5").exit_code == 2
+    expect run_command("- --risk 5%", input: "cash 1").exit_code == 0
+    expect run_command("-", input: "cash 1") == CommandResult {
+      exit_code: 1,
+      stderr: "payday: add the chance of running short that you can live with, as in: risk 5%\n",
+    }
   })
 }
 
@@ -81,6 +99,6 @@ test "a damaged plan gets a report or a complaint, and never a crash" (
   plan = reader.read(input.utf8_lossy()) catch _ { return }
   _ = tasks.isolated(
     limits: tasks.Limits { cpu: :total(1s), memory: 1 << 28 },
-    () => report.write(plan, :percentages).size,
+    () => report.write(plan, model.chance(1, 20), :percentages).size,
   )
 }

@@ -1,6 +1,7 @@
 // What a family expects of its month.
 import big { Nat }
 import time { Date }
+import ./chance { Chance }
 
 // The size of a bill or a paycheck.
 pub type Cents = Int where it >= 0
@@ -17,5 +18,6 @@ pub table Kind | sign: Int {
 pub data Entry { kind: Kind, name: Text, amounts: List<Choice<Cents>>, dates: List<Choice<Date>> }
   where amounts.size > 0 and dates.size > 0
 
-// `cash` is the opening balance in cents, which is negative if the account is overdrawn.
-pub data Plan { cash: Int, entries: List<Entry> }
+// `cash` is the opening balance in cents, which is negative if the account is overdrawn. `risk`
+// is the chance of running short that the family can live with.
+pub data Plan { cash: Int, risk: Chance? = none, entries: List<Entry> }

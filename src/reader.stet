@@ -15,7 +15,7 @@ fn Line.mistake(self, take message: Text) -> Mistake { Mistake { line: @number, 
 
 pub fn read(text: Str) -> Plan {
   lines = split_lines(text)
-  var cash: Int? = none, entries = List<Entry>(), at = 0
+  var cash: Int? = none, risk: Chance? = none, entries = List<Entry>(), at = 0
   while at < lines.size {
     line = lines[at]
     at += 1
@@ -25,6 +25,8 @@ pub fn read(text: Str) -> Plan {
       entries.push(read_entry(kind, line, lines[start..at]))
     } else if line.keyword == "cash" {
       set_once(edit cash, read_cash(line), line)
+    } else if line.keyword == "risk" {
+      set_once(edit risk, read_risk(line), line)
     } else {
       fail line.mistake("'{line.keyword}' belongs under a 'bill' or 'pay' line")
     }
@@ -33,10 +35,10 @@ pub fn read(text: Str) -> Plan {
   opening = cash
     else fail Mistake { line: none, message: "add your opening cash, as in: cash 250.00" }
   check_sums_fit(opening, entries)
-  Plan { cash: opening, entries }
+  Plan { cash: opening, risk, entries }
 }
 
-const heading_keywords: List<Text> = ["cash", "bill", "pay"]
+const heading_keywords: List<Text> = ["cash", "risk", "bill", "pay"]
 const detail_keywords: List<Text> = ["amount", "date"]
 
 fn is_detail(line: Line) -> Bool { detail_keywords.has(line.keyword) }
@@ -66,6 +68,10 @@ fn set_once<T>(edit slot: T?, take value: T, line: Line) {
 
 fn read_cash(line: Line) -> Int {
   money.read(line.words.join(" ")) else fail line.mistake("expected one sum, as in: cash 250.00")
+}
+
+fn read_risk(line: Line) -> Chance {
+  Chance.read(line.words.join(" ")) else fail line.mistake("expected one chance, as in: risk 5%")
 }
 
 fn read_entry(kind: Kind, heading: Line, details: [Line]) -> Entry {

@@ -18,12 +18,14 @@ test "a plan is read with its choices in their proportions" {
       amount $1,020.50 (1/4) or 0 (75%) or 9 (0%)
 
     cash -12.30
+    risk 2.5%
     bill Power
     \tamount 80 or 95
     \tdate 2027-01-09
     """)
 
   expect plan.cash == -1230
+  expect plan.risk?.fraction() == "1/40"
   expect plan.entries == [
     Entry {
       kind: :pay,
@@ -49,6 +51,7 @@ test "a line that's missing, repeated or out of place is pointed out" {
   expect complaint("cash 1\nbil Gas")
     .starts_with("2: a line can't begin with 'bil', only with one of: cash,")
   expect complaint("cash 1\namount 5") == "2: 'amount' belongs under a 'bill' or 'pay' line"
+  expect complaint("risk 5") == "1: expected one chance, as in: risk 5%"
   expect complaint("bill") == "1: expected a name after 'bill'"
   expect complaint("bill Gas\namount 5\npay Sam") == "1: 'Gas' needs a 'date' line"
   expect complaint("bill Gas\ndate 2027-01-05") == "1: 'Gas' needs an 'amount' line"

@@ -5,6 +5,7 @@ import zone
 import ./chance { Chance }
 import ./forecast
 import ./money
+import ./outlook { Outlook }
 import ./plan { Plan }
 import ./timeline { Timeline }
 
@@ -17,13 +18,29 @@ fn Style.show(self, chance: Chance) -> Text {
   }
 }
 
-pub fn write(plan: Plan, style: Style) -> Text {
-  days = forecast.days(Timeline.of(plan), plan.cash)
+pub fn write(plan: Plan, risk: Chance, style: Style) -> Text {
+  timeline = Timeline.of(plan)
+  days = forecast.days(timeline, plan.cash)
+  outlook = Outlook.of(timeline, plan.cash, risk)
+
+  // The days were worked out forward and the outlook backward, so each is a check on the other.
   last = days.last() else panic("the start is always counted")
-  [
-    "Chance of running short: {style.show(last.short_by_then)}\n",
+  if last.short_by_then != outlook.short { panic("the days don't add up to the month") }
+
+  sections: List<Text> = [
+    "Chance of running short: {style.show(outlook.short)}\n",
     day_table(plan, days, style),
-  ].join("\n")
+    cushion_advice(outlook, risk, style),
+  ]
+
+  sections.join("\n")
+}
+
+fn cushion_advice(outlook: Outlook, risk: Chance, style: Style) -> Text {
+  heading = "Cushion for a risk of at most {style.show(risk)}"
+  if outlook.cushion == 0 { return "{heading}: none needed\n" }
+  "{heading}: {money.show(outlook.cushion)}\n"
+    + "With that much more at the start, the chance is {style.show(outlook.short_with_cushion)}.\n"
 }
 
 fn day_table(plan: Plan, days: [forecast.Day], style: Style) -> Text {

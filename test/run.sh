@@ -18,9 +18,10 @@ expect_text() {
   grep -qF -- "$2" "$1" || { echo "expected '$2' in $1, but got: $(cat "$1")"; exit 1; }
 }
 
-printf 'cash 10\nbill Gas\namount 10 (70%%) or 10.01 (30%%)\ndate 2027-01-05\n' > plan
+printf 'cash 10\nrisk 5%%\nbill Gas\namount 10 (70%%) or 10.01 (30%%)\ndate 2027-01-05\n' > plan
 expect_exit 0 "$PROGRAM" plan
 expect_text out 'Chance of running short: 30.00%'
+expect_text out 'at most 5.00%: $0.01'
 
 echo 'cash ten' > wrong
 expect_exit 1 "$PROGRAM" wrong
