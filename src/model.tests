@@ -13,7 +13,14 @@ pub type Weight = Int where 1 <= it <= 4
 pub type Cash = Int where -2 <= it <= 15
 pub type Amounts = List<(Amount, Weight)> where 1 <= it.size <= 3
 pub type Days = List<(DayNumber, Weight)> where 1 <= it.size <= 3
-pub data Item { kind: Kind, amounts: Amounts, days: Days }
+pub data Item { kind: Kind, amounts: Amounts, days: Days, movable_to: DayNumber? = none }
+
+// A generated date that a plan couldn't have is taken to mean that the item can't be moved.
+fn Item.latest_day(self) -> DayNumber? {
+  latest = try @movable_to
+  if @kind is :bill and @days.all(((day, _)) => day <= latest) { latest } else { none }
+}
+
 pub type Items = List<Item> where it.size <= 4
 pub type Risk = Int where 0 <= it <= 12  // in twelfths, so that it often ties with a chance
 pub data Month { cash: Cash, items: Items }
@@ -36,6 +43,7 @@ pub fn Month.plan(self) -> Plan {
       dates: item.days.map(((day, weight)) => {
         Choice { value: january(day), ways: Nat.from_u64(u64(weight)) }
       }),
+      movable_to: item.latest_day().map(day => january(day)),
     })
   }
 
@@ -99,4 +107,34 @@ pub fn Month.cushion(self, risk: Risk) -> Int {
     if 12 * short_weight <= risk * all_weight { return extra }
     extra += 1
   }
+}
+
+// Tries each movable bill on each day from its last date to its latest.
+pub fn Month.best_to_postpone(self, risk: Risk) -> Int? {
+  var best: Int? = none, best_score = @score(risk)
+  for index, item in @items {
+    latest = item.latest_day() else continue
+    for day in 1..=latest {
+      if item.days.any(((due, _)) => due > day) { continue }
+
+      // Keeping the weights keeps the scores on one scale.
+      var moved = copy self
+      moved.items[index].days = item.days.map(((_, weight)) => (DayNumber(day), weight))
+      score = moved.score(risk)
+      if score < best_score {
+        best = index
+        best_score = score
+      }
+    }
+  }
+
+  best
+}
+
+fn Month.score(self, risk: Risk) -> (Int, Int) {
+  short_weight = @outcomes().sum(outcome => {
+    if outcome.balances.any(balance => balance < 0) { outcome.weight } else { 0 }
+  })
+
+  (short_weight, @cushion(risk))
 }

@@ -21,6 +21,12 @@ pub fn Outlook.of(timeline: Timeline, cash: Int, risk: Chance) -> Outlook {
   }
 }
 
+// The chance of running short matters most, and the cushion breaks a tie.
+pub fn Outlook.is_better_than(self, other: Outlook) -> Bool {
+  order = @short.compare(other.short)
+  order < 0 or (order == 0 and @cushion < other.cushion)
+}
+
 // The lowest balance that the month reaches, if it starts from zero.
 fn lowest_points(timeline: Timeline) -> Spread {
   var branches = Branches.new(timeline.entry_count, 0)

@@ -15,8 +15,20 @@ pub table Kind | sign: Int {
 }
 
 // A bill or a paycheck. It lands once, on one of its dates and for one of its amounts.
-pub data Entry { kind: Kind, name: Text, amounts: List<Choice<Cents>>, dates: List<Choice<Date>> }
-  where amounts.size > 0 and dates.size > 0
+pub data Entry {
+  kind: Kind,
+  name: Text,
+  amounts: List<Choice<Cents>>,
+  dates: List<Choice<Date>>,
+  movable_to: Date? = none,  // the latest date to which a bill could be postponed
+}
+  where amounts.size > 0
+    and dates.size > 0
+    and (movable_to is not some(latest) or (kind is :bill and is_no_earlier(latest, dates)))
+
+pub fn is_no_earlier(latest: Date, dates: [Choice<Date>]) -> Bool {
+  dates.all(date => date.value <= latest)
+}
 
 // `cash` is the opening balance in cents, which is negative if the account is overdrawn. `risk`
 // is the chance of running short that the family can live with.

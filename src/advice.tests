@@ -1,0 +1,53 @@
+import ./model { Item, Month, Risk, chance }
+
+fn advised_item(month: Month, risk: Chance) -> Int? {
+  plan = month.plan()
+  options = postponements(plan, risk)
+  options[try best(options, Outlook.of(Timeline.of(plan), plan.cash, risk))].entry
+}
+
+fn movable_bill(amounts: model.Amounts, to: model.DayNumber) -> Item {
+  Item { kind: :bill, amounts, days: [(1, 1)], movable_to: to }
+}
+
+fn payday() -> Item { Item { kind: :pay, amounts: [(9, 1)], days: [(3, 1)] } }
+
+test "a small bill that can wait for payday beats a large one that can't" {
+  items: model.Items = [movable_bill([(6, 1)], 2), movable_bill([(2, 1)], 3), payday()]
+  expect advised_item(Month { cash: 6, items }, chance(0, 1)) == 1
+}
+
+test "the chance counts before the cushion does" {
+  // Moving the first leaves a 1/4 chance of lacking 7 cents, and the second a 1/2 chance of
+  // lacking 1.
+  items: model.Items = [
+    movable_bill([(0, 1), (3, 1)], 3),
+    movable_bill([(0, 3), (9, 1)], 3),
+    payday(),
+  ]
+  expect advised_item(Month { cash: 2, items }, chance(0, 1)) == 0
+}
+
+test "equal chances go to the smaller cushion, and then to the first bill" {
+  small = movable_bill([(2, 1)], 3)
+  large = movable_bill([(4, 1)], 3)
+  expect advised_item(Month { cash: 0, items: [small, large, large, payday()] }, chance(0, 1)) == 1
+}
+
+test "a bill that's moved past every other date is still paid" {
+  month = Month { cash: 4, items: [movable_bill([(5, 1)], 5)] }
+  expect postponements(month.plan(), chance(0, 1))[0].outlook.short.fraction() == "1/1"
+  expect advised_item(month, chance(0, 1)) is none
+}
+
+test "the advice is that of trying every bill on every day allowed" (month: Month, risk: Risk) {
+  expect advised_item(month, chance(risk, 12)) == month.best_to_postpone(risk)
+}
+
+test "postponing never makes things worse" (month: Month, risk: Risk) {
+  unchanged = Outlook.of(Timeline.of(month.plan()), month.cash, chance(risk, 12))
+  for option in postponements(month.plan(), chance(risk, 12)) {
+    expect option.outlook.short.compare(unchanged.short) <= 0
+    expect option.outlook.cushion <= unchanged.cushion
+  }
+}
