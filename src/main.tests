@@ -14,9 +14,11 @@ const small_plan = """
   bill Rent
     amount 550
     date 2027-01-05
+    movable to 2027-01-06
   bill Power
     amount 50 or 80.25
     date 2027-01-09
+    movable to 2027-01-31
   """
 
 fn with_tool(scene: fn()) {
@@ -36,6 +38,12 @@ test "the whole report" with scenarios {
 
     Cushion for a risk of at most 25.00%: $30.25
     With that much more at the start, the chance is 25.00%.
+
+    Best bill to postpone: Rent, from Tue 2027-01-05 to Wed 2027-01-06
+
+    Bill   Moved to        Chance short  Cushion
+    Rent   Wed 2027-01-06        16.67%    $0.00
+    Power  Sun 2027-01-31        37.50%   $30.25
 
     """
 
@@ -63,6 +71,22 @@ test "--risk replaces the plan's risk, and one of them has to be given" with sce
       exit_code: 1,
       stderr: "payday: add the chance of running short that you can live with, as in: risk 5%\n",
     }
+  })
+}
+
+test "no bill is suggested unless it helps" with scenarios {
+  with_tool(() => {
+    gas = "cash 0\nrisk 5%\nbill Gas\namount 5\ndate 2027-01-05\n"
+    expect run_command("-", input: gas).stdout.ends_with("postpone: none is marked as movable\n")
+    expect run_command("-", input: "{gas}movable to 2027-03-01").stdout
+      .contains("postpone: none would help\n")
+  })
+}
+
+test "a name can't send codes to the terminal" with scenarios {
+  with_tool(() => {
+    result = run_command("-", input: small_plan.replace("Rent", "Rent\u{1B}[2J"))
+    expect result.stdout.contains("postpone: Rent") and not result.stdout.contains("\u{1B}")
   })
 }
 

@@ -3,7 +3,7 @@ import big { Nat }
 import time { Date }
 import ./chance { Chance, shares_of_whole }
 import ./money
-import ./plan { Cents, Choice, Entry, Kind, Plan }
+import ./plan { Cents, Choice, Entry, Kind, Plan, is_no_earlier }
 
 // `line` is none if the mistake is in the plan as a whole.
 pub data Mistake { line: Int?, message: Text }
@@ -39,7 +39,7 @@ pub fn read(text: Str) -> Plan {
 }
 
 const heading_keywords: List<Text> = ["cash", "risk", "bill", "pay"]
-const detail_keywords: List<Text> = ["amount", "date"]
+const detail_keywords: List<Text> = ["amount", "date", "movable"]
 
 fn is_detail(line: Line) -> Bool { detail_keywords.has(line.keyword) }
 
@@ -80,21 +80,34 @@ fn read_entry(kind: Kind, heading: Line, details: [Line]) -> Entry {
     fail heading.mistake("expected a name after '{heading.keyword}'")
   }
 
-  var amounts: List<Choice<Cents>>? = none, dates: List<Choice<Date>>? = none
+  amount_line =
+    find_detail(details, "amount") else fail heading.mistake("'{name}' needs an 'amount' line")
+  date_line = find_detail(details, "date") else fail heading.mistake("'{name}' needs a 'date' line")
+  amounts = read_choices(amount_line, word => read_amount(amount_line, word))
+  dates = read_choices(date_line, word => read_date(date_line, word))
+  movable_to = find_detail(details, "movable").map(line => read_movable(line, kind, dates))
+  Entry { kind, name, amounts, dates, movable_to }
+}
+
+fn find_detail(details: [Line], keyword: Str) -> Line? {
+  var found: Line? = none
   for line in details {
-    if line.keyword == "amount" {
-      set_once(edit amounts, read_choices(line, word => read_amount(line, word)), line)
-    } else {
-      set_once(edit dates, read_choices(line, word => read_date(line, word)), line)
-    }
+    if line.keyword == keyword { set_once(edit found, line, line) }
   }
 
-  Entry {
-    kind,
-    amounts: amounts else fail heading.mistake("'{name}' needs an 'amount' line"),
-    dates: dates else fail heading.mistake("'{name}' needs a 'date' line"),
-    name,
+  found
+}
+
+fn read_movable(line: Line, kind: Kind, dates: [Choice<Date>]) -> Date {
+  if kind is not :bill { fail line.mistake("only a bill can be movable") }
+  ["to", word] =
+    line.words else fail line.mistake("expected one date, as in: movable to 2027-01-20")
+  latest = read_date(line, word)
+  if not is_no_earlier(latest, dates) {
+    fail line.mistake("{latest} is before a date that the bill already has")
   }
+
+  latest
 }
 
 fn read_amount(line: Line, word: Str) -> Cents {

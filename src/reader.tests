@@ -22,6 +22,7 @@ test "a plan is read with its choices in their proportions" {
     bill Power
     \tamount 80 or 95
     \tdate 2027-01-09
+    \tmovable to 2027-01-20
     """)
 
   expect plan.cash == -1230
@@ -38,6 +39,7 @@ test "a plan is read with its choices in their proportions" {
       name: "Power",
       amounts: [choice<Cents>(8000, 1), choice<Cents>(9500, 1)],
       dates: [choice(january(9), 1)],
+      movable_to: january(20),
     },
   ]
 }
@@ -56,7 +58,8 @@ test "a line that's missing, repeated or out of place is pointed out" {
   expect complaint("bill Gas\namount 5\npay Sam") == "1: 'Gas' needs a 'date' line"
   expect complaint("bill Gas\ndate 2027-01-05") == "1: 'Gas' needs an 'amount' line"
   expect complaint("bill Gas\namount 5\namount 6") == "3: this is a second 'amount' line"
-  expect complaint("bill Gas\ndate 2027-02-29") == "2: '2027-02-29' isn't a date such as 2027-01-15"
+  expect complaint("bill Gas\ndate 2027-02-29\namount 5")
+    == "2: '2027-02-29' isn't a date such as 2027-01-15"
 }
 
 test "a mistake in a list of choices is pointed out" {
@@ -69,6 +72,16 @@ test "a mistake in a list of choices is pointed out" {
   expect complaint(with_amount("5 (100%) or 6")) == "3: give a chance for every choice, or for none"
   expect complaint(with_amount(each("5 (60%)", "5 (0%)", "5 (60%) or 6 (41%)")))
     == "3: the chances don't add up to exactly 100% (for a third, write 1/3)"
+}
+
+test "only a bill can be moved, and never to an earlier date" {
+  gas = "cash 0\nbill Gas\namount 5\ndate 2027-01-09 or 2027-01-05\n"
+  expect complaint("{gas}movable to 2027-01-09") == "nothing"
+  expect complaint("{gas}movable to 2027-01-08")
+    == "5: 2027-01-08 is before a date that the bill already has"
+  expect complaint("{gas}movable") == "5: expected one date, as in: movable to 2027-01-20"
+  expect complaint("{gas.replace("bill", "pay")}movable to 2027-01-20")
+    == "5: only a bill can be movable"
 }
 
 test "sums that are too large to count are refused" {

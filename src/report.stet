@@ -1,12 +1,14 @@
 // Words the findings for the family.
+import printf
 import time { Date }
 import unicode
 import zone
+import ./advice { Postponement }
 import ./chance { Chance }
 import ./forecast
 import ./money
 import ./outlook { Outlook }
-import ./plan { Plan }
+import ./plan { Entry, Plan }
 import ./timeline { Timeline }
 
 pub type Style = percentages | fractions
@@ -31,6 +33,7 @@ pub fn write(plan: Plan, risk: Chance, style: Style) -> Text {
     "Chance of running short: {style.show(outlook.short)}\n",
     day_table(plan, days, style),
     cushion_advice(outlook, risk, style),
+    postponement_advice(plan, advice.postponements(plan, risk), outlook, style),
   ]
 
   sections.join("\n")
@@ -42,6 +45,37 @@ fn cushion_advice(outlook: Outlook, risk: Chance, style: Style) -> Text {
   "{heading}: {money.show(outlook.cushion)}\n"
     + "With that much more at the start, the chance is {style.show(outlook.short_with_cushion)}.\n"
 }
+
+fn postponement_advice(
+  plan: Plan,
+  options: [Postponement],
+  unchanged: Outlook,
+  style: Style,
+) -> Text {
+  heading = "Best bill to postpone"
+  if options.is_empty() { return "{heading}: none is marked as movable\n" }
+  verdict = if advice.best(options, unchanged) is some(best) {
+    entry = plan.entries[options[best].entry]
+    "{printf.replace_control_chars(entry.name)}, from {due_dates(entry)} to {show_date(options[best].date)}"
+  } else {
+    "none would help"
+  }
+
+  var rows: List<List<Text>> = [["Bill", "Moved to", "Chance short", "Cushion"]]
+  for option in options {
+    rows.push([
+      plan.entries[option.entry].name,
+      show_date(option.date),
+      style.show(option.outlook.short),
+      money.show(option.outlook.cushion),
+    ])
+  }
+
+  "{heading}: {verdict}\n\n{unicode.format_table(rows, [:left, :left, :right, :right])}"
+}
+
+// Two bills may have the same name, and their dates tell them apart.
+fn due_dates(entry: Entry) -> Text { entry.dates.map(date => show_date(date.value)).join(" or ") }
 
 fn day_table(plan: Plan, days: [forecast.Day], style: Style) -> Text {
   var rows: List<List<Text>> = [["Day", "First short", "Short by then", "What may land"]]
