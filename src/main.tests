@@ -53,6 +53,36 @@ test "the whole report" with scenarios {
   })
 }
 
+const example_plan: [u8] = embed "../examples/january.plan"
+const example_report: [u8] = embed "../test/january.out"
+
+test "the example" with scenarios {
+  with_tool(() => {
+    write_file("january.plan", example_plan)
+    expect run_command("january.plan") == CommandResult { stdout: example_report.utf8_lossy() }
+  })
+}
+
+test "a chance stays exact when it's far too small for a machine's numbers" with scenarios {
+  with_tool(() => {
+    bills = "bill Coin\namount 0 or 1\ndate 2027-01-05\n".repeat(130)
+    output = run_command("- --exact", input: "cash 129\nrisk 0%\n{bills}").stdout
+    expect output.starts_with(
+      "Chance of running short: 1/1361129467683753853853498429727072845824\n"
+    )
+    expect output.contains("at most 0/1: $1.00\n")
+  })
+}
+
+test "the largest sum and the farthest dates are handled" with scenarios {
+  with_tool(() => {
+    debt = "bill Debt\namount 92233720368547758.06\ndate 0001-01-01 or 9999-12-31"
+    output = run_command("-", input: "cash -0.01\nrisk 0%\n{debt}").stdout
+    expect output.contains("at most 0%: $92,233,720,368,547,758.07\n")
+    expect output.contains("Mon 0001-01-01") and output.contains("Fri 9999-12-31")
+  })
+}
+
 test "--exact shows fractions" with scenarios {
   with_tool(() => {
     output = run_command("plan --exact").stdout
