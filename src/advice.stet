@@ -25,6 +25,18 @@ pub fn postponements(plan: Plan, risk: Chance) -> List<Postponement> {
 }
 
 fn postponed(plan: Plan, index: Size, date: Date) -> Plan {
+  // No bill is dropped or made smaller, and only this one is moved.
+  claim result.cash == plan.cash and result.entries.size == plan.entries.size
+  claim every at, entry in result.entries {
+    if at == index {
+      entry.kind == plan.entries[at].kind
+        and entry.amounts == plan.entries[at].amounts
+        and every choice in entry.dates { choice.value == date }
+    } else {
+      entry == plan.entries[at]
+    }
+  }
+
   var entries = copy plan.entries
   entries[index] = Entry {
     ..plan.entries[index],
@@ -37,13 +49,38 @@ fn postponed(plan: Plan, index: Size, date: Date) -> Plan {
 
 // Returns the position of the best option, or none if none is better than changing nothing.
 pub fn best(options: [Postponement], unchanged: Outlook) -> Size? {
+  claim if result is some(at) {
+    at < options.size
+      and options[at].outlook.beats(unchanged)
+      and every option in options { not option.outlook.beats(options[at].outlook) }
+  } else {
+    every option in options { not option.outlook.beats(unchanged) }
+  }
+
   var chosen: Size? = none, to_beat = unchanged
   for at, option in options {
+    invariant if chosen is some(index) {
+      index < at and to_beat == options[index].outlook and to_beat.beats(unchanged)
+    } else {
+      to_beat == unchanged
+    }
+
+    invariant every earlier in options[..at] { not earlier.outlook.beats(to_beat) }
+
     if option.outlook.is_better_than(to_beat) {
+      proof beats_in_turn(option.outlook, to_beat, unchanged)
+      prove every earlier in options[..at] { not earlier.outlook.beats(option.outlook) } by {
+        beats_in_turn(earlier.outlook, option.outlook, to_beat)
+      }
+
       chosen = at
       to_beat = option.outlook
     }
   }
 
   chosen
+}
+
+proof fn beats_in_turn(a: Outlook, b: Outlook, c: Outlook) {
+  claim if a.beats(b) and b.beats(c) { a.beats(c) }
 }

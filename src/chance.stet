@@ -36,8 +36,14 @@ pub fn shares_of_whole(chances: [Chance]) -> List<Nat>? {
   if total == whole { shares } else { none }
 }
 
+pub spec fn Chance.is_below(self, other: Chance) -> Bool {
+  @ways.value() * other.out_of.value() < other.ways.value() * @out_of.value()
+}
+
 // Returns -1, 0 or 1 as this chance is less than, equal to or greater than `other`.
 pub fn Chance.compare(self, other: Chance) -> Int {
+  claim (result < 0) == @is_below(other) and (result > 0) == other.is_below(self)
+
   @ways.mul(other.out_of).compare(other.ways.mul(@out_of))
 }
 

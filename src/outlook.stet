@@ -5,7 +5,7 @@
 import big { Nat }
 import ./branches { Branches }
 import ./chance { Chance }
-import ./spread { Point, Spread, total_ways }
+import ./spread { Point, Purse, Spread, all_ways, total_ways, ways_short }
 import ./timeline { Timeline }
 
 // `cushion` is the extra opening cash that's needed, in cents.
@@ -22,7 +22,13 @@ pub fn Outlook.of(timeline: Timeline, cash: Int, risk: Chance) -> Outlook {
 }
 
 // The chance of running short matters most, and the cushion breaks a tie.
+pub spec fn Outlook.beats(self, other: Outlook) -> Bool {
+  @short.is_below(other.short) or (not other.short.is_below(@short) and @cushion < other.cushion)
+}
+
 pub fn Outlook.is_better_than(self, other: Outlook) -> Bool {
+  claim result == @beats(other)
+
   order = @short.compare(other.short)
   order < 0 or (order == 0 and @cushion < other.cushion)
 }
@@ -48,6 +54,9 @@ fn lowest_points(timeline: Timeline) -> Spread {
 }
 
 fn chance_short(dips: Spread, cash: Int) -> Chance {
+  claim result.ways.value() == ways_short(dips.points, Purse { cash, has_dipped: false })
+  claim result.out_of.value() == all_ways(dips.points)
+
   var ways = Nat.zero()
   for dip in dips.points {
     if cash + dip.cents < 0 { ways = ways.add(dip.ways) }
@@ -58,12 +67,41 @@ fn chance_short(dips: Spread, cash: Int) -> Chance {
 
 // Leaves the deepest dips uncovered for as long as the risk allows, and covers the next one.
 fn smallest_cushion(dips: Spread, cash: Int, risk: Chance) -> Int {
+  claim result >= 0 and dips_meet_risk(dips.points, cash + result, risk)
+  claim every less in 0..result { not dips_meet_risk(dips.points, cash + less, risk) }
+
   allowed = risk.ways.mul(total_ways(dips.points))
   var uncovered = Nat.zero()
-  for dip in dips.points {
+  for at, dip in dips.points {
+    invariant uncovered.value() == all_ways(dips.points[..at])
+    invariant uncovered.value() * risk.out_of.value() <= allowed.value()
+
     uncovered = uncovered.add(dip.ways)
-    if uncovered.mul(risk.out_of).compare(allowed) > 0 { return max(0, -(cash + dip.cents)) }
+    if uncovered.mul(risk.out_of).compare(allowed) > 0 {
+      cushion = max(0, -(cash + dip.cents))
+      proof split_at(dips.points, at, cash + cushion)
+      prove every less in 0..cushion { not dips_meet_risk(dips.points, cash + less, risk) } by {
+        split_at(dips.points, at, cash + less)
+      }
+
+      return cushion
+    }
   }
 
   0
+}
+
+spec fn dips_meet_risk(dips: [Point], cash: Int, risk: Chance) -> Bool {
+  ways_short(dips, Purse { cash, has_dipped: false }) * risk.out_of.value()
+    <= risk.ways.value() * all_ways(dips)
+}
+
+// Cash that covers a dip covers all the shallower ones, and cash that doesn't covers none deeper.
+proof fn split_at(dips: [Point], at: Int, cash: Int) {
+  require spread.is_rising(dips) and 0 <= at < dips.size
+  claim if cash + dips[at].cents >= 0 {
+    ways_short(dips, Purse { cash, has_dipped: false }) <= all_ways(dips[..at])
+  } else {
+    ways_short(dips, Purse { cash, has_dipped: false }) >= all_ways(dips[..at + 1])
+  }
 }

@@ -32,6 +32,8 @@ pub spec fn ways_short(points: [Point], purse: Purse) -> Int {
   points.sum(point => if purse.plus(point.cents).is_short() { point.ways.value() } else { 0 })
 }
 
+pub spec fn all_ways(points: [Point]) -> Int { points.sum(point => point.ways.value()) }
+
 pub fn Spread.empty() -> Spread { Spread { points: [] } }
 
 pub fn Spread.certain(cents: Int) -> Spread {
@@ -123,7 +125,7 @@ pub fn Spread.cap_at_zero(edit self) {
 }
 
 pub fn total_ways(points: [Point]) -> Nat {
-  claim result.value() == points.sum(point => point.ways.value())
+  claim result.value() == all_ways(points)
 
   var total = Nat.zero()
   for point in points { total = total.add(point.ways) }
