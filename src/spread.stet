@@ -25,6 +25,9 @@ pub spec fn Purse.plus(self, cents: Int) -> Purse {
 
 pub spec fn Purse.is_short(self) -> Bool { @has_dipped or @cash < 0 }
 
+// Once a balance below zero has been counted, the purse stays short whatever is added to it.
+pub spec fn Purse.counted(self) -> Purse { Purse { cash: @cash, has_dipped: @is_short() } }
+
 // The number of ways for `purse` to be short, once one of the points is added to it.
 pub spec fn ways_short(points: [Point], purse: Purse) -> Int {
   claim result >= 0
@@ -95,6 +98,27 @@ pub fn Spread.add_changed(edit self, source: Spread, change: Point) {
   @points = merged
 }
 
+// Adds each sum in `source`, as it would be after each one of `changes`.
+pub fn Spread.add_each_changed(edit self, source: Spread, changes: [Point]) {
+  claim every purse: Purse {
+    ways_short(@points, purse)
+      == ways_short(old @points, purse) + ways_short_after(source.points, changes, purse)
+  }
+
+  for at, change in changes {
+    invariant every purse: Purse {
+      ways_short(@points, purse)
+        == ways_short(old @points, purse) + ways_short_after(source.points, changes[..at], purse)
+    }
+
+    @add_changed(source, change)
+  }
+}
+
+pub spec fn ways_short_after(points: [Point], changes: [Point], purse: Purse) -> Int {
+  changes.sum(change => change.ways.value() * ways_short(points, purse.plus(change.cents)))
+}
+
 fn Point.after(self, change: Point) -> Point {
   Point { cents: @cents + change.cents, ways: @ways.mul(change.ways) }
 }
@@ -113,8 +137,7 @@ pub fn Spread.remove_negative(edit self) -> Nat {
 // Turns every sum that's above zero into zero.
 pub fn Spread.cap_at_zero(edit self) {
   claim every purse: Purse {
-    ways_short(@points, purse)
-      == ways_short(old @points, Purse { cash: purse.cash, has_dipped: purse.is_short() })
+    ways_short(@points, purse) == ways_short(old @points, purse.counted())
   }
 
   start = @points.partition_point(point => point.cents < 0)
