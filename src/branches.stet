@@ -22,6 +22,17 @@ pub spec fn Branches.ways_gained(self, landed: [Bool], landing: Landing, purse: 
 
 // Starts with a certain sum, and with nothing landed.
 pub fn Branches.new(entry_count: Size, cents: Int) -> Branches {
+  claim every landed: List<Bool> {
+    every purse: Purse {
+      ways_short(result.points(landed), purse)
+        == if landed.size == entry_count and not landed.has(true) and purse.plus(cents).is_short() {
+          1
+        } else {
+          0
+        }
+    }
+  }
+
   Branches { spreads: Map.of_pairs([(List.filled(entry_count, false), Spread.certain(cents))]) }
 }
 

@@ -6,12 +6,25 @@ import big { Nat }
 import ./branches { Branches }
 import ./chance { Chance }
 import ./spread { Point, Purse, Spread, all_ways, total_ways, ways_short }
-import ./timeline { Timeline }
+import ./timeline { Step, Timeline, ways_to_end_short }
 
 // `cushion` is the extra opening cash that's needed, in cents.
 pub data Outlook { short: Chance, cushion: Int, short_with_cushion: Chance }
 
 pub fn Outlook.of(timeline: Timeline, cash: Int, risk: Chance) -> Outlook {
+  // The chances are exact.
+  claim result.short.ways.value() == timeline.short_ways(cash)
+  claim result.short.out_of.value() == timeline.all_ways()
+  claim result.short_with_cushion.ways.value() == timeline.short_ways(cash + result.cushion)
+  claim result.short_with_cushion.out_of.value() == timeline.all_ways()
+
+  // The cushion is enough, and nothing less would be.
+  claim result.cushion >= 0 and timeline.meets_risk(cash + result.cushion, risk)
+  claim every less in 0..result.cushion { not timeline.meets_risk(cash + less, risk) }
+
+  // A family that's told that it needs nothing isn't running more risk than it chose.
+  claim (result.cushion == 0) == not risk.is_below(result.short)
+
   dips = lowest_points(timeline)
   cushion = smallest_cushion(dips, cash, risk)
   Outlook {
@@ -35,8 +48,12 @@ pub fn Outlook.is_better_than(self, other: Outlook) -> Bool {
 
 // The lowest balance that the month reaches, if it starts from zero.
 fn lowest_points(timeline: Timeline) -> Spread {
+  claim every purse: Purse { ways_short(result.points, purse) == timeline.ways_for(purse) }
+
   var branches = Branches.new(timeline.entry_count, 0)
   for at, step in reverse timeline.steps {
+    invariant agrees_from(at, timeline, branches)
+
     match step {
       :may_land(landing) => {
         branches.land(landing)
@@ -103,5 +120,24 @@ proof fn split_at(dips: [Point], at: Int, cash: Int) {
     ways_short(dips, Purse { cash, has_dipped: false }) <= all_ways(dips[..at])
   } else {
     ways_short(dips, Purse { cash, has_dipped: false }) >= all_ways(dips[..at + 1])
+  }
+}
+
+// Whether every entry that doesn't land in the later steps has a date in the earlier ones.
+spec fn is_possible(earlier: [Step], landed: [Bool]) -> Bool {
+  every entry, has_landed in landed {
+    has_landed or earlier.any(step => step is :may_land(landing) and landing.entry == entry)
+  }
+}
+
+// Going backward, the entries that have landed are those that would be to come going forward.
+spec fn agrees_from(at: Int, timeline: Timeline, branches: Branches) -> Bool {
+  0 <= at <= timeline.steps.size and every landed: List<Bool> {
+    if landed.size == timeline.entry_count and is_possible(timeline.steps[..at], landed) {
+      every purse: Purse {
+        ways_short(branches.points(landed), purse)
+          == ways_to_end_short(timeline.steps[at..], landed, purse)
+      }
+    }
   }
 }
