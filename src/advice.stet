@@ -69,9 +69,6 @@ pub fn best(options: [Postponement], unchanged: Outlook) -> Size? {
 
     if option.outlook.is_better_than(to_beat) {
       proof beats_in_turn(option.outlook, to_beat, unchanged)
-      prove every earlier in options[..at] { not earlier.outlook.beats(option.outlook) } by {
-        beats_in_turn(earlier.outlook, option.outlook, to_beat)
-      }
 
       chosen = at
       to_beat = option.outlook

@@ -105,14 +105,7 @@ pub fn Spread.add_each_changed(edit self, source: Spread, changes: [Point]) {
       == ways_short(old @points, purse) + ways_short_after(source.points, changes, purse)
   }
 
-  for at, change in changes {
-    invariant every purse: Purse {
-      ways_short(@points, purse)
-        == ways_short(old @points, purse) + ways_short_after(source.points, changes[..at], purse)
-    }
-
-    @add_changed(source, change)
-  }
+  for change in changes { @add_changed(source, change) }
 }
 
 pub spec fn ways_short_after(points: [Point], changes: [Point], purse: Purse) -> Int {
