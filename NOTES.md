@@ -19,3 +19,16 @@ SPEC.md doesn't settle these. Each says what the program does for now.
 5. The bill that we're told to postpone really helps, and no other would help more.
 6. We're never shown 0% for something that can happen, or 100% for something that might not.
 7. A mistake in our plan is pointed out, and never guessed at.
+
+## Other rules
+- A balance of exactly zero isn't short, and a chance that's exactly the chosen risk meets it.
+- Negative opening cash is short from the start, even if pay comes on the first day.
+- The month runs to the last date in the plan, so a postponed bill is still paid, however late it is.
+- A movable bill is moved to its `movable to` date in every outcome. That date can't be before any of
+  the bill's own dates.
+- Percentages are rounded to two places only for showing, so a column may not seem to add up. One that
+  would round to 0% or 100% is shown as `<0.01%` or `>99.99%`.
+- A risk has to be given, in the plan or by `--risk`. There's no default.
+- A sum may have a `$` and commas between thousands. A fraction of a cent is refused.
+- Two entries may have the same name. A choice at 0% is ignored.
+- A plan is refused if its sums together are more than $92,233,720,368,547,758.07.
