@@ -1,3 +1,4 @@
+import ./drawn { LongMonth, SmallMonth }
 import ./model { Item, Month, Risk, chance }
 
 fn advised_item(month: Month, risk: Chance) -> Int? {
@@ -6,21 +7,21 @@ fn advised_item(month: Month, risk: Chance) -> Int? {
   options[try best(options, Outlook.of(Timeline.of(plan), plan.cash, risk))].entry
 }
 
-fn movable_bill(amounts: model.Amounts, to: model.DayNumber) -> Item {
+fn movable_bill(amounts: model.Choices, to: Int) -> Item {
   Item { kind: :bill, amounts, days: [(1, 1)], movable_to: to }
 }
 
 fn payday() -> Item { Item { kind: :pay, amounts: [(9, 1)], days: [(3, 1)] } }
 
 test "a small bill that can wait for payday beats a large one that can't" {
-  items: model.Items = [movable_bill([(6, 1)], 2), movable_bill([(2, 1)], 3), payday()]
+  items: List<Item> = [movable_bill([(6, 1)], 2), movable_bill([(2, 1)], 3), payday()]
   expect advised_item(Month { cash: 6, items }, chance(0, 1)) == 1
 }
 
 test "the chance counts before the cushion does" {
   // Moving the first leaves a 1/4 chance of lacking 7 cents, and the second a 1/2 chance of
   // lacking 1.
-  items: model.Items = [
+  items: List<Item> = [
     movable_bill([(0, 1), (3, 1)], 3),
     movable_bill([(0, 3), (9, 1)], 3),
     payday(),
@@ -40,11 +41,26 @@ test "a bill that's moved past every other date is still paid" {
   expect advised_item(month, chance(0, 1)) is none
 }
 
-test "the advice is that of trying every bill on every day allowed" (month: Month, risk: Risk) {
+test "the last of many movable bills is tried too" {
+  items = List.filled(40, movable_bill([(0, 1)], 3)) + [movable_bill([(2, 1)], 3), payday()]
+  expect advised_item(Month { cash: 0, items }, chance(0, 1)) == 40
+}
+
+test "a small month's advice is that of trying every bill and day" (
+  sample: SmallMonth,
+  risk: Risk,
+) {
+  month = sample.month()
   expect advised_item(month, chance(risk, 12)) == month.best_to_postpone(risk)
 }
 
-test "postponing never makes things worse" (month: Month, risk: Risk) {
+test "a long month's advice is that of trying every bill and day" (sample: LongMonth, risk: Risk) {
+  month = sample.month()
+  expect advised_item(month, chance(risk, 12)) == month.best_to_postpone(risk)
+}
+
+test "postponing never makes things worse" (sample: SmallMonth, risk: Risk) {
+  month = sample.month()
   unchanged = Outlook.of(Timeline.of(month.plan()), month.cash, chance(risk, 12))
   for option in postponements(month.plan(), chance(risk, 12)) {
     expect option.outlook.short.compare(unchanged.short) <= 0

@@ -1,20 +1,17 @@
-import ./model { Item, Month, last_day }
+import ./drawn { LongMonth, SmallMonth }
+import ./model { Choices, Item, Month }
 
 // Each day's chance of first running short, as in "3: 1/2". Day 0 is the start.
-fn first_short(cash: model.Cash, items: model.Items) -> List<Text> {
+fn first_short(cash: Int, items: List<Item>) -> List<Text> {
   plan = Month { cash, items }.plan()
   days(Timeline.of(plan), cash)
     .filter(day => not day.first_short.ways.is_zero())
     .map(day => "{day.date?.day else 0}: {day.first_short.fraction()}")
 }
 
-fn bill(cents: model.Amount, on: model.Days) -> Item {
-  Item { kind: :bill, amounts: [(cents, 1)], days: on }
-}
+fn bill(cents: Int, on: Choices) -> Item { Item { kind: :bill, amounts: [(cents, 1)], days: on } }
 
-fn pay(cents: model.Amount, on: model.Days) -> Item {
-  Item { kind: :pay, amounts: [(cents, 1)], days: on }
-}
+fn pay(cents: Int, on: Choices) -> Item { Item { kind: :pay, amounts: [(cents, 1)], days: on } }
 
 test "a dip counts even if the balance recovers, and a second dip doesn't count again" {
   expect first_short(4, [bill(5, [(1, 1)]), pay(9, [(2, 1)]), bill(9, [(3, 1)])]) == ["1: 1/1"]
@@ -38,15 +35,34 @@ test "an account that opens overdrawn is short from the start" {
   expect first_short(-1, []) == ["0: 1/1"]
 }
 
-test "each day's chances are those of listing every outcome" (month: Month) {
-  found = days(Timeline.of(month.plan()), month.cash)
-  expect found.map(day => day.date?.day else 0).is_sorted()
-  for number in 0..=last_day {
-    if found.first_where(day => (day.date?.day else 0) == number) is some(day) {
-      expect day.first_short.fraction() == month.first_short_on(number).fraction()
-      expect day.short_by_then.fraction() == month.short_by(number).fraction()
+test "pay in the next month or year is too late for a bill in this one" {
+  (due, paid) = each(("2027-01-30", "2027-02-01"), ("2027-12-31", "2028-01-01"))
+  calendar = [due, paid].map(date => Date.parse(date) else panic("it's a date"))
+  month = Month { cash: 0, items: [pay(5, [(2, 1)]), bill(5, [(1, 1)])], calendar }
+  expect days(Timeline.of(month.plan()), 0).map(day => day.first_short.fraction())
+    == ["0/1", "1/1", "0/1"]
+}
+
+fn expect_days_of_model(month: Month) {
+  outcomes = month.outcomes()
+  var expected = List<Day>()
+  for number in 0..=month.calendar.size {
+    first_short = outcomes.first_short_on(number)
+    if number == 0 or month.items.any(item => item.may_land_on(number)) {
+      date: Date? = if number == 0 { none } else { month.date(number) }
+      expected.push(Day { date, first_short, short_by_then: outcomes.short_by(number) })
     } else {
-      expect month.first_short_on(number).ways.is_zero()
+      expect first_short.ways.is_zero()
     }
   }
+
+  expect days(Timeline.of(month.plan()), month.cash) == expected
+}
+
+test "a small month's days are those of listing every outcome" (sample: SmallMonth) {
+  expect_days_of_model(sample.month())
+}
+
+test "a long month's days are those of listing every outcome" (sample: LongMonth) {
+  expect_days_of_model(sample.month())
 }

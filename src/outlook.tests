@@ -1,3 +1,4 @@
+import ./drawn { LongMonth, SmallMonth }
 import ./model { Item, Month, Risk, chance }
 
 fn outlook(month: Month, risk: Chance) -> Outlook {
@@ -5,7 +6,7 @@ fn outlook(month: Month, risk: Chance) -> Outlook {
 }
 
 // The bill is 3, 5 or 9 cents, with chances of 1/2, 1/4 and 1/4. Pay comes too late to help.
-fn tight_month(cash: model.Cash) -> Month {
+fn tight_month(cash: Int) -> Month {
   bill = Item { kind: :bill, amounts: [(3, 2), (5, 1), (9, 1)], days: [(1, 1)] }
   Month { cash, items: [bill, Item { kind: :pay, amounts: [(9, 1)], days: [(2, 1)] }] }
 }
@@ -28,9 +29,18 @@ test "a cushion has to clear an opening overdraft" {
   expect outlook(Month { cash: -2, items: [] }, chance(1, 2)).cushion == 2
 }
 
-test "the chance and the cushion are those of listing every outcome" (month: Month, risk: Risk) {
+fn expect_outlook_of_model(month: Month, risk: Risk) {
   found = outlook(month, chance(risk, 12))
-  expect found.short.fraction() == month.short_with(0).fraction()
-  expect found.cushion == month.cushion(risk)
-  expect found.short_with_cushion.fraction() == month.short_with(found.cushion).fraction()
+  outcomes = month.outcomes()
+  expect found.short == outcomes.short_with(0)
+  expect found.cushion == outcomes.cushion(risk)
+  expect found.short_with_cushion == outcomes.short_with(found.cushion)
+}
+
+test "a small month's outlook is that of listing every outcome" (sample: SmallMonth, risk: Risk) {
+  expect_outlook_of_model(sample.month(), risk)
+}
+
+test "a long month's outlook is that of listing every outcome" (sample: LongMonth, risk: Risk) {
+  expect_outlook_of_model(sample.month(), risk)
 }

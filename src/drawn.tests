@@ -1,0 +1,97 @@
+// Generated months, for comparing the program with the model.
+import random { Rng }
+import time { Date }
+import ./model { Choices, Item, Month }
+import ./plan { Kind }
+
+// A small month has few values, so that equal balances, shared days and exact zeros are common.
+const small_day_count = 5
+type DayNumber = Int where 1 <= it <= small_day_count
+type Amount = Int where 0 <= it <= 9
+type Weight = Int where 1 <= it <= 4
+type Cash = Int where -2 <= it <= 15
+type Amounts = List<(Amount, Weight)> where 1 <= it.size <= 3
+type Days = List<(DayNumber, Weight)> where 1 <= it.size <= 3
+type SmallItem { kind: Kind, amounts: Amounts, days: Days, movable_to: DayNumber? }
+type SmallItems = List<SmallItem> where it.size <= 4
+pub type SmallMonth { cash: Cash, items: SmallItems, calendar_seed: u64 }
+
+pub fn SmallMonth.month(self) -> Month {
+  var rng = random.new(@calendar_seed)
+  items = @items.map(item => Item {
+    kind: item.kind,
+    amounts: item.amounts.map(((cents, weight)) => (Int(cents), Int(weight))),
+    days: item.days.map(((day, weight)) => (Int(day), Int(weight))),
+    movable_to: item.latest_day(),
+  })
+
+  Month { cash: @cash, items, calendar: calendar(edit rng, small_day_count) }
+}
+
+// A generated date that a plan couldn't have is taken to mean that the item can't be moved.
+fn SmallItem.latest_day(self) -> Int? {
+  latest = try @movable_to
+  if @kind is :bill and @days.all(((day, _)) => day <= latest) { Int(latest) } else { none }
+}
+
+// A long month has up to 16 items on up to 16 days, and most of its bills are movable. Only some
+// of its amounts and dates are uncertain, so that the model can list its outcomes.
+pub type LongMonth { seed: u64 }
+
+const max_outcomes = 100
+
+pub fn LongMonth.month(self) -> Month {
+  var rng = random.new(@seed)
+  day_count = rng.between(6, 16)
+  largest = pick(edit rng, [9, 2_000, 300_000, 500_000_000_000])
+  var items = List<Item>(), room = max_outcomes
+  for _ in 0..rng.between(5, 16) {
+    kind: Kind = if rng.below(3) == 0 { :pay } else { :bill }
+    amounts = choices(edit rng, 0, if kind is :pay { 2 * largest } else { largest }, edit room)
+    days = choices(edit rng, 1, day_count, edit room)
+    last = days.map(((day, _)) => day).max() else panic("an item has a day")
+    is_movable = kind is :bill and rng.below(4) > 0
+    movable_to: Int? = if is_movable { rng.between(last, day_count) } else { none }
+    items.push(Item { kind, amounts, days, movable_to })
+  }
+
+  rng.shuffle(edit items)
+  cash = if rng.below(12) == 0 { rng.between(-largest, 0) } else { rng.between(0, 2 * largest) }
+  Month { cash, items, calendar: calendar(edit rng, day_count) }
+}
+
+// `room` is how many times over the month's outcomes may still be multiplied.
+fn choices(edit rng: Rng, low: Int, high: Int, edit room: Int) -> Choices {
+  count = min(pick(edit rng, [1, 1, 1, 2, 2, 3, 5]), room)
+  room /= count
+  if count == 1 { return [(rng.between(low, high), 1)] }
+
+  // Most of these wholes have parts that can be written as percentages.
+  var left = pick(edit rng, [count, 7, 10, 16, 100]), found = Choices()
+  for still_to_draw in reverse 0..count {
+    most = left - still_to_draw
+    weight = if still_to_draw == 0 { most } else { pick(edit rng, [1, rng.between(1, most)]) }
+    left -= weight
+    found.push((rng.between(low, high), weight))
+  }
+
+  found
+}
+
+// The dates begin just before the end of a month, which is often December or February. They may be
+// a day, a month or a year apart.
+fn calendar(edit rng: Rng, day_count: Int) -> List<Date> {
+  year = pick(edit rng, [2027, 2027, 2028, 1969, 1999, 2100, rng.between(0, 9900)])
+  month = pick(edit rng, [1, 2, 12, rng.between(1, 12)])
+  var date = Date.of(year, month, rng.between(24, 28)) else panic("every month has 28 days")
+  var dates = List<Date>()
+  for _ in 0..day_count {
+    dates.push(date)
+    gap = pick(edit rng, [1, 1, 1, 1, 2, 3, 7, 31, 365])
+    date = date.plus_days(gap) else panic("the year is well before 9999")
+  }
+
+  dates
+}
+
+pub fn pick<T: Copy>(edit rng: Rng, options: [T]) -> T { options[rng.below(options.size)] }
