@@ -1,7 +1,10 @@
 // These tests run the real main on a simulated machine.
+import random
 import tasks
 import server/scenarios { CommandResult, run_command, start_command, write_file }
-import ./model
+import ./drawn { LongMonth, SmallMonth }
+import ./model { Month, Risk }
+import ./written
 
 // Small enough to work out by hand. The rent is short on the 5th if the pay is late (1/4). If it
 // isn't, the power is short on the 9th when the pay is low and the bill is high (3/4 * 1/3 * 1/2).
@@ -61,6 +64,29 @@ test "the example" with scenarios {
     write_file("january.plan", example_plan)
     expect run_command("january.plan") == CommandResult { stdout: example_report.utf8_lossy() }
   })
+}
+
+// From the plan as it's written to each figure as it's printed, in both styles.
+fn expect_report_of_model(month: Month, risk: Risk, spelling_seed: u64) {
+  var rng = random.new(spelling_seed)
+  input = written.plan(month, risk, edit rng)
+  with_tool(() => {
+    for is_exact in [false, true] {
+      result = run_command(if is_exact { "- --exact" } else { "-" }, input: input)
+      expect result.stderr == "" and result.exit_code == 0
+      expect written.without_padding(result.stdout) == written.report(month, risk, is_exact)
+    }
+  })
+}
+
+test "a small month's report is the model's" (sample: SmallMonth, risk: Risk, seed: u64)
+    with scenarios {
+  expect_report_of_model(sample.month(), risk, seed)
+}
+
+test "a long month's report is the model's" (sample: LongMonth, risk: Risk, seed: u64)
+    with scenarios {
+  expect_report_of_model(sample.month(), risk, seed)
 }
 
 test "a chance stays exact when it's far too small for a machine's numbers" with scenarios {

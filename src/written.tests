@@ -1,0 +1,196 @@
+// One of the model's months on paper: the plan that a family might write for it, and the report
+// that README.md promises. None of the program's reading or formatting is used.
+import random { Rng }
+import time { Date }
+import ./chance { Chance }
+import ./drawn { pick }
+import ./model { Choices, Item, Month, Risk }
+
+// Some entries share a name, as they may in a plan.
+fn name(index: Int) -> Text { "{["Rent", "Car loan", "Café #2"][index % 3]} {index % 7}" }
+
+// Writes the plan in any of the ways that README.md and NOTES.md allow.
+pub fn plan(month: Month, risk: Risk, edit rng: Rng) -> Text {
+  var parts = List<Text>()
+  for index, item in month.items { parts.push(entry(month, index, item, edit rng)) }
+  others: List<Text> = [
+    "cash {any_money(month.cash, edit rng)}",
+    "risk {any_chance(risk, 12, edit rng)}",
+    "# bill Not this one",
+    "",
+  ]
+
+  for line in others { parts.insert(rng.between(0, parts.size), line) }
+  text = parts.join("\n") + pick<Str>(edit rng, ["", "\n"])
+  if rng.below(4) == 0 { text.replace("\n", "\r\n") } else { text }
+}
+
+fn entry(month: Month, index: Int, item: Item, edit rng: Rng) -> Text {
+  amounts = item.amounts.map(((cents, _)) => any_money(cents, edit rng))
+  dates = item.days.map(((day, _)) => date_digits(month.date(day)))
+  var details: List<Text> = [
+    "amount {choices(amounts, item.amounts, "99,999", edit rng)}",
+    "date {choices(dates, item.days, "9999-12-31", edit rng)}",
+    "# date 2027-01-01",
+  ]
+
+  if item.movable_to is some(day) { details.push("movable to {date_digits(month.date(day))}") }
+  rng.shuffle(edit details)
+  indent = pick<Str>(edit rng, ["", "  ", "\t"])
+  "{item.kind.name} {name(index)}\n{indent}{details.join("\n{indent}")}"
+}
+
+// `impossible` is a value that may be listed too, at 0%.
+fn choices(values: [Text], weighted: Choices, impossible: Str, edit rng: Rng) -> Text {
+  weights = weighted.map(((_, weight)) => weight)
+  if weights.all(weight => weight == weights[0]) and rng.below(3) > 0 { return values.join(" or ") }
+
+  var listed = List<Text>()
+  for at, value in values {
+    listed.push("{value} ({any_chance(weights[at], weights.sum(), edit rng)})")
+  }
+
+  if rng.below(4) == 0 {
+    listed.insert(rng.between(0, listed.size), "{impossible} ({any_chance(0, 3, edit rng)})")
+  }
+
+  listed.join(" or ")
+}
+
+fn any_chance(ways: Int, out_of: Int, edit rng: Rng) -> Text {
+  places = rng.between(0, 4)
+  scaled = ways * 100 * Int(10).pow(places)
+  if scaled % out_of == 0 and rng.below(4) > 0 { return "{decimal(scaled / out_of, places)}%" }
+  factor = pick(edit rng, [1, 1, 3, 1_000_003])
+  "{ways * factor}/{out_of * factor}"
+}
+
+fn any_money(cents: Int, edit rng: Rng) -> Text {
+  size = cents.abs()
+  dollars = if rng.below(2) == 0 { thousands(size / 100) } else { "{size / 100}" }
+  var endings: List<Text> = [".{(size % 100).zero_pad(2)}"]
+  if size % 10 == 0 { endings.push(".{size % 100 / 10}") }
+  if size % 100 == 0 { endings.push("") }
+  sign = if cents < 0 { "-" } else { "" }
+  "{sign}{pick<Str>(edit rng, ["", "$"])}{dollars}{pick(edit rng, endings)}"
+}
+
+// The report's lines, with two spaces between a table's cells in place of their padding.
+pub fn report(month: Month, risk: Risk, is_exact: Bool) -> List<Text> {
+  outcomes = month.outcomes()
+  var lines: List<Text> = [
+    "Chance of running short: {figure(outcomes.short_with(0), is_exact)}",
+    "",
+    "Day  First short  Short by then  What may land",
+  ]
+
+  for day in 0..=month.calendar.size {
+    var names = List<Text>()
+    for index, item in month.items {
+      if item.may_land_on(day) { names.push(name(index)) }
+    }
+
+    first_short = figure(outcomes.first_short_on(day), is_exact)
+    chances = "{first_short}  {figure(outcomes.short_by(day), is_exact)}"
+    if day == 0 {
+      lines.push("Start  {chances}  Opening cash of {money(month.cash)}")
+    }
+
+    if not names.is_empty() {
+      lines.push("{day_name(month, day)}  {chances}  {names.join(", ")}")
+    }
+  }
+
+  lines.push("")
+  heading = "Cushion for a risk of at most {figure(model.chance(risk, 12), is_exact)}"
+  cushion = outcomes.cushion(risk)
+  if cushion == 0 {
+    lines.push("{heading}: none needed")
+  } else {
+    with_cushion = figure(outcomes.short_with(cushion), is_exact)
+    lines.push("{heading}: {money(cushion)}")
+    lines.push("With that much more at the start, the chance is {with_cushion}.")
+  }
+
+  lines.push("")
+  lines + advice(month, risk, is_exact)
+}
+
+fn advice(month: Month, risk: Risk, is_exact: Bool) -> List<Text> {
+  var rows = List<Text>(), verdict = "none would help"
+  best = month.best_to_postpone(risk)
+  for index, item in month.items {
+    latest = item.movable_to else continue
+    moved = month.moved(index, latest).outcomes()
+    figures = "{figure(moved.short_with(0), is_exact)}  {money(moved.cushion(risk))}"
+    rows.push("{name(index)}  {day_name(month, latest)}  {figures}")
+    if best == index {
+      due = item.days.map(((day, _)) => day_name(month, day)).join(" or ")
+      verdict = "{name(index)}, from {due} to {day_name(month, latest)}"
+    }
+  }
+
+  if rows.is_empty() { return ["Best bill to postpone: none is marked as movable"] }
+  heading: List<Text> = [
+    "Best bill to postpone: {verdict}",
+    "",
+    "Bill  Moved to  Chance short  Cushion",
+  ]
+
+  heading + rows
+}
+
+// Puts a printed report in the form that `report` gives.
+pub fn without_padding(output: Str) -> List<Text> {
+  output.lines().map(line => {
+    line.split_text("  ").map(cell => cell.trim()).filter(cell => not cell.is_empty()).join("  ")
+  })
+}
+
+fn figure(shown: Chance, is_exact: Bool) -> Text {
+  ways = Int(shown.ways.to_u64() else panic("the model's weights are small"))
+  out_of = Int(shown.out_of.to_u64() else panic("the model's weights are small"))
+  if is_exact {
+    return "{ways / ways.gcd(out_of)}/{out_of / ways.gcd(out_of)}"
+  }
+
+  if ways == 0 { return "0%" }
+  if ways == out_of { return "100%" }
+
+  is_half_or_more = 2 * (ways * 10_000 % out_of) >= out_of
+  hundredths = ways * 10_000 / out_of + if is_half_or_more { 1 } else { 0 }
+  match hundredths {
+    0 => "<0.01%"
+    10_000 => ">99.99%"
+    else => "{decimal(hundredths, 2)}%"
+  }
+}
+
+fn decimal(units: Int, places: Int) -> Text {
+  one = Int(10).pow(places)
+  if places == 0 { "{units}" } else { "{units / one}.{(units % one).zero_pad(places)}" }
+}
+
+fn money(cents: Int) -> Text {
+  sign = if cents < 0 { "-" } else { "" }
+  "{sign}${thousands(cents.abs() / 100)}.{(cents.abs() % 100).zero_pad(2)}"
+}
+
+fn thousands(number: Int) -> Text {
+  if number < 1000 {
+    "{number}"
+  } else {
+    "{thousands(number / 1000)},{(number % 1000).zero_pad(3)}"
+  }
+}
+
+fn date_digits(date: Date) -> Text {
+  "{Int(date.year).zero_pad(4)}-{Int(date.month).zero_pad(2)}-{Int(date.day).zero_pad(2)}"
+}
+
+fn day_name(month: Month, day: Int) -> Text {
+  date = month.date(day)
+  since_a_monday = date.day_number() - model.january(4).day_number()
+  weekday = ["Mon", "Tue", "Wed", "Thu", "Fri", "Sat", "Sun"][since_a_monday.floor_mod(7)]
+  "{weekday} {date_digits(date)}"
+}
