@@ -78,3 +78,8 @@ pub spec fn Household.ways_short_with(self, extra: Int) -> Int {
 pub spec fn Household.meets_risk(self, extra: Int, risk: Chance) -> Bool {
   @ways_short_with(extra) * risk.out_of.value() <= risk.ways.value() * @all_ways()
 }
+
+// Whether a chance is exactly this many of the household's ways.
+pub spec fn Household.has_chance(self, chance: Chance, ways: Int) -> Bool {
+  chance.ways.value() == ways and chance.out_of.value() == @all_ways()
+}

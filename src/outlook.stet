@@ -5,11 +5,39 @@
 import big { Nat }
 import ./branches { Branches }
 import ./chance { Chance }
+import ./meaning { Household }
+import ./plan { Plan }
+import ./reckoning
 import ./spread { Point, Purse, Spread, all_ways, total_ways, ways_short }
 import ./timeline { Step, Timeline, ways_to_end_short }
 
 // `cushion` is the extra opening cash that's needed, in cents.
 pub data Outlook { short: Chance, cushion: Int, short_with_cushion: Chance }
+
+// The chances are exact. The cushion is enough, and nothing less would be.
+pub spec fn Outlook.is_true_of(self, household: Household, risk: Chance) -> Bool {
+  household.has_chance(@short, household.ways_short_with(0))
+    and household.has_chance(@short_with_cushion, household.ways_short_with(@cushion))
+    and @cushion >= 0
+    and household.meets_risk(@cushion, risk)
+    and every less in 0..@cushion { not household.meets_risk(less, risk) }
+}
+
+pub fn Outlook.of_plan(plan: Plan, risk: Chance) -> Outlook {
+  claim result.is_true_of(Household.of(plan), risk)
+
+  timeline = Timeline.of(plan)
+  outlook = Outlook.of(timeline, plan.cash, risk)
+  spec household = Household.of(plan)
+  proof reckoning.same_all_ways(timeline, household.entries)
+  prove every extra in 0..=outlook.cushion {
+    timeline.short_ways(plan.cash + extra) == household.ways_short_with(extra)
+  } by {
+    reckoning.same_short_ways(timeline, household.entries, plan.cash + extra)
+  }
+
+  outlook
+}
 
 pub fn Outlook.of(timeline: Timeline, cash: Int, risk: Chance) -> Outlook {
   // The chances are exact.

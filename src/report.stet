@@ -23,7 +23,7 @@ fn Style.show(self, chance: Chance) -> Text {
 pub fn write(plan: Plan, risk: Chance, style: Style) -> Text {
   timeline = Timeline.of(plan)
   days = forecast.days(timeline, plan.cash)
-  outlook = Outlook.of(timeline, plan.cash, risk)
+  outlook = Outlook.of_plan(plan, risk)
 
   // The days were worked out forward and the outlook backward, so each is a check on the other.
   last = days.last() else panic("the start is always counted")

@@ -1,0 +1,83 @@
+// Proves that going through a timeline step by step counts the same outcomes as picking a payment
+// for each entry of its plan. None of this runs.
+part proofs/reckoning
+
+import ./meaning { Payment, day_of, dips_by, end, start, total_by, ways_to_dip, ways_to_pick }
+import ./spread { Point, Purse }
+import ./timeline { Landing, Step, Timeline, is_fully_counted, is_in_order, payments_in }
+
+// How far one outcome has got. Only a dip by `last_day` counts. The payments in `picked` were
+// chosen beforehand, and each is added to the cash from its own day on.
+pub spec data Progress {
+  landed: List<Bool>,
+  cash: Int,
+  last_day: Int,
+  has_dipped: Bool = false,
+  picked: List<Payment> = [],
+}
+
+pub spec fn Progress.at_start(timeline: Timeline, cash: Int, last_day: Int) -> Progress {
+  Progress { landed: range_list(0, timeline.entry_count).map(_ => false), cash, last_day }
+}
+
+pub spec fn Progress.awaits(self, entry: Int) -> Bool { @landed.get(entry) == false }
+
+pub spec fn Progress.with_landed(self, entry: Int) -> Progress {
+  if @awaits(entry) {
+    Progress { ..self, landed: @landed.with_item_at(entry, true) }
+  } else {
+    self
+  }
+}
+
+pub spec fn Progress.plus(self, cents: Int) -> Progress { Progress { ..self, cash: @cash + cents } }
+
+pub spec fn Progress.dips_on(self, day: Int) -> Bool {
+  day <= @last_day and @cash + total_by(@picked, day) < 0
+}
+
+pub spec fn Progress.counted_on(self, day: Int) -> Progress {
+  Progress { ..self, has_dipped: @has_dipped or @dips_on(day) }
+}
+
+// Lives through the steps in every way that lands each entry once, and counts the ways that dip.
+pub spec fn ways_ahead(steps: [Step], now: Progress) -> Int {
+  step = steps.first() else return if now.has_dipped and not now.landed.has(false) { 1 } else { 0 }
+  match step {
+    :count(_) => ways_ahead(steps[1..], now.counted_on(step.day()))
+    :may_land(landing) => {
+      if_not_now = ways_ahead(steps[1..], now)
+      if not now.awaits(landing.entry) { return if_not_now }
+      after = now.with_landed(landing.entry)
+      if_not_now + landing.changes.sum(change => {
+        change.ways.value() * ways_ahead(steps[1..], after.plus(change.cents))
+      })
+    }
+  }
+}
+
+pub proof fn same_ways_to_dip(timeline: Timeline, entries: [List<Payment>], cash: Int, day: Int) {
+  require timeline.lays_out(entries)
+  claim ways_ahead(timeline.steps, Progress.at_start(timeline, cash, day))
+    == ways_to_dip(cash, [], entries, day)
+
+  pick_each(timeline, entries, entries.size, Progress.at_start(timeline, cash, day))
+}
+
+pub proof fn same_short_ways(timeline: Timeline, entries: [List<Payment>], cash: Int) {
+  require timeline.lays_out(entries)
+  claim timeline.short_ways(cash) == ways_to_dip(cash, [], entries, end)
+
+  same_ways_to_dip(timeline, entries, cash, end)
+  to_come = range_list(0, timeline.entry_count).map(_ => true)
+  dips_by_the_end(timeline.steps, to_come, Progress.at_start(timeline, cash, end))
+}
+
+pub proof fn same_all_ways(timeline: Timeline, entries: [List<Payment>]) {
+  require timeline.lays_out(entries)
+  claim timeline.all_ways() == ways_to_pick(entries)
+
+  dipped = Progress { ..Progress.at_start(timeline, 0, end), has_dipped: true }
+  pick_each(timeline, entries, entries.size, dipped)
+  dips_by_the_end(timeline.steps, range_list(0, timeline.entry_count).map(_ => true), dipped)
+}
