@@ -1,27 +1,64 @@
 // Which bill is best postponed.
+part proofs/advice
+
 import big { Nat }
 import parallel
 import time { Date }
 import ./chance { Chance }
+import ./meaning {
+  Household, Payment, day_of, payments_on, possible_payments, total_by, ways_to_dip, ways_to_pick,
+}
 import ./outlook { Outlook }
 import ./plan { Choice, Entry, Plan }
-import ./timeline { Timeline }
 
 // How the month would look if just this entry of the plan were paid on `date`.
 pub data Postponement { entry: Size, date: Date, outlook: Outlook }
 
-// Tries each movable bill on its latest date. An earlier date can't be better, since paying later
-// never lowers a balance.
+// It moves a bill to that bill's latest date, and has the figures for that.
+pub spec fn Postponement.is_true_of(self, plan: Plan, risk: Chance) -> Bool {
+  @entry < plan.entries.size
+    and plan.entries[@entry].movable_to == @date
+    and @outlook.is_true_of(Household.if_moved(plan, @entry, day_of(@date)), risk)
+}
+
+pub spec fn movable_among(entries: [Entry]) -> List<Int> {
+  range_list(0, entries.size).filter(index => entries[index].movable_to is not none)
+}
+
+// Tries each movable bill on its latest date.
 pub fn postponements(plan: Plan, risk: Chance) -> List<Postponement> {
+  // Every movable bill is tried once, in the plan's order.
+  claim result.map(option => Int(option.entry)) == movable_among(plan.entries)
+  claim every option in result { option.is_true_of(plan, risk) }
+
   var moves = List<(Size, Date)>()
   for index, entry in plan.entries {
+    invariant moves.map(move => Int(move.0))
+      == range_list(0, index).filter(at => plan.entries[at].movable_to is not none)
+    invariant every move in moves { move.0 < index and plan.entries[move.0].movable_to == move.1 }
+
     if entry.movable_to is some(date) { moves.push((index, date)) }
   }
 
   parallel.map(moves, ((entry, date)) => {
-    timeline = Timeline.of(postponed(plan, entry, date))
-    Postponement { entry, date, outlook: Outlook.of(timeline, plan.cash, risk) }
+    Postponement { entry, date, outlook: Outlook.of_plan(postponed(plan, entry, date), risk) }
   })
+}
+
+// No earlier date would be better, since paying later never lowers a balance.
+pub proof fn latest_is_best(
+  plan: Plan,
+  risk: Chance,
+  option: Postponement,
+  day: Int,
+  other: Outlook,
+) {
+  require option.is_true_of(plan, risk) and day <= day_of(option.date)
+  require other.is_true_of(Household.if_moved(plan, option.entry, day), risk)
+  claim not other.beats(option.outlook)
+
+  later_is_safer(plan, option.entry, day, day_of(option.date), 0)
+  later_is_safer(plan, option.entry, day, day_of(option.date), other.cushion)
 }
 
 fn postponed(plan: Plan, index: Size, date: Date) -> Plan {
@@ -36,6 +73,8 @@ fn postponed(plan: Plan, index: Size, date: Date) -> Plan {
       entry == plan.entries[at]
     }
   }
+
+  claim Household.of(result) == Household.if_moved(plan, index, day_of(date))
 
   var entries = copy plan.entries
   entries[index] = Entry {
@@ -57,6 +96,11 @@ pub fn best(options: [Postponement], unchanged: Outlook) -> Size? {
     every option in options { not option.outlook.beats(unchanged) }
   }
 
+  // A tie goes to the one that's listed first.
+  claim if result is some(at) {
+    every earlier in options[..at] { options[at].outlook.beats(earlier.outlook) }
+  }
+
   var chosen: Size? = none, to_beat = unchanged
   for at, option in options {
     invariant if chosen is some(index) {
@@ -67,7 +111,15 @@ pub fn best(options: [Postponement], unchanged: Outlook) -> Size? {
 
     invariant every earlier in options[..at] { not earlier.outlook.beats(to_beat) }
 
+    invariant if chosen is some(index) {
+      every earlier in options[..index] { to_beat.beats(earlier.outlook) }
+    }
+
     if option.outlook.is_better_than(to_beat) {
+      prove every earlier in options[..at] { option.outlook.beats(earlier.outlook) } by {
+        beats_the_unbeaten(option.outlook, to_beat, earlier.outlook)
+      }
+
       proof beats_in_turn(option.outlook, to_beat, unchanged)
 
       chosen = at
@@ -76,8 +128,4 @@ pub fn best(options: [Postponement], unchanged: Outlook) -> Size? {
   }
 
   chosen
-}
-
-proof fn beats_in_turn(a: Outlook, b: Outlook, c: Outlook) {
-  claim if a.beats(b) and b.beats(c) { a.beats(c) }
 }

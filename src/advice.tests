@@ -1,5 +1,6 @@
 import ./drawn { LongMonth, SmallMonth }
 import ./model { Item, Month, Risk, chance }
+import ./timeline { Timeline }
 
 fn advised_item(month: Month, risk: Chance) -> Int? {
   plan = month.plan()

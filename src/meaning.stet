@@ -41,6 +41,16 @@ pub spec fn Household.of(plan: Plan) -> Household {
   Household { cash: plan.cash, entries: plan.entries.map(entry => possible_payments(entry)) }
 }
 
+// The same, if just this entry were sure to land on `day`.
+pub spec fn Household.if_moved(plan: Plan, index: Int, day: Int) -> Household {
+  as_planned = Household.of(plan)
+  entry = plan.entries.get(index) else return as_planned
+  Household {
+    ..as_planned,
+    entries: as_planned.entries.with_item_at(index, payments_on(entry, day, 1)),
+  }
+}
+
 pub spec fn total_by(paid: [Payment], day: Int) -> Int {
   paid.sum(payment => if payment.day <= day { payment.cents } else { 0 })
 }
