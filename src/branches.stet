@@ -2,8 +2,9 @@
 //
 // Two outcomes with the same balance can be merged only if the same entries have landed in both.
 // Otherwise a bill with an uncertain date could be paid twice, or never.
-import ./spread { Point, Purse, Spread, ways_short, ways_short_after }
-import ./timeline { Landing }
+import ./reckoning { Future, Progress }
+import ./spread { Point, Purse, Spread, ways_from, ways_from_after, ways_short, ways_short_after }
+import ./timeline { Landing, Step }
 
 // A key has a flag for each entry of the plan. An entry that hasn't landed yet has added nothing to
 // a branch's ways.
@@ -20,6 +21,24 @@ pub spec fn Branches.ways_gained(self, landed: [Bool], landing: Landing, purse: 
   ways_short_after(@points(landed.with_item_at(landing.entry, false)), landing.changes, purse)
 }
 
+// The steps that are left, and the last day on which a dip counts.
+pub spec data Rest { steps: List<Step>, last_day: Int }
+
+pub spec fn Rest.future(self, landed: [Bool]) -> Future {
+  Future { steps: @steps, now: Progress { landed, cash: 0, last_day: @last_day } }
+}
+
+// The ways to dip in the rest of the month, going on from any balance of any branch.
+pub spec fn Branches.ways_to_dip_in(self, rest: Rest) -> Int {
+  @spreads.entry_list().sum(branch => ways_from(branch.value.points, rest.future(branch.key)))
+}
+
+// Those of one branch, if the entry lands just before the rest.
+pub spec fn ways_if_landed(landed: [Bool], points: [Point], landing: Landing, rest: Rest) -> Int {
+  if landed.get(landing.entry) != false { return 0 }
+  ways_from_after(points, landing.changes, rest.future(landed.with_item_at(landing.entry, true)))
+}
+
 // Starts with a certain sum, and with nothing landed.
 pub fn Branches.new(entry_count: Size, cents: Int) -> Branches {
   claim every landed: List<Bool> {
@@ -31,6 +50,11 @@ pub fn Branches.new(entry_count: Size, cents: Int) -> Branches {
           0
         }
     }
+  }
+
+  claim every rest: Rest {
+    result.ways_to_dip_in(rest)
+      == rest.future(range_list(0, entry_count).map(_ => false)).ways_with(cents)
   }
 
   Branches { spreads: Map.of_pairs([(List.filled(entry_count, false), Spread.certain(cents))]) }
@@ -46,8 +70,20 @@ pub fn Branches.land(edit self, landing: Landing) {
     }
   }
 
+  claim every rest: Rest {
+    @ways_to_dip_in(rest)
+      == (old self).ways_to_dip_in(rest) + (old @spreads).entry_list()
+        .sum(branch => ways_if_landed(branch.key, branch.value.points, landing, rest))
+  }
+
   keys = @spreads.keys()
   for at, before in keys {
+    invariant every rest: Rest {
+      @ways_to_dip_in(rest)
+        == (old self).ways_to_dip_in(rest) + (old @spreads).entry_list()[..at]
+          .sum(branch => ways_if_landed(branch.key, branch.value.points, landing, rest))
+    }
+
     invariant every landed: List<Bool> {
       if landed.get(landing.entry) == true
           and keys[..at].has(landed.with_item_at(landing.entry, false)) {
@@ -79,6 +115,12 @@ fn Branches.land_in(edit self, before: [Bool], landing: Landing) {
     }
   }
 
+  claim every rest: Rest {
+    @ways_to_dip_in(rest)
+      == (old self).ways_to_dip_in(rest)
+        + ways_if_landed(before, (old self).points(before), landing, rest)
+  }
+
   var after = copy before
   after[landing.entry] = true
   var spread = @spreads.swap_remove(after) else Spread.empty()
@@ -91,6 +133,10 @@ pub fn Branches.insist_on(edit self, entry: Size) {
   claim every landed: List<Bool> {
     @points(landed) == if landed.get(entry) == true { (old self).points(landed) } else { [] }
   }
+
+  claim @spreads.entry_list()
+    == (old @spreads).entry_list().filter(branch => branch.key.get(entry) == true)
+  claim every landed, _ in old @spreads { entry < landed.size }
 
   @spreads.retain((landed, _) => landed[entry])
 }

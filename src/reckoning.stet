@@ -56,6 +56,16 @@ pub spec fn ways_ahead(steps: [Step], now: Progress) -> Int {
   }
 }
 
+// The steps that are left for an outcome, and how far it has got.
+pub spec data Future { steps: List<Step>, now: Progress }
+
+pub spec fn Future.plus(self, cents: Int) -> Future { Future { ..self, now: @now.plus(cents) } }
+
+pub spec fn Future.ways_with(self, cents: Int) -> Int {
+  opaque
+  ways_ahead(@steps, @now.plus(cents))
+}
+
 pub proof fn same_ways_to_dip(timeline: Timeline, entries: [List<Payment>], cash: Int, day: Int) {
   require timeline.lays_out(entries)
   claim ways_ahead(timeline.steps, Progress.at_start(timeline, cash, day))

@@ -1,7 +1,10 @@
 // The sums of money that are possible at some moment, and how likely each one is.
 //
 // A likelihood is a whole number of equally likely ways, so nothing is ever rounded.
+part proofs/spread
+
 import big { Nat }
+import ./reckoning { Future }
 
 pub data Point { cents: Int, ways: Nat }
 
@@ -36,6 +39,15 @@ pub spec fn ways_short(points: [Point], purse: Purse) -> Int {
 }
 
 pub spec fn all_ways(points: [Point]) -> Int { points.sum(point => point.ways.value()) }
+
+// The number of ways for `future` to dip, once one of the points is added to its cash.
+pub spec fn ways_from(points: [Point], future: Future) -> Int {
+  points.sum(point => point.ways.value() * future.ways_with(point.cents))
+}
+
+pub spec fn ways_from_after(points: [Point], changes: [Point], future: Future) -> Int {
+  changes.sum(change => change.ways.value() * ways_from(points, future.plus(change.cents)))
+}
 
 pub fn Spread.empty() -> Spread { Spread { points: [] } }
 
@@ -105,7 +117,22 @@ pub fn Spread.add_each_changed(edit self, source: Spread, changes: [Point]) {
       == ways_short(old @points, purse) + ways_short_after(source.points, changes, purse)
   }
 
-  for change in changes { @add_changed(source, change) }
+  claim every future: Future {
+    ways_from(@points, future)
+      == ways_from(old @points, future) + ways_from_after(source.points, changes, future)
+  }
+
+  for change in changes {
+    spec before = @points
+    @add_changed(source, change)
+    prove every future: Future {
+      ways_from(@points, future)
+        == ways_from(before, future)
+          + change.ways.value() * ways_from(source.points, future.plus(change.cents))
+    } by {
+      same_futures(@points, before, source.points, change, future)
+    }
+  }
 }
 
 pub spec fn ways_short_after(points: [Point], changes: [Point], purse: Purse) -> Int {

@@ -1,0 +1,103 @@
+// Points that leave every purse short equally often have the same ways for each sum, and so the
+// same futures. This shows it a cent at a time.
+part of spread
+
+spec fn is_sum_of(all: [Point], kept: [Point], source: [Point], change: Point) -> Bool {
+  every purse: Purse {
+    ways_short(all, purse)
+      == ways_short(kept, purse)
+        + change.ways.value() * ways_short(source, purse.plus(change.cents))
+  }
+}
+
+// `ways_from`, for just the points that are below `limit` once `shift` is added.
+spec fn ways_from_below(points: [Point], shift: Int, limit: Int, future: Future) -> Int {
+  points.sum(point => {
+    if point.cents + shift < limit {
+      point.ways.value() * future.ways_with(point.cents + shift)
+    } else {
+      0
+    }
+  })
+}
+
+spec fn ways_at(points: [Point], cents: Int) -> Int {
+  points.sum(point => if point.cents == cents { point.ways.value() } else { 0 })
+}
+
+proof fn one_cent_more(points: [Point], shift: Int, limit: Int, future: Future) {
+  claim ways_from_below(points, shift, limit + 1, future)
+    == ways_from_below(points, shift, limit, future)
+      + ways_at(points, limit - shift) * future.ways_with(limit)
+}
+
+proof fn ways_at_from_purses(points: [Point], cents: Int) {
+  claim ways_at(points, cents)
+    == ways_short(points, Purse { cash: -cents - 1, has_dipped: false })
+      - ways_short(points, Purse { cash: -cents, has_dipped: false })
+}
+
+proof fn same_ways_at(all: [Point], kept: [Point], source: [Point], change: Point, cents: Int) {
+  require is_sum_of(all, kept, source, change)
+  claim ways_at(all, cents)
+    == ways_at(kept, cents) + change.ways.value() * ways_at(source, cents - change.cents)
+
+  ways_at_from_purses(all, cents)
+  ways_at_from_purses(kept, cents)
+  ways_at_from_purses(source, cents - change.cents)
+}
+
+// No two Ints add up to more than this, or to less than its negative.
+spec fn bound() -> Int { 1 << 64 }
+
+proof fn none_below(points: [Point], shift: Int, limit: Int, future: Future) {
+  require limit - shift <= Int.min_value()
+  claim ways_from_below(points, shift, limit, future) == 0
+}
+
+proof fn all_below(points: [Point], shift: Int, limit: Int, future: Future) {
+  require limit - shift > Int.max_value()
+  claim ways_from_below(points, shift, limit, future) == ways_from(points, future.plus(shift))
+
+  prove every point in points {
+    future.ways_with(point.cents + shift) == future.plus(shift).ways_with(point.cents)
+  }
+}
+
+proof fn same_below(
+  all: [Point],
+  kept: [Point],
+  source: [Point],
+  change: Point,
+  limit: Int,
+  future: Future,
+) {
+  require is_sum_of(all, kept, source, change)
+  claim ways_from_below(all, 0, limit, future)
+    == ways_from_below(kept, 0, limit, future)
+      + change.ways.value() * ways_from_below(source, change.cents, limit, future)
+  decreases max(limit + bound(), 0)
+
+  if limit <= -bound() {
+    none_below(all, 0, limit, future)
+    none_below(kept, 0, limit, future)
+    none_below(source, change.cents, limit, future)
+  } else {
+    same_below(all, kept, source, change, limit - 1, future)
+    same_ways_at(all, kept, source, change, limit - 1)
+    one_cent_more(all, 0, limit - 1, future)
+    one_cent_more(kept, 0, limit - 1, future)
+    one_cent_more(source, change.cents, limit - 1, future)
+  }
+}
+
+proof fn same_futures(all: [Point], kept: [Point], source: [Point], change: Point, future: Future) {
+  require is_sum_of(all, kept, source, change)
+  claim ways_from(all, future)
+    == ways_from(kept, future) + change.ways.value() * ways_from(source, future.plus(change.cents))
+
+  same_below(all, kept, source, change, bound(), future)
+  all_below(all, 0, bound(), future)
+  all_below(kept, 0, bound(), future)
+  all_below(source, change.cents, bound(), future)
+}
