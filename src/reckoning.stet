@@ -66,6 +66,26 @@ pub spec fn Future.ways_with(self, cents: Int) -> Int {
   ways_ahead(@steps, @now.plus(cents))
 }
 
+// The ways that an entry has to land in these steps.
+pub spec fn ways_to_land(steps: [Step], entry: Int) -> Int {
+  payments_in(steps, entry).sum(payment => payment.ways)
+}
+
+// The ways for all the entries that haven't landed to do so.
+pub spec fn ways_to_finish(steps: [Step], landed: [Bool]) -> Int {
+  has_landed = landed.last() else return 1
+  entry = landed.size - 1
+  ways_to_finish(steps, landed[..entry]) * if has_landed { 1 } else { ways_to_land(steps, entry) }
+}
+
+// An outcome that has dipped stays short, however the month goes on.
+pub proof fn a_dip_is_final(steps: [Step], now: Progress) {
+  require is_in_order(steps) and now.has_dipped
+  claim ways_ahead(steps, now) == ways_to_finish(steps, now.landed)
+
+  finish_each(steps, now.landed.size, now)
+}
+
 pub proof fn same_ways_to_dip(timeline: Timeline, entries: [List<Payment>], cash: Int, day: Int) {
   require timeline.lays_out(entries)
   claim ways_ahead(timeline.steps, Progress.at_start(timeline, cash, day))
@@ -86,8 +106,11 @@ pub proof fn same_short_ways(timeline: Timeline, entries: [List<Payment>], cash:
 pub proof fn same_all_ways(timeline: Timeline, entries: [List<Payment>]) {
   require timeline.lays_out(entries)
   claim timeline.all_ways() == ways_to_pick(entries)
+  claim ways_to_finish(timeline.steps, Progress.at_start(timeline, 0, end).landed)
+    == ways_to_pick(entries)
 
   dipped = Progress { ..Progress.at_start(timeline, 0, end), has_dipped: true }
   pick_each(timeline, entries, entries.size, dipped)
+  a_dip_is_final(timeline.steps, dipped)
   dips_by_the_end(timeline.steps, range_list(0, timeline.entry_count).map(_ => true), dipped)
 }

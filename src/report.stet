@@ -9,7 +9,6 @@ import ./forecast
 import ./money
 import ./outlook { Outlook }
 import ./plan { Entry, Plan }
-import ./timeline { Timeline }
 
 pub type Style = percentages | fractions
 
@@ -21,8 +20,7 @@ fn Style.show(self, chance: Chance) -> Text {
 }
 
 pub fn write(plan: Plan, risk: Chance, style: Style) -> Text {
-  timeline = Timeline.of(plan)
-  days = forecast.days(timeline, plan.cash)
+  days = forecast.days_of_plan(plan)
   outlook = Outlook.of_plan(plan, risk)
 
   // The days were worked out forward and the outlook backward, so each is a check on the other.

@@ -260,6 +260,40 @@ proof fn pick_each(timeline: Timeline, entries: [List<Payment>], count: Int, now
   }
 }
 
+proof fn finish_each(steps: [Step], count: Int, now: Progress) {
+  require is_in_order(steps) and now.has_dipped and 0 <= count <= now.landed.size
+  require every entry in count..now.landed.size { now.landed[entry] }
+  claim ways_ahead(steps, now) == ways_to_finish(steps, now.landed[..count])
+  decreases count
+
+  if count == 0 {
+    only_counts_left(steps, now)
+  } else {
+    entry = count - 1
+    prove now.landed[..count][..entry] == now.landed[..entry]
+    if now.awaits(entry) {
+      after = now.with_landed(entry)
+      others = ways_to_finish(steps, now.landed[..entry])
+      pick_first(steps, entry, now)
+      prove after.landed[..entry] == now.landed[..entry]
+      prove every payment in payments_in(steps, entry) {
+        ways_ahead(steps, after.picking(payment)) == others
+      } by {
+        finish_each(steps, entry, after.picking(payment))
+      }
+
+      sum_scaled(
+        payments_in(steps, entry),
+        others,
+        payment => payment.ways,
+        payment => { payment.ways * ways_ahead(steps, after.picking(payment)) },
+      )
+    } else {
+      finish_each(steps, entry, now)
+    }
+  }
+}
+
 spec fn Progress.purse(self) -> Purse { Purse { cash: @cash, has_dipped: @has_dipped } }
 
 // Steps that end with a count leave no dip unseen.
