@@ -61,6 +61,42 @@ pub proof fn latest_is_best(
   later_is_safer(plan, option.entry, day, day_of(option.date), other.cushion)
 }
 
+// Whether moving this entry, to any day up to `latest`, does no better than `to_beat`.
+pub spec fn no_move_beats(
+  to_beat: Outlook,
+  plan: Plan,
+  risk: Chance,
+  index: Int,
+  latest: Int,
+) -> Bool {
+  every day in meaning.start..=latest {
+    every moved: Outlook {
+      if moved.is_true_of(Household.if_moved(plan, index, day), risk) { not moved.beats(to_beat) }
+    }
+  }
+}
+
+pub proof fn earlier_days_lose_too(
+  to_beat: Outlook,
+  plan: Plan,
+  risk: Chance,
+  option: Postponement,
+) {
+  require option.is_true_of(plan, risk) and not option.outlook.beats(to_beat)
+  claim no_move_beats(to_beat, plan, risk, option.entry, day_of(option.date))
+
+  prove every day in meaning.start..=day_of(option.date) {
+    every moved: Outlook {
+      if moved.is_true_of(Household.if_moved(plan, option.entry, day), risk) {
+        not moved.beats(to_beat)
+      }
+    }
+  } by {
+    latest_is_best(plan, risk, option, day, moved)
+    beats_the_unbeaten(moved, to_beat, option.outlook)
+  }
+}
+
 fn postponed(plan: Plan, index: Size, date: Date) -> Plan {
   // No bill is dropped or made smaller, and only this one is moved.
   claim result.cash == plan.cash and result.entries.size == plan.entries.size

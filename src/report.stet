@@ -3,8 +3,8 @@ import printf
 import time { Date }
 import unicode
 import zone
-import ./advice { Postponement }
 import ./chance { Chance }
+import ./findings { Findings }
 import ./forecast
 import ./money
 import ./outlook { Outlook }
@@ -20,18 +20,12 @@ fn Style.show(self, chance: Chance) -> Text {
 }
 
 pub fn write(plan: Plan, risk: Chance, style: Style) -> Text {
-  days = forecast.days_of_plan(plan)
-  outlook = Outlook.of_plan(plan, risk)
-
-  // The days were worked out forward and the outlook backward, so each is a check on the other.
-  last = days.last() else panic("the start is always counted")
-  if last.short_by_then != outlook.short { panic("the days don't add up to the month") }
-
+  findings = Findings.of(plan, risk)
   sections: List<Text> = [
-    "Chance of running short: {style.show(outlook.short)}\n",
-    day_table(plan, days, style),
-    cushion_advice(outlook, risk, style),
-    postponement_advice(plan, advice.postponements(plan, risk), outlook, style),
+    "Chance of running short: {style.show(findings.outlook.short)}\n",
+    day_table(plan, findings.days, style),
+    cushion_advice(findings.outlook, risk, style),
+    postponement_advice(plan, findings, style),
   ]
 
   sections.join("\n")
@@ -44,15 +38,11 @@ fn cushion_advice(outlook: Outlook, risk: Chance, style: Style) -> Text {
     + "With that much more at the start, the chance is {style.show(outlook.short_with_cushion)}.\n"
 }
 
-fn postponement_advice(
-  plan: Plan,
-  options: [Postponement],
-  unchanged: Outlook,
-  style: Style,
-) -> Text {
+fn postponement_advice(plan: Plan, findings: Findings, style: Style) -> Text {
+  options = findings.options
   heading = "Best bill to postpone"
   if options.is_empty() { return "{heading}: none is marked as movable\n" }
-  verdict = if advice.best(options, unchanged) is some(best) {
+  verdict = if findings.best is some(best) {
     entry = plan.entries[options[best].entry]
     "{printf.replace_control_chars(entry.name)}, from {due_dates(entry)} to {show_date(options[best].date)}"
   } else {

@@ -1,0 +1,62 @@
+// Every figure in a report. The claims here go from the plan to all that the family is told.
+import ./advice { Postponement, movable_among, no_move_beats }
+import ./chance { Chance }
+import ./forecast { Day, are_days_of }
+import ./meaning { Household, day_of }
+import ./outlook { Outlook }
+import ./plan { Plan }
+
+// `best` is the position among `options` of the bill to postpone, or none if no move would help.
+pub data Findings { days: List<Day>, outlook: Outlook, options: List<Postponement>, best: Size? }
+
+// How the month looks to a family that follows the advice.
+pub spec fn Findings.as_advised(self) -> Outlook {
+  if @best is some(at) and @options.get(at) is some(option) { option.outlook } else { @outlook }
+}
+
+pub fn Findings.of(plan: Plan, risk: Chance) -> Findings {
+  claim are_days_of(result.days, Household.of(plan))
+  claim result.outlook.is_true_of(Household.of(plan), risk)
+
+  // Each movable bill is listed once, in the plan's order, with the figures for its latest date.
+  claim result.options.map(option => Int(option.entry)) == movable_among(plan.entries)
+  claim every option in result.options { option.is_true_of(plan, risk) }
+
+  // The bill that we're told to postpone really helps, and more than any that's listed before it.
+  claim if result.best is some(at) {
+    at < result.options.size
+      and result.as_advised().beats(result.outlook)
+      and every earlier in result.options[..at] { result.as_advised().beats(earlier.outlook) }
+  }
+
+  // We couldn't do better than the advice, with any movable bill on any day that it allows.
+  claim every index, entry in plan.entries {
+    if entry.movable_to is some(latest) {
+      no_move_beats(result.as_advised(), plan, risk, index, day_of(latest))
+    }
+  }
+
+  days = forecast.days_of_plan(plan)
+  outlook = Outlook.of_plan(plan, risk)
+
+  // The days were worked out forward and the outlook backward, so each is a check on the other.
+  last = days.last() else panic("the start is always counted")
+  if last.short_by_then != outlook.short { panic("the days don't add up to the month") }
+
+  options = advice.postponements(plan, risk)
+  best = advice.best(options, outlook)
+  findings = Findings { days, outlook, options, best }
+  prove every option in findings.options {
+    no_move_beats(findings.as_advised(), plan, risk, option.entry, day_of(option.date))
+  } by {
+    advice.earlier_days_lose_too(findings.as_advised(), plan, risk, option)
+  }
+
+  prove every index, entry in plan.entries {
+    if entry.movable_to is not none { findings.options.any(option => option.entry == index) }
+  } by {
+    prove movable_among(plan.entries).has(index)
+  }
+
+  findings
+}
