@@ -72,6 +72,17 @@ fn Chance.rounded(self) -> Rounded {
   claim (result is :certain) == (@ways.value() == @out_of.value())
   claim if result is :about(points) { 0 < points.value() < 10_000 }
 
+  // A figure is the nearest hundredth of a percent, with a half rounded up.
+  claim if result is :about(points) {
+    (2 * points.value() - 1) * @out_of.value()
+      <= 20_000 * @ways.value()
+      < (2 * points.value() + 1) * @out_of.value()
+  }
+
+  claim (result is :tiny) == (0 < 20_000 * @ways.value() < @out_of.value())
+  claim (result is :nearly_certain)
+    == (0 < 20_000 * (@out_of.value() - @ways.value()) <= @out_of.value())
+
   if @ways.is_zero() { return :impossible }
   if @ways.compare(@out_of) == 0 { return :certain }
   points = @basis_points()
@@ -81,6 +92,10 @@ fn Chance.rounded(self) -> Rounded {
 }
 
 pub fn Chance.percent(self) -> Text {
+  // We're never shown 0% for something that can happen, or 100% for something that might not.
+  claim (result == "0%") == (@ways.value() == 0) and result != "0.00%"
+  claim (result == "100%") == (@ways.value() == @out_of.value()) and result != "100.00%"
+
   match @rounded() {
     :impossible => "0%"
     :tiny => "<0.01%"
