@@ -150,6 +150,11 @@ test "each trouble has its message and exit code" with scenarios {
   with_tool(() => {
     expect run_command("-", input: "cash 1\ncash 2")
       == CommandResult { exit_code: 1, stderr: "payday: line 2: this is a second 'cash' line\n" }
+    expect run_command("-", input: "risk 5%") == CommandResult {
+      exit_code: 1,
+      stderr: "payday: add your opening cash, as in: cash 250.00\n",
+    }
+
     write_file("latin1", [u8(0xE9)])
     expect run_command("latin1")
       == CommandResult { exit_code: 1, stderr: "payday: save the plan as plain UTF-8 text\n" }

@@ -1,4 +1,7 @@
+import random
+import ./drawn { LongMonth }
 import ./model { january }
+import ./written
 
 fn choice<T>(take value: T, ways: u64) -> Choice<T> { Choice { value, ways: Nat.from_u64(ways) } }
 
@@ -74,6 +77,39 @@ test "a mistake in a list of choices is pointed out" {
     == "3: the chances don't add up to exactly 100% (for a third, write 1/3)"
 }
 
+type Slip = misspelled | stray_word | repeated | over_100_percent
+
+// The line with this slip in it, or none if that wouldn't be a mistake on such a line.
+fn Slip.made_in(self, line: Str) -> Text? {
+  keyword = try line.words().first()
+  is_heading = keyword == "bill" or keyword == "pay"
+  if keyword == "#" { return none }
+  match self {
+    :misspelled => "x{line.trim()}"
+    :stray_word if not is_heading => "{line} 5"
+    :repeated if not is_heading => "{line}\n{line}"
+    :over_100_percent if keyword == "amount" => "{line} or 5 (0.0000000000000000000001%)"
+    :over_100_percent if keyword == "date" => "{line} or 0000-01-01 (1/1000000007)"
+    else => none
+  }
+}
+
+test "one slip anywhere in a plan is pointed out on its line" (
+  sample: LongMonth,
+  slip: Slip,
+  seed: u64,
+) {
+  var rng = random.new(seed)
+  text = written.plan(sample.month(), 1, edit rng)
+  expect complaint(text) == "nothing"
+  for at, line in text.lines() {
+    var lines = text.lines().map(each_line => "{each_line}")
+    lines[at] = slip.made_in(line) else continue
+    number = if slip is :repeated { at + 2 } else { at + 1 }
+    expect complaint(lines.join("\n")).starts_with("{number}: ")
+  }
+}
+
 test "only a bill can be moved, and never to an earlier date" {
   gas = "cash 0\nbill Gas\namount 5\ndate 2027-01-09 or 2027-01-05\n"
   expect complaint("{gas}movable to 2027-01-09") == "nothing"
@@ -89,4 +125,10 @@ test "sums that are too large to count are refused" {
   expect complaint(largest) == "nothing"
   expect complaint("{largest}\npay Sam\namount 0.01\ndate 2027-01-05")
     == "0: the sums add up to more than $92,233,720,368,547,758.07, which is too much to count"
+}
+
+test "an overdraft and an entry's largest amount count toward that limit" {
+  too_much = with_amount(each("1 or 92233720368547758.07", "92233720368547758.07 or 1"))
+    .replace("cash 0", each("cash -0.01", "cash 0.01"))
+  expect complaint(too_much).starts_with("0: the sums add up to more than")
 }
