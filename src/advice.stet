@@ -152,10 +152,6 @@ pub fn best(options: [Postponement], unchanged: Outlook) -> Size? {
     }
 
     if option.outlook.is_better_than(to_beat) {
-      prove every earlier in options[..at] { option.outlook.beats(earlier.outlook) } by {
-        beats_the_unbeaten(option.outlook, to_beat, earlier.outlook)
-      }
-
       proof beats_in_turn(option.outlook, to_beat, unchanged)
 
       chosen = at

@@ -129,13 +129,7 @@ fn landings_of(entries: [Entry]) -> List<Landing> {
 
   var landings = List<Landing>()
   for index, entry in entries {
-    invariant every landing in landings { landing.entry < index }
-    invariant every at in 0..entries.size {
-      payments_among(landings, at) == if at < index { possible_payments(entries[at]) } else { [] }
-    }
-
     for done, date in entry.dates {
-      invariant every landing in landings { landing.entry <= index }
       invariant every at in 0..entries.size {
         payments_among(landings, at)
           == if at < index {
@@ -181,6 +175,7 @@ fn with_counts(landings: [Landing]) -> List<Step> {
 
   var steps: List<Step> = [:count(none)]
   for at, landing in landings {
+    // The last day stays open for as long as it has landings to come.
     invariant steps.size > 0 and steps[0] == :count(none) and is_in_order(steps)
     invariant every i in 0..steps.size - 1 {
       steps[i] is :count(_) or steps[i + 1].day() == steps[i].day()
@@ -190,10 +185,6 @@ fn with_counts(landings: [Landing]) -> List<Step> {
       at == landings.size or steps[steps.size - 1].day() < day_of(landings[at].date)
     } else {
       at < landings.size and steps[steps.size - 1].day() == day_of(landings[at].date)
-    }
-
-    invariant every step in steps {
-      if step is :may_land(each) { landings.has(each) }
     }
 
     invariant every entry: Size {

@@ -63,10 +63,6 @@ proof fn dips_no_more(
   }
 }
 
-proof fn ways_are_not_negative(entry: Entry) {
-  claim every payment in possible_payments(entry) { payment.ways >= 0 }
-}
-
 proof fn later_is_safer(plan: Plan, index: Int, early: Int, late: Int, extra: Int) {
   require 0 <= index < plan.entries.size and plan.entries[index].kind is :bill and early <= late
 
@@ -74,12 +70,6 @@ proof fn later_is_safer(plan: Plan, index: Int, early: Int, late: Int, extra: In
   spec paid_late = Household.if_moved(plan, index, late)
   claim paid_late.ways_short_with(extra) <= paid_early.ways_short_with(extra)
   claim paid_late.all_ways() == paid_early.all_ways()
-
-  prove every at, payments in paid_late.entries {
-    are_no_worse(payments, paid_early.entries[at])
-  } by {
-    ways_are_not_negative(plan.entries[at])
-  }
 
   dips_no_more(plan.cash + extra, [], [], paid_late.entries, paid_early.entries)
 }

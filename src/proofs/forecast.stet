@@ -57,10 +57,7 @@ proof fn product_of_all(ways_left: [Nat], steps: [Step], landed: [Bool]) {
     and not landed.has(true)
   claim product_of(ways_left[..landed.size]) == ways_to_finish(steps, landed)
 
-  if not landed.is_empty() {
-    product_of_all(ways_left, steps, landed[..landed.size - 1])
-    prove ways_left[..landed.size][..landed.size - 1] == ways_left[..landed.size - 1]
-  }
+  if not landed.is_empty() { product_of_all(ways_left, steps, landed[..landed.size - 1]) }
 }
 
 proof fn points_past_landing(
@@ -264,7 +261,6 @@ proof fn past_count(
     })
   } else {
     no_dips_after(before, Rest { steps, last_day })
-    no_dips_after(after, rest)
   }
 }
 

@@ -117,7 +117,6 @@ proof fn pick_first(steps: [Step], entry: Int, now: Progress) {
     rest = steps[1..]
     later = payments_in(rest, entry)
     with_entry = now.with_landed(entry)
-    prove is_in_order(rest)
     prove payments_in(steps, entry) == step.payments_of(entry) + later
     match step {
       :count(_) => {
@@ -130,9 +129,6 @@ proof fn pick_first(steps: [Step], entry: Int, now: Progress) {
         picking_past_landing(payments_in(steps, entry), steps, landing, with_entry)
         if landing.entry == entry {
           picking_now(landing, rest, with_entry)
-          prove ways_picking(landing.payments() + later, rest, with_entry)
-            == ways_picking(landing.payments(), rest, with_entry)
-              + ways_picking(later, rest, with_entry)
         } else if now.awaits(landing.entry) {
           after = now.with_landed(landing.entry)
           prove after.with_landed(entry) == with_entry.with_landed(landing.entry)
@@ -176,6 +172,7 @@ proof fn every_dip_is_seen(steps: [Step], now: Progress, day: Int) {
   decreases day - start
 
   if not is_counted(steps, day) {
+    // No payment falls on this day.
     prove total_by(now.picked, day) == total_by(now.picked, day - 1)
     every_dip_is_seen(steps, now, day - 1)
   }
@@ -206,8 +203,6 @@ proof fn pick_last(entries: [List<Payment>], count: Int, now: Progress) {
   claim ways_by_picking(entries[..count], now) == entries[count - 1].sum(payment => {
     payment.ways * ways_by_picking(entries[..count - 1], now.picking(payment))
   })
-
-  prove entries[..count][..count - 1] == entries[..count - 1]
 
   if now.has_dipped {
     sum_scaled(
@@ -266,16 +261,12 @@ proof fn finish_each(steps: [Step], count: Int, now: Progress) {
   claim ways_ahead(steps, now) == ways_to_finish(steps, now.landed[..count])
   decreases count
 
-  if count == 0 {
-    only_counts_left(steps, now)
-  } else {
+  if count > 0 {
     entry = count - 1
-    prove now.landed[..count][..entry] == now.landed[..entry]
     if now.awaits(entry) {
       after = now.with_landed(entry)
       others = ways_to_finish(steps, now.landed[..entry])
       pick_first(steps, entry, now)
-      prove after.landed[..entry] == now.landed[..entry]
       prove every payment in payments_in(steps, entry) {
         ways_ahead(steps, after.picking(payment)) == others
       } by {

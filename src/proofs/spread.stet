@@ -43,25 +43,14 @@ proof fn same_ways_at(all: [Point], kept: [Point], source: [Point], change: Poin
     == ways_at(kept, cents) + change.ways.value() * ways_at(source, cents - change.cents)
 
   ways_at_from_purses(all, cents)
-  ways_at_from_purses(kept, cents)
-  ways_at_from_purses(source, cents - change.cents)
 }
 
 // No two Ints add up to more than this, or to less than its negative.
 spec fn bound() -> Int { 1 << 64 }
 
-proof fn none_below(points: [Point], shift: Int, limit: Int, future: Future) {
-  require limit - shift <= Int.min_value()
-  claim ways_from_below(points, shift, limit, future) == 0
-}
-
 proof fn all_below(points: [Point], shift: Int, limit: Int, future: Future) {
   require limit - shift > Int.max_value()
   claim ways_from_below(points, shift, limit, future) == ways_from(points, future.plus(shift))
-
-  prove every point in points {
-    future.ways_with(point.cents + shift) == future.plus(shift).ways_with(point.cents)
-  }
 }
 
 proof fn same_below(
@@ -78,11 +67,7 @@ proof fn same_below(
       + change.ways.value() * ways_from_below(source, change.cents, limit, future)
   decreases max(limit + bound(), 0)
 
-  if limit <= -bound() {
-    none_below(all, 0, limit, future)
-    none_below(kept, 0, limit, future)
-    none_below(source, change.cents, limit, future)
-  } else {
+  if limit > -bound() {
     same_below(all, kept, source, change, limit - 1, future)
     same_ways_at(all, kept, source, change, limit - 1)
     one_cent_more(all, 0, limit - 1, future)
@@ -98,6 +83,4 @@ proof fn same_futures(all: [Point], kept: [Point], source: [Point], change: Poin
 
   same_below(all, kept, source, change, bound(), future)
   all_below(all, 0, bound(), future)
-  all_below(kept, 0, bound(), future)
-  all_below(source, change.cents, bound(), future)
 }

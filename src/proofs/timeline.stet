@@ -22,8 +22,13 @@ proof fn sorting_keeps_payments(a: [Landing], b: [Landing], entry: Int) {
   prove every payment: Payment {
     payments_among(a, entry).count_of(payment) == payments_among(b, entry).count_of(payment)
   } by {
+    // A payment's count on one side is a sum over its landings,
     counted_by_landing(a, entry, payment)
+
+    // as it is on the other,
     counted_by_landing(b, entry, payment)
+
+    // and their order doesn't change a sum.
     permutation_sum(a, b, landing => landing.payments_of(entry).count_of(payment))
   }
 }
