@@ -30,5 +30,6 @@ SPEC.md doesn't settle these. Each says what the program does for now.
   would round to 0% or 100% is shown as `<0.01%` or `>99.99%`.
 - A risk has to be given, in the plan or by `--risk`. There's no default.
 - A sum may have a `$` and commas between thousands. A fraction of a cent is refused.
-- Two entries may have the same name. A choice at 0% is ignored.
+- Two entries may have the same name. A choice at 0% is ignored. An amount or a date that's listed
+  twice on a line has both of its chances.
 - A plan is refused if its sums together are more than $92,233,720,368,547,758.07.

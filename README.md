@@ -62,20 +62,37 @@ Days on which nothing can land aren't listed, since you can't first run short on
 
 ## How far to trust it
 
-**Proved,** for any month once it's been laid out as a timeline of days:
-- The month's chance of running short is exactly what you'd get by living through every outcome, with
-  each bill and paycheck landing exactly once, and a dip counting even if the balance recovers.
-- The cushion meets your risk, and no smaller one does.
-- Of the postponements that were tried, none beats the one that's chosen, and that one beats changing
-  nothing. If none is chosen, none helps. Postponing changes one bill's date and no amount.
-- Rounding never turns a possible chance into an impossible one, or an uncertain into a certain one.
+src/meaning.stet says what the figures mean. An outcome picks one amount and one date for each bill
+and paycheck, so each lands exactly once. It's short if any day ends below zero, even if it recovers.
+
+**Proved** against that, for every plan once it's been read (see `Findings.of` in src/findings.stet):
+- The month's chance of running short is exactly what you'd get by listing every outcome.
+- So are each day's chances of first running short, and of being short by then. The days are in
+  calendar order, none on which you could first run short is left out, and they add up to the month.
+- The cushion meets your risk, and no smaller one does. The chance with that cushion is exact.
+- Every movable bill is listed once, with the exact chance and smallest cushion for its latest date.
+- The bill that you're told to postpone lowers the chance, or else keeps it and lowers the cushion.
+  No movable bill does better, on any day up to its latest, and a tie goes to the one listed first.
+  If you're told that none would help, none would.
+
+It's also proved that a chance is rounded to the nearest hundredth of a percent, and that it's never
+worded as 0% if it can happen, or as 100% if it might not.
+
+**Where the proofs stop.** They begin after the plan is read, and end before the report is worded.
+They're about runs that finish, and don't rule out a crash or running out of memory. They assume the
+claims of Stet's own libraries, such as its big numbers and dates.
 
 **Checked on every run:** the days' chances add up to the month's, and with the outcomes that never
-run short they make exactly 100%.
+run short they make exactly 100%. A sum that overflowed would stop the program.
 
-**Only tested:** laying a plan out as a timeline, how the chance is split among the days, and that
-each movable bill is tried on its best date. These are compared, on generated months, with a model
-that lists every outcome. Reading the plan and printing the report are tested by examples.
+**Only tested:**
+- Reading the sums, chances and dates in a plan, and printing each figure, name and date in its place.
+  Generated plans are written out in many spellings, and each whole report is compared with that of a
+  model that lists every outcome. They have up to 16 entries, on dates that cross months and years.
+- That mistakes are pointed out. Besides examples, four kinds of slip are tried on each line of
+  generated plans.
+- By examples alone: `--risk`, the exit codes, how the columns line up, and that a plan is refused
+  before its sums could overflow.
 
 ## Speed
 
