@@ -49,6 +49,16 @@ test "a plan is read with its choices in their proportions" {
 
 test "a file from a Windows editor is read" { expect read("\u{FEFF}cash 5\r\n\r\n").cash == 500 }
 
+test "a comment or a name ends at a carriage return or a line separator" {
+  end = each("\r", "\u{2028}")
+  rent = "bill Rent{end}amount 550{end}date 2027-01-05"
+  expect read("cash 100\n# Due soon{end}{rent}").entries.map(entry => entry.name) == ["Rent"]
+
+  pay = "pay Sam{end}amount 10{end}date 2027-01-04{end}"
+  plan = read("cash 100\n{pay}bill Rent\namount 550\ndate 2027-01-05")
+  expect plan.entries.map(entry => entry.name) == ["Sam", "Rent"]
+}
+
 test "a line that's missing, repeated or out of place is pointed out" {
   expect complaint("") == "0: add your opening cash, as in: cash 250.00"
   expect complaint("cash 1\n\ncash 2") == "3: this is a second 'cash' line"
