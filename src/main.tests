@@ -69,7 +69,7 @@ test "the example" with scenarios {
 // From the plan as it's written to each figure as it's printed, in both styles.
 fn expect_report_of_model(month: Month, risk: Risk, spelling_seed: u64) {
   var rng = random.new(spelling_seed)
-  input = written.plan(month, risk, edit rng)
+  input = written.as_file(written.plan_lines(month, risk, edit rng), edit rng)
   with_tool(() => {
     for is_exact in [false, true] {
       result = run_command(if is_exact { "- --exact" } else { "-" }, input: input)

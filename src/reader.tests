@@ -110,13 +110,13 @@ test "one slip anywhere in a plan is pointed out on its line" (
   seed: u64,
 ) {
   var rng = random.new(seed)
-  text = written.plan(sample.month(), 1, edit rng)
-  expect complaint(text) == "nothing"
-  for at, line in text.lines() {
-    var lines = text.lines().map(each_line => "{each_line}")
+  correct = written.plan_lines(sample.month(), 1, edit rng)
+  expect complaint(written.as_file(correct, edit rng)) == "nothing"
+  for at, line in correct {
+    var lines = copy correct
     lines[at] = slip.made_in(line) else continue
     number = if slip is :repeated { at + 2 } else { at + 1 }
-    expect complaint(lines.join("\n")).starts_with("{number}: ")
+    expect complaint(written.as_file(lines, edit rng)).starts_with("{number}: ")
   }
 }
 

@@ -9,8 +9,8 @@ import ./model { Choices, Item, Month, Risk }
 // Some entries share a name, as they may in a plan.
 fn name(index: Int) -> Text { "{["Rent", "Car loan", "Café #2"][index % 3]} {index % 7}" }
 
-// Writes the plan in any of the ways that README.md and NOTES.md allow.
-pub fn plan(month: Month, risk: Risk, edit rng: Rng) -> Text {
+// Writes the plan's lines in any of the ways that README.md and NOTES.md allow.
+pub fn plan_lines(month: Month, risk: Risk, edit rng: Rng) -> List<Text> {
   var parts = List<Text>()
   for index, item in month.items { parts.push(entry(month, index, item, edit rng)) }
   others: List<Text> = [
@@ -21,8 +21,35 @@ pub fn plan(month: Month, risk: Risk, edit rng: Rng) -> Text {
   ]
 
   for line in others { parts.insert(rng.between(0, parts.size), line) }
-  text = parts.join("\n") + pick<Str>(edit rng, ["", "\n"])
-  if rng.below(4) == 0 { text.replace("\n", "\r\n") } else { text }
+  parts.join("\n").split('\n').map(line => "{line}")
+}
+
+// Every break that Unicode says must begin a new line.
+const line_ends: List<Text> = [
+  "\n",
+  "\r\n",
+  "\r",
+  "\u{B}",
+  "\u{C}",
+  "\u{85}",
+  "\u{2028}",
+  "\u{2029}",
+]
+
+// Most lines end in the same way, but any may have been pasted from somewhere else.
+pub fn as_file(lines: [Text], edit rng: Rng) -> Text {
+  usual = pick(edit rng, line_ends)
+  var text = ""
+  for at, line in lines {
+    text.add(line)
+    if at + 1 == lines.size and rng.below(2) == 0 { break }
+    end = if rng.below(4) == 0 { pick(edit rng, line_ends) } else { usual }
+
+    // An LF straight after a CR would finish that break, and not be another.
+    text.add(if end == "\n" and text.ends_with("\r") { "\r\n" } else { end })
+  }
+
+  text
 }
 
 fn entry(month: Month, index: Int, item: Item, edit rng: Rng) -> Text {
