@@ -1,6 +1,7 @@
 // Reads a plan from its text, which README.md describes.
 import big { Nat }
 import time { Date }
+import unicode
 import ./chance { Chance, shares_of_whole }
 import ./money
 import ./plan { Cents, Choice, Entry, Kind, Plan, is_no_earlier }
@@ -43,9 +44,17 @@ const detail_keywords: List<Text> = ["amount", "date", "movable"]
 
 fn is_detail(line: Line) -> Bool { detail_keywords.has(line.keyword) }
 
+// `Str.lines` only knows LF and CR LF, but an editor may show a new line at any of these too.
+fn is_other_line_break(c: Char) -> Bool {
+  c is '\r' | '\u{B}' | '\u{C}' | '\u{85}' | '\u{2028}' | '\u{2029}'
+}
+
 fn split_lines(text: Str) -> List<Line> {
+  as_shown = text.trim_prefix("\u{FEFF}")
+    .lines()
+    .flat_map(line => unicode.split_where(line, is_other_line_break))
   var lines = List<Line>()
-  for index, written in text.trim_prefix("\u{FEFF}").lines() {
+  for index, written in as_shown {
     var words = written.words().list()
     if words.is_empty() or words[0].starts_with("#") { continue }
     keyword = words.remove(0)
