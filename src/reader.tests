@@ -59,6 +59,16 @@ test "a comment or a name ends at a carriage return or a line separator" {
   expect plan.entries.map(entry => entry.name) == ["Sam", "Rent"]
 }
 
+test "a no-break space is a space, as in a plan that was pasted from an e-mail" {
+  space = each("\u{A0}", "\u{202F}", "\u{3000}")
+  typed = "cash 100\n \n  # Due soon\nbill Car loan\n  amount 5 or 6 \n  date 2027-01-05"
+  expect read(typed.replace(" ", space)) == read(typed)
+
+  // Between thousands, it's still not guessed at.
+  expect complaint("cash 1{space}250") == "1: expected one sum, as in: cash 250.00"
+  expect complaint(with_amount("1{space}250")).starts_with("3: ")
+}
+
 test "a line that's missing, repeated or out of place is pointed out" {
   expect complaint("") == "0: add your opening cash, as in: cash 250.00"
   expect complaint("cash 1\n\ncash 2") == "3: this is a second 'cash' line"
