@@ -30,7 +30,7 @@ SPEC.md doesn't settle these. Each says what the program does for now.
   would round to 0% or 100% is shown as `<0.01%` or `>99.99%`.
 - A risk has to be given, in the plan or by `--risk`. There's no default.
 - A line ends at any of Unicode's line breaks, such as a lone carriage return, and each counts in a
-  line's number.
+  line's number. Any kind of space separates words, even a no-break space.
 - A sum may have a `$` and commas between thousands. A fraction of a cent is refused.
 - Two entries may have the same name. A choice at 0% is ignored. An amount or a date that's listed
   twice on a line has both of its chances.

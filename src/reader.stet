@@ -55,7 +55,7 @@ fn split_lines(text: Str) -> List<Line> {
     .flat_map(line => unicode.split_where(line, is_other_line_break))
   var lines = List<Line>()
   for index, written in as_shown {
-    var words = written.words().list()
+    var words = unicode.words(written)
     if words.is_empty() or words[0].starts_with("#") { continue }
     keyword = words.remove(0)
     line = Line { number: index + 1, keyword, words }
