@@ -28,6 +28,13 @@ fn with_tool(scene: fn()) {
   scenarios.run(main, autostart: false, files: [("plan", small_plan)], scene)
 }
 
+// What a plan's report says after "Best bill to postpone: ".
+fn verdict(plan: Str) -> Text {
+  output = run_command("-", input: plan).stdout
+  (_, some(rest)) = output.cut_text("Best bill to postpone: ") else panic("there's no report")
+  rest.cut('\n').0
+}
+
 test "the whole report" with scenarios {
   expected = """
     Chance of running short: 37.50%
@@ -136,6 +143,17 @@ test "no bill is suggested unless it helps" with scenarios {
     expect run_command("-", input: gas).stdout.ends_with("postpone: none is marked as movable\n")
     expect run_command("-", input: "{gas}movable to 2027-03-01").stdout
       .contains("postpone: none would help\n")
+  })
+}
+
+// Postponing the $500 card gets the family to payday, and postponing the $20 one doesn't.
+test "the advice says which of two bills with the same name to postpone" with scenarios {
+  due = "date 2027-01-05\nmovable to 2027-01-20\n"
+  small = "bill Card\namount 20\n{due}"
+  large = "bill Card\namount 500\n{due}"
+  start = "cash 100\nrisk 5%\npay Sam\namount 900\ndate 2027-01-15\n"
+  with_tool(() => {
+    expect verdict("{start}{small}{large}") != verdict("{start}{large}{small}")
   })
 }
 
