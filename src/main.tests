@@ -96,6 +96,30 @@ test "a long month's report is the model's" (sample: LongMonth, risk: Risk, seed
   expect_report_of_model(sample.month(), risk, seed)
 }
 
+test "each bill in the advice can be taken for just one in the plan, and the right one" (
+  sample: LongMonth,
+  risk: Risk,
+  seed: u64,
+) with scenarios {
+  var rng = random.new(seed)
+  month = sample.month()
+  lines = written.plan_lines(month, risk, edit rng)
+  input = written.as_file(lines, edit rng)
+  with_tool(() => {
+    if month.best_to_postpone(risk) is some(best) {
+      expect written.bills_called(verdict(input).cut_text(", from ").0, month, lines) == [best]
+    }
+
+    // The report ends with a row for each movable bill.
+    var rows = written.without_padding(run_command("-", input: input).stdout)
+    for index, item in reverse month.items {
+      if item.movable_to is none { continue }
+      row = rows.pop() else panic("there's no report")
+      expect written.bills_called(row.cut_text("  ").0, month, lines) == [index]
+    }
+  })
+}
+
 test "a chance stays exact when it's far too small for a machine's numbers" with scenarios {
   with_tool(() => {
     bills = "bill Coin\namount 0 or 1\ndate 2027-01-05\n".repeat(130)

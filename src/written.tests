@@ -6,8 +6,37 @@ import ./chance { Chance }
 import ./drawn { pick }
 import ./model { Choices, Item, Month, Risk }
 
-// Some entries share a name, as they may in a plan.
-fn name(index: Int) -> Text { "{["Rent", "Car loan", "Café #2"][index % 3]} {index % 7}" }
+// Some entries share a name, as they may in a plan. The two cafés look alike, but aren't typed
+// alike.
+const names: List<Text> = ["Rent", "Café #2", "Rent", "Cafe\u{301} #2", "Car loan", "Gas", "Rent 2"]
+
+fn name(index: Int) -> Text { names[index % names.size] }
+
+fn look_alike(a: Str, b: Str) -> Bool { a.replace("e\u{301}", "é") == b.replace("e\u{301}", "é") }
+
+// The number of each entry's first line.
+fn heading_numbers(lines: [Text]) -> List<Int> {
+  var numbers = List<Int>()
+  for at, line in lines {
+    if line.starts_with("bill ") or line.starts_with("pay ") { numbers.push(at + 1) }
+  }
+
+  numbers
+}
+
+// The movable bills that a family could take these words to mean, when they look in their plan.
+pub fn bills_called(words: Str, month: Month, lines: [Text]) -> List<Int> {
+  (called, place) = words.cut_text(" (line ")
+  var found = List<Int>()
+  for index, number in heading_numbers(lines) {
+    is_there = place is none or place == "{number})"
+    if month.items[index].movable_to is not none and look_alike(name(index), called) and is_there {
+      found.push(index)
+    }
+  }
+
+  found
+}
 
 // Writes the plan's lines in any of the ways that README.md and NOTES.md allow.
 pub fn plan_lines(month: Month, risk: Risk, edit rng: Rng) -> List<Text> {
@@ -112,9 +141,9 @@ pub fn report(month: Month, risk: Risk, is_exact: Bool) -> List<Text> {
   ]
 
   for day in 0..=month.calendar.size {
-    var names = List<Text>()
+    var landing = List<Text>()
     for index, item in month.items {
-      if item.may_land_on(day) { names.push(name(index)) }
+      if item.may_land_on(day) { landing.push(name(index)) }
     }
 
     first_short = figure(outcomes.first_short_on(day), is_exact)
@@ -123,8 +152,8 @@ pub fn report(month: Month, risk: Risk, is_exact: Bool) -> List<Text> {
       lines.push("Start  {chances}  Opening cash of {money(month.cash)}")
     }
 
-    if not names.is_empty() {
-      lines.push("{day_name(month, day)}  {chances}  {names.join(", ")}")
+    if not landing.is_empty() {
+      lines.push("{day_name(month, day)}  {chances}  {landing.join(", ")}")
     }
   }
 
