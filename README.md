@@ -58,7 +58,8 @@ That plan gives:
     Rent  Wed 2027-01-06        16.67%    $0.00
 
 The balance is counted at the end of each day, and all amounts and dates are taken to be independent.
-Days on which nothing can land aren't listed, since you can't first run short on one.
+Days on which nothing can land aren't listed, since you can't first run short on one. Movable bills
+that share a name are shown with their line in the plan, as in `Card (line 7)`.
 
 ## How far to trust it
 

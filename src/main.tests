@@ -76,12 +76,13 @@ test "the example" with scenarios {
 // From the plan as it's written to each figure as it's printed, in both styles.
 fn expect_report_of_model(month: Month, risk: Risk, spelling_seed: u64) {
   var rng = random.new(spelling_seed)
-  input = written.as_file(written.plan_lines(month, risk, edit rng), edit rng)
+  lines = written.plan_lines(month, risk, edit rng)
+  input = written.as_file(lines, edit rng)
   with_tool(() => {
     for is_exact in [false, true] {
       result = run_command(if is_exact { "- --exact" } else { "-" }, input: input)
       expect result.stderr == "" and result.exit_code == 0
-      expect written.without_padding(result.stdout) == written.report(month, risk, is_exact)
+      expect written.without_padding(result.stdout) == written.report(month, lines, risk, is_exact)
     }
   })
 }
@@ -177,7 +178,11 @@ test "the advice says which of two bills with the same name to postpone" with sc
   large = "bill Card\namount 500\n{due}"
   start = "cash 100\nrisk 5%\npay Sam\namount 900\ndate 2027-01-15\n"
   with_tool(() => {
-    expect verdict("{start}{small}{large}") != verdict("{start}{large}{small}")
+    expect verdict("{start}{small}{large}").starts_with("Card (line 10), from")
+    expect verdict("{start}{large}{small}").starts_with("Card (line 6), from")
+
+    alike = small.replace("Card", each("Card\u{200E}", "CARD"))
+    expect verdict("{start}{large}{alike}").starts_with("Card (line 6), from")
   })
 }
 

@@ -33,6 +33,7 @@ pub fn Month.plan(self) -> Plan {
     entries.push(Entry {
       kind: item.kind,
       name: "item {index}",
+      line: index + 1,
       amounts: item.amounts.map(((cents, weight)) => {
         Choice<Cents> { value: cents, ways: Nat.from_u64(u64(weight)) }
       }),

@@ -18,6 +18,7 @@ pub table Kind | sign: Int {
 pub data Entry {
   kind: Kind,
   name: Text,
+  line: Int,  // where it begins in the plan's text
   amounts: List<Choice<Cents>>,
   dates: List<Choice<Date>>,
   movable_to: Date? = none,  // the latest date to which a bill could be postponed

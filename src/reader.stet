@@ -95,7 +95,7 @@ fn read_entry(kind: Kind, heading: Line, details: [Line]) -> Entry {
   amounts = read_choices(amount_line, word => read_amount(amount_line, word))
   dates = read_choices(date_line, word => read_date(date_line, word))
   movable_to = find_detail(details, "movable").map(line => read_movable(line, kind, dates))
-  Entry { kind, name, amounts, dates, movable_to }
+  Entry { kind, name, line: heading.number, amounts, dates, movable_to }
 }
 
 fn find_detail(details: [Line], keyword: Str) -> Line? {

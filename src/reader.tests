@@ -34,12 +34,14 @@ test "a plan is read with its choices in their proportions" {
     Entry {
       kind: :pay,
       name: "Sam's shifts #2",
+      line: 2,
       amounts: [choice<Cents>(102_050, 1), choice<Cents>(0, 3)],
       dates: [choice(january(15), 7), choice(january(18), 3)],
     },
     Entry {
       kind: :bill,
       name: "Power",
+      line: 8,
       amounts: [choice<Cents>(8000, 1), choice<Cents>(9500, 1)],
       dates: [choice(january(9), 1)],
       movable_to: january(20),

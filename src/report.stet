@@ -42,17 +42,18 @@ fn postponement_advice(plan: Plan, findings: Findings, style: Style) -> Text {
   options = findings.options
   heading = "Best bill to postpone"
   if options.is_empty() { return "{heading}: none is marked as movable\n" }
+  bills = options.map(option => plan.entries[option.entry])
+  labels = told_apart(bills)
   verdict = if findings.best is some(best) {
-    entry = plan.entries[options[best].entry]
-    "{printf.replace_control_chars(entry.name)}, from {due_dates(entry)} to {show_date(options[best].date)}"
+    "{printf.replace_control_chars(labels[best])}, from {due_dates(bills[best])} to {show_date(options[best].date)}"
   } else {
     "none would help"
   }
 
   var rows: List<List<Text>> = [["Bill", "Moved to", "Chance short", "Cushion"]]
-  for option in options {
+  for at, option in options {
     rows.push([
-      plan.entries[option.entry].name,
+      labels[at],
       show_date(option.date),
       style.show(option.outlook.short),
       money.show(option.outlook.cushion),
@@ -62,7 +63,22 @@ fn postponement_advice(plan: Plan, findings: Findings, style: Style) -> Text {
   "{heading}: {verdict}\n\n{unicode.format_table(rows, [:left, :left, :right, :right])}"
 }
 
-// Two bills may have the same name, and their dates tell them apart.
+// Each bill's name, and its line in the plan too if another's name looks the same.
+fn told_apart(bills: [Entry]) -> List<Text> {
+  var counts = Map<Text, Int>()
+  for bill in bills { counts.increment(as_seen(bill.name)) }
+  bills.map(bill => if counts[as_seen(bill.name)] > 1 {
+    "{bill.name} (line {bill.line})"
+  } else {
+    bill.name
+  })
+}
+
+// Ignores case, how accents were typed, and marks that can't be seen.
+fn as_seen(name: Str) -> Text {
+  unicode.name_key(unicode.split_where(name, unicode.is_default_ignorable).join(""))
+}
+
 fn due_dates(entry: Entry) -> Text { entry.dates.map(date => show_date(date.value)).join(" or ") }
 
 fn day_table(plan: Plan, days: [forecast.Day], style: Style) -> Text {

@@ -132,7 +132,7 @@ fn any_money(cents: Int, edit rng: Rng) -> Text {
 }
 
 // The report's lines, with two spaces between a table's cells in place of their padding.
-pub fn report(month: Month, risk: Risk, is_exact: Bool) -> List<Text> {
+pub fn report(month: Month, plan: [Text], risk: Risk, is_exact: Bool) -> List<Text> {
   outcomes = month.outcomes()
   var lines: List<Text> = [
     "Chance of running short: {figure(outcomes.short_with(0), is_exact)}",
@@ -169,20 +169,27 @@ pub fn report(month: Month, risk: Risk, is_exact: Bool) -> List<Text> {
   }
 
   lines.push("")
-  lines + advice(month, risk, is_exact)
+  lines + advice(month, plan, risk, is_exact)
 }
 
-fn advice(month: Month, risk: Risk, is_exact: Bool) -> List<Text> {
+fn advice(month: Month, plan: [Text], risk: Risk, is_exact: Bool) -> List<Text> {
   var rows = List<Text>(), verdict = "none would help"
   best = month.best_to_postpone(risk)
   for index, item in month.items {
     latest = item.movable_to else continue
     moved = month.moved(index, latest).outcomes()
     figures = "{figure(moved.short_with(0), is_exact)}  {money(moved.cushion(risk))}"
-    rows.push("{name(index)}  {day_name(month, latest)}  {figures}")
+    is_plain = bills_called(name(index), month, plan) == [index]
+    called = if is_plain {
+      name(index)
+    } else {
+      "{name(index)} (line {heading_numbers(plan)[index]})"
+    }
+
+    rows.push("{called}  {day_name(month, latest)}  {figures}")
     if best == index {
       due = item.days.map(((day, _)) => day_name(month, day)).join(" or ")
-      verdict = "{name(index)}, from {due} to {day_name(month, latest)}"
+      verdict = "{called}, from {due} to {day_name(month, latest)}"
     }
   }
 
