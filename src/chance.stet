@@ -91,21 +91,65 @@ fn Chance.rounded(self) -> Rounded {
   :about(points)
 }
 
+// What a text such as 7.25% or 12.50% says, in hundredths of a percent.
+pub spec fn hundredths_in(text: [u8]) -> Int? {
+  (tens, ones, tenths, last) = match text {
+    [ones, '.', tenths, last, '%'] => (u8('0'), ones, tenths, last)
+    [tens, ones, '.', tenths, last, '%'] => (tens, ones, tenths, last)
+    else => return none
+  }
+
+  1000 * Int(try tens.to_digit(10))
+    + 100 * Int(try ones.to_digit(10))
+    + 10 * Int(try tenths.to_digit(10))
+    + Int(try last.to_digit(10))
+}
+
 pub fn Chance.percent(self) -> Text {
   // We're never shown 0% for something that can happen, or 100% for something that might not.
   claim (result == "0%") == (@ways.value() == 0) and result != "0.00%"
   claim (result == "100%") == (@ways.value() == @out_of.value()) and result != "100.00%"
+
+  // One that would round to either of those says so.
+  claim (result == "<0.01%") == (0 < 20_000 * @ways.value() < @out_of.value())
+  claim (result == ">99.99%") == (0 < 20_000 * (@out_of.value() - @ways.value()) <= @out_of.value())
+
+  // Any other reads as the nearest hundredth of a percent, with a half rounded up.
+  claim if @out_of.value() <= 20_000 * @ways.value() < 19_999 * @out_of.value() {
+    hundredths_in(result.bytes) is some(shown)
+      and (2 * shown - 1) * @out_of.value()
+        <= 20_000 * @ways.value()
+        < (2 * shown + 1) * @out_of.value()
+  }
 
   match @rounded() {
     :impossible => "0%"
     :tiny => "<0.01%"
     :about(points) => {
       digits = points.decimal().pad_start(3, '0')
-      "{digits[..digits.size - 2]}.{digits[digits.size - 2..]}%"
+      spec n = points.value()
+      proof digits_of_hundredths(n)
+      prove digits.size == if n < 1000 { 3 } else { 4 }
+      prove Int(digits[digits.size - 1]) == 48 + n % 10
+      prove Int(digits[digits.size - 2]) == 48 + n / 10 % 10
+      prove Int(digits[digits.size - 3]) == 48 + n / 100 % 10
+      prove if n >= 1000 { Int(digits[0]) == 48 + n / 1000 }
+      text = "{digits[..digits.size - 2]}.{digits[digits.size - 2..]}%"
+      prove hundredths_in(text.bytes) == n
+      text
     }
     :nearly_certain => ">99.99%"
     :certain => "100%"
   }
+}
+
+proof fn digits_of_hundredths(n: Int) {
+  require 0 < n < 10_000
+  claim decimal(n).size == if n < 10 { 1 } else if n < 100 { 2 } else if n < 1000 { 3 } else { 4 }
+  claim Int(decimal(n)[decimal(n).size - 1]) == 48 + n % 10
+  claim if n >= 10 { Int(decimal(n)[decimal(n).size - 2]) == 48 + n / 10 % 10 }
+  claim if n >= 100 { Int(decimal(n)[decimal(n).size - 3]) == 48 + n / 100 % 10 }
+  claim if n >= 1000 { Int(decimal(n)[0]) == 48 + n / 1000 }
 }
 
 fn quotient(dividend: Nat, divisor: Nat) -> Nat {
