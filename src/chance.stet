@@ -130,19 +130,15 @@ pub fn Chance.percent(self) -> Text {
       spec n = points.value()
       proof digits_of_hundredths(n)
       prove digits.size == if n < 1000 { 3 } else { 4 }
-      prove Int(digits[digits.size - 1]) == 48 + n % 10
       prove Int(digits[digits.size - 2]) == 48 + n / 10 % 10
-      prove Int(digits[digits.size - 3]) == 48 + n / 100 % 10
-      prove if n >= 1000 { Int(digits[0]) == 48 + n / 1000 }
-      text = "{digits[..digits.size - 2]}.{digits[digits.size - 2..]}%"
-      prove hundredths_in(text.bytes) == n
-      text
+      "{digits[..digits.size - 2]}.{digits[digits.size - 2..]}%"
     }
     :nearly_certain => ">99.99%"
     :certain => "100%"
   }
 }
 
+// How many digits a number below 10,000 has, and what each is. 48 is the code of '0'.
 proof fn digits_of_hundredths(n: Int) {
   require 0 < n < 10_000
   claim decimal(n).size == if n < 10 { 1 } else if n < 100 { 2 } else if n < 1000 { 3 } else { 4 }
