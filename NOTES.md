@@ -3,12 +3,16 @@
 ## Open questions
 SPEC.md doesn't settle these. Each says what the program does for now.
 
+- **What should happen to a plan that's too big to work out exactly?** It runs until it's done or
+  memory runs out, with no warning, and 30 entries can be enough (README.md, "Speed"). It could instead
+  be refused above a size that the owner picks, or be given a safe bound in place of the exact chance.
 - **Does a bill bounce if pay comes later the same day?** No: the balance is counted once, at the
   end of each day. A family whose bank takes bills first should list the pay a day later.
 - **Can one uncertainty depend on another?** No: each amount and each date is independent of all
   the others. If one slow week shrinks two paychecks at once, the real risk may be higher.
 - **What makes a postponement the best?** The lowest chance of running short, then the smallest
-  cushion, then the bill that's listed first. One bill is moved, and moving it costs no fee.
+  cushion, then the bill that's listed first. One bill is moved, and moving it costs no fee. So a move
+  that leaves a 10% chance and needs a $2,000 cushion beats one that leaves 11% and needs $5.
 
 ## Rules that must always hold
 1. If we dip below zero on any day, the month counts as short, even if we recover.

@@ -10,7 +10,7 @@ family's risk, and which movable bill is best postponed.
 
 `--risk` replaces the plan's risk, `--exact` shows chances as fractions, and `-` reads the plan from
 standard input. It exits with 0 after any report, 1 for a mistake in the plan, 2 for a wrong option
-or an unreadable file, and 3 if the output couldn't be written.
+or an unreadable file, and 3 if the output couldn't be written (or 141 if a pipe was closed early).
 
 ## A plan
 
@@ -76,10 +76,10 @@ and paycheck, so each lands exactly once. It's short if any day ends below zero,
   No movable bill does better, on any day up to its latest, and a tie goes to the one listed first.
   If you're told that none would help, none would.
 
-It's also proved that a chance is rounded to the nearest hundredth of a percent, and that it's never
-worded as 0% if it can happen, or as 100% if it might not.
+It's also proved that a percentage is written to the nearest hundredth, and never as 0% if it can
+happen, or as 100% if it might not. Those that would round to either are `<0.01%` and `>99.99%`.
 
-**Where the proofs stop.** They begin after the plan is read, and end before the report is worded.
+**Where the proofs stop.** They begin after the plan is read, and end before the report is laid out.
 They're about runs that finish, and don't rule out a crash or running out of memory. They assume the
 claims of Stet's own libraries, such as its big numbers and dates.
 
@@ -87,9 +87,11 @@ claims of Stet's own libraries, such as its big numbers and dates.
 run short they make exactly 100%. A sum that overflowed would stop the program.
 
 **Only tested:**
-- Reading the sums, chances and dates in a plan, and printing each figure, name and date in its place.
-  Generated plans are written out in many spellings, and each whole report is compared with that of a
-  model that lists every outcome. They have up to 16 entries, on dates that cross months and years.
+- Reading a plan's lines, sums, chances and dates, writing out sums and `--exact` fractions, and
+  printing each figure, name and date in its place. Generated plans are written out in many spellings,
+  and each whole report is compared with that of a model that lists every outcome. They have up to 16
+  entries, on dates that cross months and years.
+- That each bill in the advice can be taken for just one in the plan, even if bills share a name.
 - That mistakes are pointed out. Besides examples, four kinds of slip are tried on each line of
   generated plans.
 - By examples alone: `--risk`, the exit codes, how the columns line up, and that a plan is refused
@@ -101,3 +103,9 @@ The example takes a few milliseconds. A month of 30 entries, each with three amo
 three neighboring dates, takes about 4 seconds and 350 MB. Time and memory double with each further
 entry whose range of dates covers the same day, so with five dates each, that month takes 40 seconds
 and 2 GB. Amounts in whole dollars merge far more often, and are much quicker.
+
+**A plan with many widely spread dates can use up the machine's memory, with no warning.** One month of
+30 entries in odd cents, whose dates were up to two weeks apart so that nine ranges overlapped, had
+used 12 GB when it was stopped. In whole dollars it took 5 seconds and 900 MB. Even with fixed amounts,
+24 bills that may each land on either of the same two days take 90 seconds and 7 GB. If a run is slow,
+stop it, and give each bill just its earliest date. That can only overstate the risk.
