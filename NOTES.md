@@ -1,18 +1,7 @@
 # Notes
 
 ## Open questions
-SPEC.md doesn't settle these. Each says what the program does for now.
-
-- **What should happen to a plan that's too big to work out exactly?** It runs until it's done or
-  memory runs out, with no warning, and 30 entries can be enough (README.md, "Speed"). It could instead
-  be refused above a size that the owner picks, or be given a safe bound in place of the exact chance.
-- **Does a bill bounce if pay comes later the same day?** No: the balance is counted once, at the
-  end of each day. A family whose bank takes bills first should list the pay a day later.
-- **Can one uncertainty depend on another?** No: each amount and each date is independent of all
-  the others. If one slow week shrinks two paychecks at once, the real risk may be higher.
-- **What makes a postponement the best?** The lowest chance of running short, then the smallest
-  cushion, then the bill that's listed first. One bill is moved, and moving it costs no fee. So a move
-  that leaves a 10% chance and needs a $2,000 cushion beats one that leaves 11% and needs $5.
+None.
 
 ## Rules that must always hold
 1. If we dip below zero on any day, the month counts as short, even if we recover.
@@ -23,8 +12,15 @@ SPEC.md doesn't settle these. Each says what the program does for now.
 5. The bill that we're told to postpone really helps, and no other would help more.
 6. We're never shown 0% for something that can happen, or 100% for something that might not.
 7. A mistake in our plan is pointed out, and never guessed at.
+8. We get the whole exact report or a plain refusal, never a guess or half a report.
+9. A plan (of up to 1 MB) never takes more than 3 GB of our computer's memory.
+10. An ordinary month is never refused.
 
 ## Other rules
+- The balance is counted once, at the end of each day. Pay covers a bill that lands on the same day.
+- Every amount and every date is independent of the others.
+- The best bill to postpone leaves the lowest chance of running short, then the smallest cushion, and
+  is then the one listed first. One bill is moved, and moving it costs no fee.
 - A balance of exactly zero isn't short, and a chance that's exactly the chosen risk meets it.
 - Negative opening cash is short from the start, even if pay comes on the first day.
 - The month runs to the last date in the plan, so a postponed bill is still paid, however late it is.

@@ -73,6 +73,113 @@ test "the example" with scenarios {
   })
 }
 
+// The owner's cases for the rules that SPEC.md left open.
+fn expect_report(plan: Str, report: Str) {
+  with_tool(() => {
+    expect run_command("-", input: plan) == CommandResult { stdout: report }
+  })
+}
+
+test "pay covers a bill that lands on the same day" with scenarios {
+  plan = """
+    cash 0
+    risk 5%
+    bill Rent
+      amount 900
+      date 2027-02-05
+    pay Wages
+      amount 900
+      date 2027-02-05
+    """
+
+  report = """
+    Chance of running short: 0%
+
+    Day             First short  Short by then  What may land
+    Start                    0%             0%  Opening cash of $0.00
+    Fri 2027-02-05           0%             0%  Rent, Wages
+
+    Cushion for a risk of at most 5.00%: none needed
+
+    Best bill to postpone: none is marked as movable
+
+    """
+
+  expect_report(plan, report)
+}
+
+test "two paychecks are low independently of each other" with scenarios {
+  plan = """
+    cash 0
+    risk 5%
+    pay Warehouse
+      amount 300 (20%) or 600 (80%)
+      date 2027-02-04
+    pay Care home
+      amount 300 (20%) or 600 (80%)
+      date 2027-02-04
+    bill Rent
+      amount 800
+      date 2027-02-05
+    """
+
+  report = """
+    Chance of running short: 4.00%
+
+    Day             First short  Short by then  What may land
+    Start                    0%             0%  Opening cash of $0.00
+    Thu 2027-02-04           0%             0%  Warehouse, Care home
+    Fri 2027-02-05        4.00%          4.00%  Rent
+
+    Cushion for a risk of at most 5.00%: none needed
+
+    Best bill to postpone: none is marked as movable
+
+    """
+
+  expect_report(plan, report)
+}
+
+test "a lower chance beats a smaller cushion" with scenarios {
+  plan = """
+    cash 100
+    risk 5%
+    bill Phone
+      amount 0 (89%) or 105 (11%)
+      date 2027-02-01
+      movable to 2027-02-09
+    bill Repair
+      amount 0 (90%) or 2100 (10%)
+      date 2027-02-02
+      movable to 2027-02-09
+    pay Wages
+      amount 3000
+      date 2027-02-08
+    """
+
+  report = """
+    Chance of running short: 19.90%
+
+    Day             First short  Short by then  What may land
+    Start                    0%             0%  Opening cash of $100.00
+    Mon 2027-02-01       11.00%         11.00%  Phone
+    Tue 2027-02-02        8.90%         19.90%  Repair
+    Mon 2027-02-08           0%         19.90%  Wages
+
+    Cushion for a risk of at most 5.00%: $2,000.00
+    With that much more at the start, the chance is 1.10%.
+
+    Best bill to postpone: Phone, from Mon 2027-02-01 to Tue 2027-02-09
+
+    Bill    Moved to        Chance short    Cushion
+    Phone   Tue 2027-02-09        10.00%  $2,000.00
+    Repair  Tue 2027-02-09        11.00%      $5.00
+
+    """
+
+  expect_report(plan, report)
+}
+
 // From the plan as it's written to each figure as it's printed, in both styles.
 fn expect_report_of_model(month: Month, risk: Risk, spelling_seed: u64) {
   var rng = random.new(spelling_seed)
