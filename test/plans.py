@@ -44,3 +44,106 @@ def either_day(bills, others=0):
         + [entry(f"bill B{i}", [dollars(2000 + 137 * i)], [0, 2]) for i in range(bills)]
         + [entry("bill Z", ["0"], [-1])] * others,
     )
+
+
+def odds(values, digits):
+    """Two values, whose chances are fractions of about this many digits."""
+    whole = 10**digits + 1
+    return [f"{values[0]} ({whole // 2}/{whole})", f"{values[1]} ({whole - whole // 2}/{whole})"]
+
+
+def doubling(bills, on=0, digits=None):
+    """Bills of nothing or else 1, 2, 4... cents, so that no two balances merge."""
+    amounts = [["0", dollars(1 << i)] for i in range(bills)]
+    return [
+        entry(f"bill B{i}", odds(pair, digits) if digits else pair, [on])
+        for i, pair in enumerate(amounts)
+    ]
+
+
+def long_chances(bills, on=0):
+    """Bills that change no balance, but add 4,000 digits each to every chance."""
+    return [entry("bill Long", odds(["0", "0"], 4000), [on])] * bills
+
+
+def balances(bills, digits=None):
+    return plan(500, doubling(bills, digits=digits))
+
+
+def lengthened(bills, long_bills):
+    """Many balances, whose chances then grow longer."""
+    return plan(500, doubling(bills) + long_chances(long_bills))
+
+
+def cut_short(bills, waiting):
+    """Balances that are nearly all short at once, while `waiting` bills may not have landed."""
+    late = [entry(f"bill W{i}", [dollars(i + 1)], [0, 9]) for i in range(waiting)]
+    return plan(1, late + doubling(bills, on=1) + [entry("bill Z", ["0"], [2, 3])] * 6)
+
+
+def grid(amounts, dates):
+    """One bill with many amounts and many dates."""
+    return plan(0, [entry("bill Grid", ["1"] * amounts, range(dates))])
+
+
+def many_days(dates, long_bills):
+    return plan(0, long_chances(long_bills) + [entry("bill Daily", ["1"], range(1, dates))])
+
+
+def padded_fractions(dates, long_bills):
+    """A last day whose exact chance is very long, and that every other day's is padded to."""
+    last = [entry("bill Long", odds(["0.01", "0"], 4000), [dates])] * long_bills
+    return plan(1, [entry("bill Daily", ["1"], range(dates))] + last)
+
+
+def named(name, dates):
+    """A name that the report repeats on every day."""
+    return plan(0, [entry(f"bill {name}", ["1"], range(dates))])
+
+
+def padded_names(name, bills):
+    """A name that every other movable bill's is padded to."""
+    others = [entry("bill B", ["1"], [0], 1)] * bills
+    return plan(0, [entry(f"bill {name}", ["1"], [0], 1)] + others)
+
+
+def movable(bills, moves):
+    """Balances that are worked out again for each movable bill."""
+    return plan(500, doubling(bills) + [entry("bill Move", ["1"], [0], 1)] * moves)
+
+
+def big_if_moved(bills, amounts):
+    """A plan that's far bigger with one bill postponed than it is as written."""
+    sums = [dollars(i << bills) for i in range(amounts)]
+    wages = entry("pay Wages", [dollars(amounts + 1 << bills)], [1])
+    return plan(0, [entry("bill Move", sums, [0], 3), wages] + doubling(bills, on=2))
+
+
+def fine_shares(pairs, plain, adds_up=True):
+    """One line of chances whose common denominator is very long."""
+    parts = pairs + plain
+    chances = [f"1/{parts}"] * plain
+    for i in range(pairs):
+        whole = 10**1000 + i
+        chances.append(f"1/{whole * parts}")
+        if adds_up:
+            chances.append(f"{whole - 1}/{whole * parts}")
+    return plan(0, [entry("bill Fine", [f"0 ({chance})" for chance in chances], [0])])
+
+
+# Each part of the work that a plan can make huge: a title, a function from a size to a plan, a size
+# that would take well over 3 GB, and the options to run it with.
+GROWING = [
+    ("balances", balances, 40, []),
+    ("balances with long chances", lambda size: balances(size, 30), 40, []),
+    ("one very long chance", lambda size: plan(0, doubling(size) + long_chances(1)), 22, []),
+    ("branches of a long plan", lambda size: either_day(size, 10_000), 40, []),
+    ("amounts by dates", lambda size: grid(size, 5000), 100_000, []),
+    ("days", lambda size: many_days(size, 20), 50_000, []),
+    ("a line's shares", lambda size: fine_shares(150, size), 35_000, []),
+    ("one postponement", lambda size: big_if_moved(16, size), 2000, []),
+    ("repeated names", lambda size: named("a" * 300_000, size), 40_000, []),
+    ("names that print longer", lambda size: named("\x01" * 100_000, size), 6000, []),
+    ("padded names", lambda size: padded_names("a" * 900_000, size), 2500, []),
+    ("padded fractions", lambda size: padded_fractions(size, 20), 6000, ["--exact"]),
+]

@@ -1,4 +1,5 @@
 """Runs the built program, $PROGRAM, and measures the memory that it holds."""
+import hashlib
 import os
 import signal
 import subprocess
@@ -78,6 +79,16 @@ def expect(title, result, is_right):
 def expect_refusal(title, plan, options=(), cores=4):
     result = run(plan, options, cores)
     expect(title, result, is_refusal(result))
+
+
+def expect_report(title, plan, checksum, options=(), cores=4):
+    """`checksum` is how the SHA-256 of the right report begins."""
+    result = run(plan, options, cores)
+    printed = hashlib.sha256()
+    with open("out", "rb") as out:
+        while piece := out.read(1 << 20):
+            printed.update(piece)
+    expect(title, result, result.exit_code == 0 and printed.hexdigest().startswith(checksum))
 
 
 def finish():
