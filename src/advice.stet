@@ -10,6 +10,7 @@ import ./meaning {
 }
 import ./outlook { Outlook }
 import ./plan { Choice, Entry, Plan }
+import ./room { Room }
 
 // How the month would look if just this entry of the plan were paid on `date`.
 pub data Postponement { entry: Size, date: Date, outlook: Outlook }
@@ -26,10 +27,15 @@ pub spec fn movable_among(entries: [Entry]) -> List<Int> {
 }
 
 // Tries each movable bill on its latest date.
-pub fn postponements(plan: Plan, risk: Chance) -> List<Postponement> {
+pub fn postponements(plan: Plan, risk: Chance, room: Room) -> List<Postponement> {
   // Every movable bill is tried once, in the plan's order.
-  claim result.map(option => Int(option.entry)) == movable_among(plan.entries)
-  claim every option in result { option.is_true_of(plan, risk) }
+  claim if succeeds {
+    result.map(option => Int(option.entry)) == movable_among(plan.entries)
+  }
+
+  claim if succeeds {
+    every option in result { option.is_true_of(plan, risk) }
+  }
 
   var moves = List<(Size, Date)>()
   for index, entry in plan.entries {
@@ -41,7 +47,7 @@ pub fn postponements(plan: Plan, risk: Chance) -> List<Postponement> {
   }
 
   parallel.map(moves, ((entry, date)) => {
-    Postponement { entry, date, outlook: Outlook.of_plan(postponed(plan, entry, date), risk) }
+    Postponement { entry, date, outlook: Outlook.of_plan(postponed(plan, entry, date), risk, room) }
   })
 }
 

@@ -4,8 +4,8 @@ import ./timeline { Timeline }
 
 fn advised_item(month: Month, risk: Chance) -> Int? {
   plan = month.plan()
-  options = postponements(plan, risk)
-  options[try best(options, Outlook.of(Timeline.of(plan), plan.cash, risk))].entry
+  options = postponements(plan, risk, Room.new())
+  options[try best(options, Outlook.of(Timeline.of(plan), plan.cash, risk, Room.new()))].entry
 }
 
 fn movable_bill(amounts: model.Choices, to: Int) -> Item {
@@ -38,7 +38,7 @@ test "equal chances go to the smaller cushion, and then to the first bill" {
 
 test "a bill that's moved past every other date is still paid" {
   month = Month { cash: 4, items: [movable_bill([(5, 1)], 5)] }
-  expect postponements(month.plan(), chance(0, 1))[0].outlook.short.fraction() == "1/1"
+  expect postponements(month.plan(), chance(0, 1), Room.new())[0].outlook.short.fraction() == "1/1"
   expect advised_item(month, chance(0, 1)) is none
 }
 
@@ -62,8 +62,8 @@ test "a long month's advice is that of trying every bill and day" (sample: LongM
 
 test "postponing never makes things worse" (sample: SmallMonth, risk: Risk) {
   month = sample.month()
-  unchanged = Outlook.of(Timeline.of(month.plan()), month.cash, chance(risk, 12))
-  for option in postponements(month.plan(), chance(risk, 12)) {
+  unchanged = Outlook.of(Timeline.of(month.plan()), month.cash, chance(risk, 12), Room.new())
+  for option in postponements(month.plan(), chance(risk, 12), Room.new()) {
     expect option.outlook.short.compare(unchanged.short) <= 0
     expect option.outlook.cushion <= unchanged.cushion
   }

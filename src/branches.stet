@@ -3,12 +3,24 @@
 // Two outcomes with the same balance can be merged only if the same entries have landed in both.
 // Otherwise a bill with an uncertain date could be paid twice, or never.
 import ./reckoning { Future, Progress }
+import ./room { Room, block_bytes }
 import ./spread { Point, Purse, Spread, ways_from, ways_from_after, ways_short, ways_short_after }
 import ./timeline { Landing, Step }
 
 // A key has a flag for each entry of the plan. An entry that hasn't landed yet has added nothing to
 // a branch's ways.
 pub data Branches { spreads: Map<List<Bool>, Spread> }
+
+// What a branch takes up in the map, apart from its flags and its points.
+const slot_bytes = 64
+
+fn key_bytes(landed: [Bool]) -> Size { slot_bytes + block_bytes(landed.size) }
+
+fn Branches.bytes(self) -> Size {
+  var total = 0
+  for landed, spread in @spreads { total += key_bytes(landed) + spread.bytes() }
+  total
+}
 
 // The points of one branch. A branch that's missing has none.
 pub spec fn Branches.points(self, landed: [Bool]) -> [Point] {
@@ -61,21 +73,28 @@ pub fn Branches.new(entry_count: Size, cents: Int) -> Branches {
 }
 
 // Adds the outcomes in which the entry lands now, for each branch in which it hasn't yet.
-pub fn Branches.land(edit self, landing: Landing) {
-  claim every landed: List<Bool> {
-    every purse: Purse {
-      ways_short(@points(landed), purse)
-        == ways_short((old self).points(landed), purse)
-          + (old self).ways_gained(landed, landing, purse)
+// `room` is for all the branches, old and new.
+pub fn Branches.land(edit self, landing: Landing, room: Room) {
+  claim if succeeds {
+    every landed: List<Bool> {
+      every purse: Purse {
+        ways_short(@points(landed), purse)
+          == ways_short((old self).points(landed), purse)
+            + (old self).ways_gained(landed, landing, purse)
+      }
     }
   }
 
-  claim every rest: Rest {
-    @ways_to_dip_in(rest)
-      == (old self).ways_to_dip_in(rest) + (old @spreads).entry_list()
-        .sum(branch => ways_if_landed(branch.key, branch.value.points, landing, rest))
+  claim if succeeds {
+    every rest: Rest {
+      @ways_to_dip_in(rest)
+        == (old self).ways_to_dip_in(rest) + (old @spreads).entry_list()
+          .sum(branch => ways_if_landed(branch.key, branch.value.points, landing, rest))
+    }
   }
 
+  var left = room.without(@bytes())
+  for landed, _ in @spreads { left.hold(key_bytes(landed)) }
   keys = @spreads.keys()
   for at, before in keys {
     invariant every rest: Rest {
@@ -97,34 +116,42 @@ pub fn Branches.land(edit self, landing: Landing) {
       }
     }
 
-    if not before[landing.entry] { @land_in(before, landing) }
+    if not before[landing.entry] { @land_in(before, landing, edit left) }
   }
 }
 
-fn Branches.land_in(edit self, before: [Bool], landing: Landing) {
+fn Branches.land_in(edit self, before: [Bool], landing: Landing, edit room: Room) {
   require landing.entry < before.size and not before[landing.entry]
-  claim every landed: List<Bool> {
-    if landed == before.with_item_at(landing.entry, true) {
-      every purse: Purse {
-        ways_short(@points(landed), purse)
-          == ways_short((old self).points(landed), purse)
-            + ways_short_after((old self).points(before), landing.changes, purse)
+  claim if succeeds {
+    every landed: List<Bool> {
+      if landed == before.with_item_at(landing.entry, true) {
+        every purse: Purse {
+          ways_short(@points(landed), purse)
+            == ways_short((old self).points(landed), purse)
+              + ways_short_after((old self).points(before), landing.changes, purse)
+        }
+      } else {
+        @points(landed) == (old self).points(landed)
       }
-    } else {
-      @points(landed) == (old self).points(landed)
     }
   }
 
-  claim every rest: Rest {
-    @ways_to_dip_in(rest)
-      == (old self).ways_to_dip_in(rest)
-        + ways_if_landed(before, (old self).points(before), landing, rest)
+  claim if succeeds {
+    every rest: Rest {
+      @ways_to_dip_in(rest)
+        == (old self).ways_to_dip_in(rest)
+          + ways_if_landed(before, (old self).points(before), landing, rest)
+    }
   }
 
   var after = copy before
   after[landing.entry] = true
-  var spread = @spreads.swap_remove(after) else Spread.empty()
-  spread.add_each_changed(@spreads[before], landing.changes)
+  var spread = @spreads.swap_remove(after) else {
+    room.hold(key_bytes(after))
+    Spread.empty()
+  }
+
+  spread.add_each_changed(@spreads[before], landing.changes, edit room)
   @spreads[after] = spread
 }
 
@@ -139,6 +166,7 @@ pub fn Branches.insist_on(edit self, entry: Size) {
   claim every landed, _ in old @spreads { entry < landed.size }
 
   @spreads.retain((landed, _) => landed[entry])
+  @spreads.shrink_to_fit()  // `bytes` no longer counts their slots.
 }
 
 pub fn Branches.cap_at_zero(edit self) {

@@ -5,6 +5,7 @@ import ./forecast { Day, are_days_of }
 import ./meaning { Household, day_of }
 import ./outlook { Outlook }
 import ./plan { Plan }
+import ./room { Room }
 
 // `best` is the position among `options` of the bill to postpone, or none if no move would help.
 pub data Findings { days: List<Day>, outlook: Outlook, options: List<Postponement>, best: Size? }
@@ -14,36 +15,45 @@ pub spec fn Findings.as_advised(self) -> Outlook {
   if @best is some(at) and @options.get(at) is some(option) { option.outlook } else { @outlook }
 }
 
-pub fn Findings.of(plan: Plan, risk: Chance) -> Findings {
-  claim are_days_of(result.days, Household.of(plan))
-  claim result.outlook.is_true_of(Household.of(plan), risk)
+pub fn Findings.of(plan: Plan, risk: Chance, room: Room) -> Findings {
+  claim if succeeds { are_days_of(result.days, Household.of(plan)) }
+  claim if succeeds { result.outlook.is_true_of(Household.of(plan), risk) }
 
   // Each movable bill is listed once, in the plan's order, with the figures for its latest date.
-  claim result.options.map(option => Int(option.entry)) == movable_among(plan.entries)
-  claim every option in result.options { option.is_true_of(plan, risk) }
-
-  // The bill that we're told to postpone really helps, and more than any that's listed before it.
-  claim if result.best is some(at) {
-    at < result.options.size
-      and result.as_advised().beats(result.outlook)
-      and every earlier in result.options[..at] { result.as_advised().beats(earlier.outlook) }
+  claim if succeeds {
+    result.options.map(option => Int(option.entry)) == movable_among(plan.entries)
   }
 
-  // We couldn't do better than the advice, with any movable bill on any day that it allows.
-  claim every index, entry in plan.entries {
-    if entry.movable_to is some(latest) {
-      no_move_beats(result.as_advised(), plan, risk, index, day_of(latest))
+  claim if succeeds {
+    every option in result.options { option.is_true_of(plan, risk) }
+  }
+
+  // The bill that we're told to postpone really helps, and more than any that's listed before it.
+  claim if succeeds {
+    if result.best is some(at) {
+      at < result.options.size
+        and result.as_advised().beats(result.outlook)
+        and every earlier in result.options[..at] { result.as_advised().beats(earlier.outlook) }
     }
   }
 
-  days = forecast.days_of_plan(plan)
-  outlook = Outlook.of_plan(plan, risk)
+  // We couldn't do better than the advice, with any movable bill on any day that it allows.
+  claim if succeeds {
+    every index, entry in plan.entries {
+      if entry.movable_to is some(latest) {
+        no_move_beats(result.as_advised(), plan, risk, index, day_of(latest))
+      }
+    }
+  }
+
+  days = forecast.days_of_plan(plan, room)
+  outlook = Outlook.of_plan(plan, risk, room)
 
   // The days were worked out forward and the outlook backward, so each is a check on the other.
   last = days.last() else panic("the start is always counted")
   if last.short_by_then != outlook.short { panic("the days don't add up to the month") }
 
-  options = advice.postponements(plan, risk)
+  options = advice.postponements(plan, risk, room)
   best = advice.best(options, outlook)
   findings = Findings { days, outlook, options, best }
   prove every option in findings.options {

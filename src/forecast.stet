@@ -8,6 +8,7 @@ import ./chance { Chance }
 import ./meaning { Household, day_of, end, start }
 import ./plan { Plan }
 import ./reckoning { Progress, ways_ahead, ways_to_finish, ways_to_land }
+import ./room { Room }
 import ./spread { Point, Purse, total_ways, ways_from, ways_short }
 import ./timeline { Landing, Step, Timeline, is_in_order }
 
@@ -44,20 +45,25 @@ pub spec fn are_days_of(listed: [Day], household: Household) -> Bool {
     }
 }
 
-pub fn days_of_plan(plan: Plan) -> List<Day> {
-  claim are_days_of(result, Household.of(plan))
+pub fn days_of_plan(plan: Plan, room: Room) -> List<Day> {
+  claim if succeeds { are_days_of(result, Household.of(plan)) }
 
   timeline = Timeline.of(plan)
-  found = days(timeline, plan.cash)
+  found = days(timeline, plan.cash, room)
   proof days_are_true(found, timeline, Household.of(plan))
   found
 }
 
-fn days(timeline: Timeline, cash: Int) -> List<Day> {
-  claim is_tally(result, ways_to_finish(timeline.steps, Progress.at_start(timeline, 0, end).landed))
-  claim every last_day: Int {
-    first_short_by(result, last_day)
-      == ways_ahead(timeline.steps, Progress.at_start(timeline, cash, last_day))
+fn days(timeline: Timeline, cash: Int, room: Room) -> List<Day> {
+  claim if succeeds {
+    is_tally(result, ways_to_finish(timeline.steps, Progress.at_start(timeline, 0, end).landed))
+  }
+
+  claim if succeeds {
+    every last_day: Int {
+      first_short_by(result, last_day)
+        == ways_ahead(timeline.steps, Progress.at_start(timeline, cash, last_day))
+    }
   }
 
   var ways_left = ways_by_entry(timeline)
@@ -86,7 +92,7 @@ fn days(timeline: Timeline, cash: Int) -> List<Day> {
     prove is_in_order(steps) and steps[1..] == timeline.steps[at + 1..]
     match step {
       :may_land(landing) => {
-        branches.land(landing)
+        branches.land(landing, room)
         spec after_landing = branches
         edit left = ways_left[landing.entry]
         left = left.checked_sub(total_ways(landing.changes)) else panic("these are among its ways")

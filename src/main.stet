@@ -7,6 +7,7 @@ import system
 import ./chance { Chance }
 import ./reader
 import ./report
+import ./room { Room, TooBig }
 
 // Finds the exact chance that a household's cash dips below zero, given uncertain bills and pay.
 data Options {
@@ -22,6 +23,7 @@ table Trouble | exit_code: u8 {
   bad_plan    | 1
   unreadable  | 2
   lost_output | 3
+  too_big     | 4
 }
 
 fn complain(trouble: Trouble, message: Str) -> u8 {
@@ -53,7 +55,12 @@ fn main() -> u8 {
       "add the chance of running short that you can live with, as in: risk 5%",
     )
 
-  output = report.write(plan, risk, if options.exact { :fractions } else { :percentages })
+  style: report.Style = if options.exact { :fractions } else { :percentages }
+  output = report.write(plan, risk, style, Room.new()) catch TooBig(_) {
+    io.print_error("payday: {report.refusal()}")
+    return Trouble.too_big.exit_code
+  }
+
   io.with_stdout(add => add(output)) catch e {
     return complain(:lost_output, "the output is incomplete: {e}")
   }

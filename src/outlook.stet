@@ -8,6 +8,7 @@ import ./chance { Chance }
 import ./meaning { Household }
 import ./plan { Plan }
 import ./reckoning
+import ./room { Room }
 import ./spread { Point, Purse, Spread, all_ways, total_ways, ways_short }
 import ./timeline { Step, Timeline, ways_to_end_short }
 
@@ -23,11 +24,11 @@ pub spec fn Outlook.is_true_of(self, household: Household, risk: Chance) -> Bool
     and every less in 0..@cushion { not household.meets_risk(less, risk) }
 }
 
-pub fn Outlook.of_plan(plan: Plan, risk: Chance) -> Outlook {
-  claim result.is_true_of(Household.of(plan), risk)
+pub fn Outlook.of_plan(plan: Plan, risk: Chance, room: Room) -> Outlook {
+  claim if succeeds { result.is_true_of(Household.of(plan), risk) }
 
   timeline = Timeline.of(plan)
-  outlook = Outlook.of(timeline, plan.cash, risk)
+  outlook = Outlook.of(timeline, plan.cash, risk, room)
   spec household = Household.of(plan)
   proof reckoning.same_all_ways(timeline, household.entries)
   prove every extra in 0..=outlook.cushion {
@@ -39,21 +40,31 @@ pub fn Outlook.of_plan(plan: Plan, risk: Chance) -> Outlook {
   outlook
 }
 
-pub fn Outlook.of(timeline: Timeline, cash: Int, risk: Chance) -> Outlook {
+pub fn Outlook.of(timeline: Timeline, cash: Int, risk: Chance, room: Room) -> Outlook {
   // The chances are exact.
-  claim result.short.ways.value() == timeline.short_ways(cash)
-  claim result.short.out_of.value() == timeline.all_ways()
-  claim result.short_with_cushion.ways.value() == timeline.short_ways(cash + result.cushion)
-  claim result.short_with_cushion.out_of.value() == timeline.all_ways()
+  claim if succeeds { result.short.ways.value() == timeline.short_ways(cash) }
+  claim if succeeds { result.short.out_of.value() == timeline.all_ways() }
+  claim if succeeds {
+    result.short_with_cushion.ways.value() == timeline.short_ways(cash + result.cushion)
+  }
+
+  claim if succeeds {
+    result.short_with_cushion.out_of.value() == timeline.all_ways()
+  }
 
   // The cushion is enough, and nothing less would be.
-  claim result.cushion >= 0 and timeline.meets_risk(cash + result.cushion, risk)
-  claim every less in 0..result.cushion { not timeline.meets_risk(cash + less, risk) }
+  claim if succeeds {
+    result.cushion >= 0 and timeline.meets_risk(cash + result.cushion, risk)
+  }
+
+  claim if succeeds {
+    every less in 0..result.cushion { not timeline.meets_risk(cash + less, risk) }
+  }
 
   // A family that's told that it needs nothing isn't running more risk than it chose.
-  claim (result.cushion == 0) == not risk.is_below(result.short)
+  claim if succeeds { (result.cushion == 0) == not risk.is_below(result.short) }
 
-  dips = lowest_points(timeline)
+  dips = lowest_points(timeline, room)
   cushion = smallest_cushion(dips, cash, risk)
   Outlook {
     short: chance_short(dips, cash),
@@ -75,8 +86,10 @@ pub fn Outlook.is_better_than(self, other: Outlook) -> Bool {
 }
 
 // The lowest balance that the month reaches, if it starts from zero.
-fn lowest_points(timeline: Timeline) -> Spread {
-  claim every purse: Purse { ways_short(result.points, purse) == timeline.ways_for(purse) }
+fn lowest_points(timeline: Timeline, room: Room) -> Spread {
+  claim if succeeds {
+    every purse: Purse { ways_short(result.points, purse) == timeline.ways_for(purse) }
+  }
 
   var branches = Branches.new(timeline.entry_count, 0)
   for at, step in reverse timeline.steps {
@@ -84,7 +97,7 @@ fn lowest_points(timeline: Timeline) -> Spread {
 
     match step {
       :may_land(landing) => {
-        branches.land(landing)
+        branches.land(landing, room)
         if not timeline.steps[..at].any(earlier => earlier.may_land_entry(landing.entry)) {
           branches.insist_on(landing.entry)
         }

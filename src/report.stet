@@ -9,6 +9,7 @@ import ./forecast
 import ./money
 import ./outlook { Outlook }
 import ./plan { Entry, Plan }
+import ./room { Room }
 
 pub type Style = percentages | fractions
 
@@ -19,8 +20,8 @@ fn Style.show(self, chance: Chance) -> Text {
   }
 }
 
-pub fn write(plan: Plan, risk: Chance, style: Style) -> Text {
-  findings = Findings.of(plan, risk)
+pub fn write(plan: Plan, risk: Chance, style: Style, room: Room) -> Text {
+  findings = Findings.of(plan, risk, room)
   sections: List<Text> = [
     "Chance of running short: {style.show(findings.outlook.short)}\n",
     day_table(plan, findings.days, style),
@@ -29,6 +30,17 @@ pub fn write(plan: Plan, risk: Chance, style: Style) -> Text {
   ]
 
   sections.join("\n")
+}
+
+// What's said in place of a report, when the plan is too big.
+pub fn refusal() -> Text {
+  """
+    this plan is too big to work out exactly.
+    These make a plan smaller, and can only overstate the risk:
+    - give a bill just its earliest date
+    - give pay just its latest date
+    - round bills up and pay down to whole dollars
+    """
 }
 
 fn cushion_advice(outlook: Outlook, risk: Chance, style: Style) -> Text {

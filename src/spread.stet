@@ -5,8 +5,14 @@ part proofs/spread
 
 import big { Nat }
 import ./reckoning { Future }
+import ./room { Room, digit_bytes }
 
 pub data Point { cents: Int, ways: Nat }
+
+// What a Point takes up in a list, apart from its digits.
+const slot_bytes = 32
+
+pub fn Point.bytes(self) -> Size { slot_bytes + digit_bytes(@ways) }
 
 pub type Spread { pub readonly points: List<Point> }
   // Equal sums are always merged.
@@ -55,13 +61,21 @@ pub fn Spread.certain(cents: Int) -> Spread {
   Spread { points: [Point { cents, ways: Nat.from_u64(1) }] }
 }
 
+pub fn Spread.bytes(self) -> Size { @points.sum(point => point.bytes()) }
+
 // Adds each sum in `source`, as it would be after `change`.
-pub fn Spread.add_changed(edit self, source: Spread, change: Point) {
-  claim every purse: Purse {
-    ways_short(@points, purse)
-      == ways_short(old @points, purse)
-        + change.ways.value() * ways_short(source.points, purse.plus(change.cents))
+pub fn Spread.add_changed(edit self, source: Spread, change: Point, edit room: Room) {
+  claim if succeeds {
+    every purse: Purse {
+      ways_short(@points, purse)
+        == ways_short(old @points, purse)
+          + change.ways.value() * ways_short(source.points, purse.plus(change.cents))
+    }
   }
+
+  // The old list is held until all of its points have moved to the new one.
+  old_list_bytes = slot_bytes * @points.size
+  room.hold(old_list_bytes)
 
   var merged = List<Point>(), next = 0
   merged.reserve(@points.size + source.points.size)
@@ -85,12 +99,14 @@ pub fn Spread.add_changed(edit self, source: Spread, change: Point) {
           and (next == source.points.size or done.cents < source.points[next].cents + change.cents)
       }
 
-      merged.push(source.points[next].after(change))
+      merged.push(source.points[next].after(change, edit room))
       next += 1
     }
 
     if next < source.points.size and source.points[next].cents + change.cents == point.cents {
       ways = point.ways.add(source.points[next].ways.mul(change.ways))
+      room.release(digit_bytes(point.ways))
+      room.hold(digit_bytes(ways))
       merged.push(Point { cents: point.cents, ways })
       next += 1
     } else {
@@ -104,27 +120,32 @@ pub fn Spread.add_changed(edit self, source: Spread, change: Point) {
       at == source.points.size or done.cents < source.points[at].cents + change.cents
     }
 
-    merged.push(source.points[at].after(change))
+    merged.push(source.points[at].after(change, edit room))
   }
 
   @points = merged
+  room.release(old_list_bytes)
 }
 
 // Adds each sum in `source`, as it would be after each one of `changes`.
-pub fn Spread.add_each_changed(edit self, source: Spread, changes: [Point]) {
-  claim every purse: Purse {
-    ways_short(@points, purse)
-      == ways_short(old @points, purse) + ways_short_after(source.points, changes, purse)
+pub fn Spread.add_each_changed(edit self, source: Spread, changes: [Point], edit room: Room) {
+  claim if succeeds {
+    every purse: Purse {
+      ways_short(@points, purse)
+        == ways_short(old @points, purse) + ways_short_after(source.points, changes, purse)
+    }
   }
 
-  claim every future: Future {
-    ways_from(@points, future)
-      == ways_from(old @points, future) + ways_from_after(source.points, changes, future)
+  claim if succeeds {
+    every future: Future {
+      ways_from(@points, future)
+        == ways_from(old @points, future) + ways_from_after(source.points, changes, future)
+    }
   }
 
   for change in changes {
     spec before = @points
-    @add_changed(source, change)
+    @add_changed(source, change, edit room)
     prove every future: Future {
       ways_from(@points, future)
         == ways_from(before, future)
@@ -139,8 +160,10 @@ pub spec fn ways_short_after(points: [Point], changes: [Point], purse: Purse) ->
   changes.sum(change => change.ways.value() * ways_short(points, purse.plus(change.cents)))
 }
 
-fn Point.after(self, change: Point) -> Point {
-  Point { cents: @cents + change.cents, ways: @ways.mul(change.ways) }
+fn Point.after(self, change: Point, edit room: Room) -> Point {
+  changed = Point { cents: @cents + change.cents, ways: @ways.mul(change.ways) }
+  room.hold(changed.bytes())
+  changed
 }
 
 // Removes the sums that are below zero, and returns the number of ways that they had.
@@ -151,6 +174,7 @@ pub fn Spread.remove_negative(edit self) -> Nat {
   end = @points.partition_point(point => point.cents < 0)
   removed = total_ways(@points[..end])
   @points.remove_range(0, end)
+  if end > 0 { @points.shrink_to_fit() }  // `bytes` no longer counts their slots.
   removed
 }
 
@@ -165,6 +189,7 @@ pub fn Spread.cap_at_zero(edit self) {
   ways = total_ways(@points[start..])
   @points.truncate(start)
   @points.push(Point { cents: 0, ways })
+  @points.shrink_to_fit()  // `bytes` no longer counts their slots.
 }
 
 pub fn total_ways(points: [Point]) -> Nat {
