@@ -1,11 +1,10 @@
 import ./drawn { LongMonth, SmallMonth }
 import ./model { Item, Month, Risk, chance }
-import ./timeline { Timeline }
 
 fn advised_item(month: Month, risk: Chance) -> Int? {
   plan = month.plan()
   options = postponements(plan, risk, Room.new())
-  options[try best(options, Outlook.of(Timeline.of(plan), plan.cash, risk, Room.new()))].entry
+  options[try best(options, Outlook.of_plan(plan, risk, Room.new()))].entry
 }
 
 fn movable_bill(amounts: model.Choices, to: Int) -> Item {
@@ -62,7 +61,7 @@ test "a long month's advice is that of trying every bill and day" (sample: LongM
 
 test "postponing never makes things worse" (sample: SmallMonth, risk: Risk) {
   month = sample.month()
-  unchanged = Outlook.of(Timeline.of(month.plan()), month.cash, chance(risk, 12), Room.new())
+  unchanged = Outlook.of_plan(month.plan(), chance(risk, 12), Room.new())
   for option in postponements(month.plan(), chance(risk, 12), Room.new()) {
     expect option.outlook.short.compare(unchanged.short) <= 0
     expect option.outlook.cushion <= unchanged.cushion

@@ -1,7 +1,10 @@
 // Chances, as exact fractions.
 import big { Nat }
+import ./room { digit_bytes }
 
 pub data Chance { ways: Nat, out_of: Nat } where not out_of.is_zero() and ways.compare(out_of) <= 0
+
+pub fn Chance.bytes(self) -> Size { digit_bytes(@ways) + digit_bytes(@out_of) }
 
 // Reads a percentage such as 5% or 2.5%, or a fraction such as 1/3. Returns none above 100%.
 pub fn Chance.read(text: Str) -> Chance? {

@@ -15,7 +15,7 @@ pub spec fn Findings.as_advised(self) -> Outlook {
   if @best is some(at) and @options.get(at) is some(option) { option.outlook } else { @outlook }
 }
 
-pub fn Findings.of(plan: Plan, risk: Chance, room: Room) -> Findings {
+pub fn Findings.of(plan: Plan, risk: Chance, edit room: Room) -> Findings {
   claim if succeeds { are_days_of(result.days, Household.of(plan)) }
   claim if succeeds { result.outlook.is_true_of(Household.of(plan), risk) }
 
@@ -47,6 +47,7 @@ pub fn Findings.of(plan: Plan, risk: Chance, room: Room) -> Findings {
   }
 
   days = forecast.days_of_plan(plan, room)
+  room.hold(days.sum(day => day.bytes()))
   outlook = Outlook.of_plan(plan, risk, room)
 
   // The days were worked out forward and the outlook backward, so each is a check on the other.

@@ -16,6 +16,8 @@ import ./timeline { Landing, Step, Timeline, is_in_order }
 // then. The start of the month has no date.
 pub data Day { date: Date?, first_short: Chance, short_by_then: Chance }
 
+pub fn Day.bytes(self) -> Size { @first_short.bytes() + @short_by_then.bytes() }
+
 // The ways to be first short on any of the listed days up to `last_day`.
 pub spec fn first_short_by(listed: [Day], last_day: Int) -> Int {
   listed.sum(day => if day_of(day.date) <= last_day { day.first_short.ways.value() } else { 0 })
@@ -48,8 +50,9 @@ pub spec fn are_days_of(listed: [Day], household: Household) -> Bool {
 pub fn days_of_plan(plan: Plan, room: Room) -> List<Day> {
   claim if succeeds { are_days_of(result, Household.of(plan)) }
 
-  timeline = Timeline.of(plan)
-  found = days(timeline, plan.cash, room)
+  var left = room
+  timeline = Timeline.of(plan, edit left)
+  found = days(timeline, plan.cash, left)
   proof days_are_true(found, timeline, Household.of(plan))
   found
 }
@@ -72,7 +75,7 @@ fn days(timeline: Timeline, cash: Int, room: Room) -> List<Day> {
   proof product_of_all(ways_left, timeline.steps, Progress.at_start(timeline, 0, end).landed)
 
   var branches = Branches.new(timeline.entry_count, cash)
-  var found = List<Day>(), short_ways = Nat.zero()
+  var found = List<Day>(), short_ways = Nat.zero(), beside_days = room
   for at, step in timeline.steps {
     invariant are_ways_left(ways_left, timeline.steps[at..])
     invariant is_tally(found, all_ways.value()) and short_ways.value() == all_first_short(found)
@@ -92,7 +95,7 @@ fn days(timeline: Timeline, cash: Int, room: Room) -> List<Day> {
     prove is_in_order(steps) and steps[1..] == timeline.steps[at + 1..]
     match step {
       :may_land(landing) => {
-        branches.land(landing, room)
+        branches.land(landing, beside_days)
         spec after_landing = branches
         edit left = ways_left[landing.entry]
         left = left.checked_sub(total_ways(landing.changes)) else panic("these are among its ways")
@@ -120,11 +123,14 @@ fn days(timeline: Timeline, cash: Int, room: Room) -> List<Day> {
         }
 
         short_ways = short_ways.add(ways)
-        found.push(Day {
+        day = Day {
           date,
           first_short: Chance { ways, out_of: all_ways },
           short_by_then: Chance { ways: short_ways, out_of: all_ways },
-        })
+        }
+
+        beside_days.hold(day.bytes())
+        found.push(day)
       }
     }
   }

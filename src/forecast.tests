@@ -4,7 +4,7 @@ import ./model { Choices, Item, Month }
 // Each day's chance of first running short, as in "3: 1/2". Day 0 is the start.
 fn first_short(cash: Int, items: List<Item>) -> List<Text> {
   plan = Month { cash, items }.plan()
-  days(Timeline.of(plan), cash, Room.new())
+  days_of_plan(plan, Room.new())
     .filter(day => not day.first_short.ways.is_zero())
     .map(day => "{day.date?.day else 0}: {day.first_short.fraction()}")
 }
@@ -39,7 +39,7 @@ test "pay in the next month or year is too late for a bill in this one" {
   (due, paid) = each(("2027-01-30", "2027-02-01"), ("2027-12-31", "2028-01-01"))
   calendar = [due, paid].map(date => Date.parse(date) else panic("it's a date"))
   month = Month { cash: 0, items: [pay(5, [(2, 1)]), bill(5, [(1, 1)])], calendar }
-  expect days(Timeline.of(month.plan()), 0, Room.new()).map(day => day.first_short.fraction())
+  expect days_of_plan(month.plan(), Room.new()).map(day => day.first_short.fraction())
     == ["0/1", "1/1", "0/1"]
 }
 
@@ -56,7 +56,7 @@ fn expect_days_of_model(month: Month) {
     }
   }
 
-  expect days(Timeline.of(month.plan()), month.cash, Room.new()) == expected
+  expect days_of_plan(month.plan(), Room.new()) == expected
 }
 
 test "a small month's days are those of listing every outcome" (sample: SmallMonth) {

@@ -27,8 +27,9 @@ pub spec fn Outlook.is_true_of(self, household: Household, risk: Chance) -> Bool
 pub fn Outlook.of_plan(plan: Plan, risk: Chance, room: Room) -> Outlook {
   claim if succeeds { result.is_true_of(Household.of(plan), risk) }
 
-  timeline = Timeline.of(plan)
-  outlook = Outlook.of(timeline, plan.cash, risk, room)
+  var left = room
+  timeline = Timeline.of(plan, edit left)
+  outlook = Outlook.of(timeline, plan.cash, risk, left)
   spec household = Household.of(plan)
   proof reckoning.same_all_ways(timeline, household.entries)
   prove every extra in 0..=outlook.cushion {

@@ -2,7 +2,7 @@ import ./drawn { LongMonth, SmallMonth }
 import ./model { Item, Month, Risk, chance }
 
 fn outlook(month: Month, risk: Chance) -> Outlook {
-  Outlook.of(Timeline.of(month.plan()), month.cash, risk, Room.new())
+  Outlook.of_plan(month.plan(), risk, Room.new())
 }
 
 // The bill is 3, 5 or 9 cents, with chances of 1/2, 1/4 and 1/4. Pay comes too late to help.

@@ -21,7 +21,8 @@ fn Style.show(self, chance: Chance) -> Text {
 }
 
 pub fn write(plan: Plan, risk: Chance, style: Style, room: Room) -> Text {
-  findings = Findings.of(plan, risk, room)
+  var left = room
+  findings = Findings.of(plan, risk, edit left)
   sections: List<Text> = [
     "Chance of running short: {style.show(findings.outlook.short)}\n",
     day_table(plan, findings.days, style),

@@ -5,11 +5,15 @@ import time { Date }
 import ./chance { Chance }
 import ./meaning { Household, Payment, day_of, payments_on, possible_payments }
 import ./plan { Choice, Entry, Plan }
+import ./room { Room }
 import ./spread { Point, Purse }
 
 // One of the dates on which an entry may land. `entry` is its position in the plan, and `changes`
 // has what it may do to the balance, with the ways to have both that amount and this date.
 pub data Landing { entry: Size, date: Date, changes: List<Point> }
+
+// What a Landing takes up in a list, apart from its changes.
+const slot_bytes = 48
 
 // The balance is counted at the start, which has no date, and at the end of each day.
 pub type Step = may_land(Landing) | count(Date?)
@@ -107,10 +111,12 @@ pub spec fn Timeline.meets_risk(self, cash: Int, risk: Chance) -> Bool {
 }
 
 // Days on which nothing can land are left out, since the balance stays as it was.
-pub fn Timeline.of(plan: Plan) -> Timeline {
-  claim result.lays_out(Household.of(plan).entries)
+pub fn Timeline.of(plan: Plan, edit room: Room) -> Timeline {
+  claim if succeeds { result.lays_out(Household.of(plan).entries) }
 
-  var landings = landings_of(plan.entries)
+  free_before = room.free
+  var landings = landings_of(plan.entries, edit room)
+  _ = room.without(free_before - room.free)  // They're held twice while they're copied into steps.
   spec listed = landings
   landings.sort_by(landing => landing.date.day_number())
   steps = with_counts(landings)
@@ -123,9 +129,11 @@ pub fn Timeline.of(plan: Plan) -> Timeline {
   Timeline { entry_count: plan.entries.size, steps }
 }
 
-fn landings_of(entries: [Entry]) -> List<Landing> {
-  claim every landing in result { landing.entry < entries.size }
-  claim every at, entry in entries { payments_among(result, at) == possible_payments(entry) }
+fn landings_of(entries: [Entry], edit room: Room) -> List<Landing> {
+  claim if succeeds {
+    (every landing in result { landing.entry < entries.size })
+      and every at, entry in entries { payments_among(result, at) == possible_payments(entry) }
+  }
 
   var landings = List<Landing>()
   for index, entry in entries {
@@ -143,19 +151,24 @@ fn landings_of(entries: [Entry]) -> List<Landing> {
           }
       }
 
-      landings.push(Landing.of(index, entry, date))
+      landings.push(Landing.of(index, entry, date, edit room))
     }
   }
 
   landings
 }
 
-fn Landing.of(index: Size, entry: Entry, date: Choice<Date>) -> Landing {
-  claim result.entry == index
-  claim result.payments() == payments_on(entry, day_of(date.value), date.ways.value())
+fn Landing.of(index: Size, entry: Entry, date: Choice<Date>, edit room: Room) -> Landing {
+  claim if succeeds {
+    result.entry == index
+      and result.payments() == payments_on(entry, day_of(date.value), date.ways.value())
+  }
 
+  room.hold(slot_bytes)
   changes = entry.amounts.map(amount => {
-    Point { cents: entry.kind.sign * amount.value, ways: amount.ways.mul(date.ways) }
+    change = Point { cents: entry.kind.sign * amount.value, ways: amount.ways.mul(date.ways) }
+    room.hold(change.bytes())
+    change
   })
 
   Landing { entry: index, date: date.value, changes }
