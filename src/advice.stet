@@ -10,7 +10,7 @@ import ./meaning {
 }
 import ./outlook { Outlook }
 import ./plan { Choice, Entry, Plan }
-import ./room { Room }
+import ./room { Room, TooBig }
 
 // How the month would look if just this entry of the plan were paid on `date`.
 pub data Postponement { entry: Size, date: Date, outlook: Outlook }
@@ -27,7 +27,9 @@ pub spec fn movable_among(entries: [Entry]) -> List<Int> {
 }
 
 // Tries each movable bill on its latest date.
-pub fn postponements(plan: Plan, risk: Chance, room: Room) -> List<Postponement> {
+pub fn postponements(plan: Plan, risk: Chance, edit room: Room, cores: Int) -> List<Postponement> {
+  require cores > 0
+
   // Every movable bill is tried once, in the plan's order.
   claim if succeeds {
     result.map(option => Int(option.entry)) == movable_among(plan.entries)
@@ -46,9 +48,36 @@ pub fn postponements(plan: Plan, risk: Chance, room: Room) -> List<Postponement>
     if entry.movable_to is some(date) { moves.push((index, date)) }
   }
 
-  parallel.map(moves, ((entry, date)) => {
-    Postponement { entry, date, outlook: Outlook.of_plan(postponed(plan, entry, date), risk, room) }
-  })
+  // The moves of a batch run side by side, each in a share of the room. One that outgrows its share
+  // is tried again by itself, as is one whose share has since been used up by the results. So
+  // `cores` changes only the speed, and never what's refused.
+  var options = List<Postponement>()
+  while options.size < moves.size {
+    batch = moves[options.size..].first_items(cores)
+    share = room.share(batch.size)
+    tried = parallel.map(batch, ((entry, date)) => if_it_fits(plan, entry, date, risk, share))
+    for at, (entry, date) in batch {
+      option = match tried[at] {
+        some(found) if share.free <= room.free => found
+        else => Postponement.of(plan, entry, date, risk, room)
+      }
+
+      room.hold(option.outlook.bytes())
+      options.push(option)
+    }
+  }
+
+  options
+}
+
+fn Postponement.of(plan: Plan, entry: Size, date: Date, risk: Chance, room: Room) -> Postponement {
+  beside_copy = room.without(plan.entries.sum(each => each.bytes()))
+  outlook = Outlook.of_plan(postponed(plan, entry, date), risk, beside_copy)
+  Postponement { entry, date, outlook }
+}
+
+fn if_it_fits(plan: Plan, entry: Size, date: Date, risk: Chance, room: Room) -> Postponement? {
+  Postponement.of(plan, entry, date, risk, room) catch TooBig(_) { none }
 }
 
 // No earlier date would be better, since paying later never lowers a balance.

@@ -1,9 +1,14 @@
 import ./drawn { LongMonth, SmallMonth }
 import ./model { Item, Month, Risk, chance }
 
+fn options_of(plan: Plan, risk: Chance) -> List<Postponement> {
+  var room = Room.new()
+  postponements(plan, risk, edit room, 4)
+}
+
 fn advised_item(month: Month, risk: Chance) -> Int? {
   plan = month.plan()
-  options = postponements(plan, risk, Room.new())
+  options = options_of(plan, risk)
   options[try best(options, Outlook.of_plan(plan, risk, Room.new()))].entry
 }
 
@@ -37,7 +42,7 @@ test "equal chances go to the smaller cushion, and then to the first bill" {
 
 test "a bill that's moved past every other date is still paid" {
   month = Month { cash: 4, items: [movable_bill([(5, 1)], 5)] }
-  expect postponements(month.plan(), chance(0, 1), Room.new())[0].outlook.short.fraction() == "1/1"
+  expect options_of(month.plan(), chance(0, 1))[0].outlook.short.fraction() == "1/1"
   expect advised_item(month, chance(0, 1)) is none
 }
 
@@ -62,8 +67,29 @@ test "a long month's advice is that of trying every bill and day" (sample: LongM
 test "postponing never makes things worse" (sample: SmallMonth, risk: Risk) {
   month = sample.month()
   unchanged = Outlook.of_plan(month.plan(), chance(risk, 12), Room.new())
-  for option in postponements(month.plan(), chance(risk, 12), Room.new()) {
+  for option in options_of(month.plan(), chance(risk, 12)) {
     expect option.outlook.short.compare(unchanged.short) <= 0
     expect option.outlook.cushion <= unchanged.cushion
+  }
+}
+
+fn options_within(plan: Plan, bytes: Size, cores: Int) -> List<Postponement>? {
+  var room = Room.new(bytes)
+  postponements(plan, chance(1, 20), edit room, cores) catch TooBig(_) { none }
+}
+
+test "the line is at the same byte on any number of cores" (sample: LongMonth) {
+  plan = sample.month().plan()
+  var too_few = -1, enough = 1 << 20
+  while enough - too_few > 1 {
+    middle = (too_few + enough) / 2
+    if options_within(plan, middle, 1) is none { too_few = middle } else { enough = middle }
+  }
+
+  expected = options_of(plan, chance(1, 20))
+  for cores in [1, 2, 3, 256] {
+    expect options_within(plan, enough, cores) == expected
+    expect options_within(plan, 2 * enough, cores) == expected
+    if too_few >= 0 { expect options_within(plan, too_few, cores) is none }
   }
 }

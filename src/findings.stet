@@ -15,7 +15,7 @@ pub spec fn Findings.as_advised(self) -> Outlook {
   if @best is some(at) and @options.get(at) is some(option) { option.outlook } else { @outlook }
 }
 
-pub fn Findings.of(plan: Plan, risk: Chance, edit room: Room) -> Findings {
+pub fn Findings.of(plan: Plan, risk: Chance, edit room: Room, cores: Int) -> Findings {
   claim if succeeds { are_days_of(result.days, Household.of(plan)) }
   claim if succeeds { result.outlook.is_true_of(Household.of(plan), risk) }
 
@@ -49,12 +49,13 @@ pub fn Findings.of(plan: Plan, risk: Chance, edit room: Room) -> Findings {
   days = forecast.days_of_plan(plan, room)
   room.hold(days.sum(day => day.bytes()))
   outlook = Outlook.of_plan(plan, risk, room)
+  room.hold(outlook.bytes())
 
   // The days were worked out forward and the outlook backward, so each is a check on the other.
   last = days.last() else panic("the start is always counted")
   if last.short_by_then != outlook.short { panic("the days don't add up to the month") }
 
-  options = advice.postponements(plan, risk, room)
+  options = advice.postponements(plan, risk, edit room, cores)
   best = advice.best(options, outlook)
   findings = Findings { days, outlook, options, best }
   prove every option in findings.options {

@@ -2,6 +2,7 @@
 //
 // Only this module reaches the outside world. The others work on plain values.
 import cli
+import cores
 import io
 import system
 import ./chance { Chance }
@@ -56,7 +57,7 @@ fn main() -> u8 {
     )
 
   style: report.Style = if options.exact { :fractions } else { :percentages }
-  output = report.write(plan, risk, style, Room.new()) catch TooBig(_) {
+  output = report.write(plan, risk, style, Room.new(), cores.count()) catch TooBig(_) {
     io.print_error("payday: {report.refusal()}")
     return Trouble.too_big.exit_code
   }

@@ -338,6 +338,6 @@ test "a damaged plan gets a report or a complaint, and never a crash" (
   plan = reader.read(input.utf8_lossy()) catch _ { return }
   _ = tasks.isolated(
     limits: tasks.Limits { cpu: :total(1s), memory: 1 << 28 },
-    () => report.write(plan, model.chance(1, 20), :percentages, Room.new()).size,
+    () => report.write(plan, model.chance(1, 20), :percentages, Room.new(), 4).size,
   )
 }

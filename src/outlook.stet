@@ -15,6 +15,8 @@ import ./timeline { Step, Timeline, ways_to_end_short }
 // `cushion` is the extra opening cash that's needed, in cents.
 pub data Outlook { short: Chance, cushion: Int, short_with_cushion: Chance }
 
+pub fn Outlook.bytes(self) -> Size { @short.bytes() + @short_with_cushion.bytes() }
+
 // The chances are exact. The cushion is enough, and nothing less would be.
 pub spec fn Outlook.is_true_of(self, household: Household, risk: Chance) -> Bool {
   household.has_chance(@short, household.ways_short_with(0))

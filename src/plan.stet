@@ -2,12 +2,15 @@
 import big { Nat }
 import time { Date }
 import ./chance { Chance }
+import ./room { block_bytes, digit_bytes }
 
 // The size of a bill or a paycheck.
 pub type Cents = Int where it >= 0
 
 // One of the things that may happen. Its chance is its share of all the ways in its list.
 pub data Choice<T> { value: T, ways: Nat } where not ways.is_zero()
+
+pub fn Choice.bytes<T>(self) -> Size { 32 + digit_bytes(@ways) }
 
 pub table Kind | sign: Int {
   bill         | -1
@@ -26,6 +29,11 @@ pub data Entry {
   where amounts.size > 0
     and dates.size > 0
     and (movable_to is not some(latest) or (kind is :bill and is_no_earlier(latest, dates)))
+
+pub fn Entry.bytes(self) -> Size {
+  choices = @amounts.sum(amount => amount.bytes()) + @dates.sum(date => date.bytes())
+  96 + block_bytes(@name.size) + choices
+}
 
 pub fn is_no_earlier(latest: Date, dates: [Choice<Date>]) -> Bool {
   dates.all(date => date.value <= latest)

@@ -20,9 +20,9 @@ fn Style.show(self, chance: Chance) -> Text {
   }
 }
 
-pub fn write(plan: Plan, risk: Chance, style: Style, room: Room) -> Text {
+pub fn write(plan: Plan, risk: Chance, style: Style, room: Room, cores: Int) -> Text {
   var left = room
-  findings = Findings.of(plan, risk, edit left)
+  findings = Findings.of(plan, risk, edit left, cores)
   sections: List<Text> = [
     "Chance of running short: {style.show(findings.outlook.short)}\n",
     day_table(plan, findings.days, style),

@@ -35,6 +35,14 @@ pub fn Room.without(self, bytes: Size) -> Room {
   left
 }
 
+// An equal part, for one of several jobs that run at once.
+pub fn Room.share(self, jobs: Int) -> Room {
+  require jobs > 0
+  claim result.free * jobs <= @free
+
+  Room { free: @free / jobs }
+}
+
 // The allocator gives out nothing smaller.
 const smallest_block = 32
 
