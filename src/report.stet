@@ -4,6 +4,7 @@ import time { Date }
 import unicode
 import zone
 import ./chance { Chance }
+import ./columns { Columns }
 import ./findings { Findings }
 import ./forecast
 import ./money
@@ -25,9 +26,9 @@ pub fn write(plan: Plan, risk: Chance, style: Style, room: Room, cores: Int) -> 
   findings = Findings.of(plan, risk, edit left, cores)
   sections: List<Text> = [
     "Chance of running short: {style.show(findings.outlook.short)}\n",
-    day_table(plan, findings.days, style),
+    day_table(plan, findings.days, style, edit left),
     cushion_advice(findings.outlook, risk, style),
-    postponement_advice(plan, findings, style),
+    postponement_advice(plan, findings, style, edit left),
   ]
 
   sections.join("\n")
@@ -51,10 +52,11 @@ fn cushion_advice(outlook: Outlook, risk: Chance, style: Style) -> Text {
     + "With that much more at the start, the chance is {style.show(outlook.short_with_cushion)}.\n"
 }
 
-fn postponement_advice(plan: Plan, findings: Findings, style: Style) -> Text {
+fn postponement_advice(plan: Plan, findings: Findings, style: Style, edit room: Room) -> Text {
   options = findings.options
   heading = "Best bill to postpone"
   if options.is_empty() { return "{heading}: none is marked as movable\n" }
+  room.hold(options.sum(option => plan.entries[option.entry].bytes()))
   bills = options.map(option => plan.entries[option.entry])
   labels = told_apart(bills)
   verdict = if findings.best is some(best) {
@@ -63,17 +65,14 @@ fn postponement_advice(plan: Plan, findings: Findings, style: Style) -> Text {
     "none would help"
   }
 
-  var rows: List<List<Text>> = [["Bill", "Moved to", "Chance short", "Cushion"]]
+  var table = Columns.new([:left, :left, :right, :right])
+  table.add(["Bill", "Moved to", "Chance short", "Cushion"], edit room)
   for at, option in options {
-    rows.push([
-      labels[at],
-      show_date(option.date),
-      style.show(option.outlook.short),
-      money.show(option.outlook.cushion),
-    ])
+    figures: List<Text> = [style.show(option.outlook.short), money.show(option.outlook.cushion)]
+    table.add([labels[at], show_date(option.date)] + figures, edit room)
   }
 
-  "{heading}: {verdict}\n\n{unicode.format_table(rows, [:left, :left, :right, :right])}"
+  "{heading}: {verdict}\n\n{table.text(edit room)}"
 }
 
 // Each bill's name, and its line in the plan too if another's name looks the same.
@@ -94,25 +93,28 @@ fn as_seen(name: Str) -> Text {
 
 fn due_dates(entry: Entry) -> Text { entry.dates.map(date => show_date(date.value)).join(" or ") }
 
-fn day_table(plan: Plan, days: [forecast.Day], style: Style) -> Text {
-  var rows: List<List<Text>> = [["Day", "First short", "Short by then", "What may land"]]
+fn day_table(plan: Plan, days: [forecast.Day], style: Style, edit room: Room) -> Text {
+  var table = Columns.new([:left, :right, :right])
+  table.add(["Day", "First short", "Short by then", "What may land"], edit room)
   for day in days {
     chances: List<Text> = [style.show(day.first_short), style.show(day.short_by_then)]
     if day.date is some(date) {
-      rows.push([show_date(date)] + chances + [names_on(plan, date)])
+      table.add([show_date(date)] + chances + [names_on(plan, date)], edit room)
     } else {
-      rows.push(["Start"] + chances + ["Opening cash of {money.show(plan.cash)}"])
+      table.add(["Start"] + chances + ["Opening cash of {money.show(plan.cash)}"], edit room)
     }
   }
 
-  unicode.format_table(rows, [:left, :right, :right])
+  table.text(edit room)
 }
 
 fn names_on(plan: Plan, date: Date) -> Text {
-  plan.entries
-    .filter(entry => entry.dates.any(choice => choice.value == date))
-    .map(entry => entry.name)
-    .join(", ")
+  var names = List<Str>()
+  for entry in plan.entries {
+    if entry.dates.any(choice => choice.value == date) { names.push(entry.name) }
+  }
+
+  names.join(", ")
 }
 
 fn show_date(date: Date) -> Text { zone.format("%a %F", date.start_of_day()) }
