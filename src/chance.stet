@@ -24,20 +24,21 @@ fn read_fraction(text: Str) -> (Nat, Nat)? {
   (try Nat.parse_decimal("{whole}{decimals}"), Nat.from_u64(10).pow(decimals.size + 2))
 }
 
-// Returns the smallest whole numbers that are in the same proportions as the chances, or none
-// unless the chances add up to exactly 100%.
-pub fn shares_of_whole(chances: [Chance]) -> List<Nat>? {
+// Returns the smallest whole of which each chance is a whole number of shares, or none unless the
+// chances add up to exactly 100%.
+pub fn common_whole(chances: [Chance]) -> Nat? {
   var whole = Nat.from_u64(1)
   for chance in chances {
     out_of = chance.in_lowest_terms().out_of
     whole = whole.mul(quotient(out_of, whole.gcd(out_of)))
   }
 
-  shares = chances.map(chance => quotient(chance.ways.mul(whole), chance.out_of))
   var total = Nat.zero()
-  for share in shares { total = total.add(share) }
-  if total == whole { shares } else { none }
+  for chance in chances { total = total.add(chance.share_of(whole)) }
+  if total == whole { whole } else { none }
 }
+
+pub fn Chance.share_of(self, whole: Nat) -> Nat { quotient(@ways.mul(whole), @out_of) }
 
 pub spec fn Chance.is_below(self, other: Chance) -> Bool {
   @ways.value() * other.out_of.value() < other.ways.value() * @out_of.value()

@@ -42,7 +42,10 @@ test "what isn't plainly a chance is refused" {
   expect Chance.read(each("4/3", "0/0", "1/", "/2", "1/2%", "1/2/3")) is none
 }
 
-fn shares(chances: [Chance]) -> Text? { shares_of_whole(chances).map(found => "{found}") }
+fn shares(chances: [Chance]) -> Text? {
+  whole = try common_whole(chances)
+  "{chances.map(each => each.share_of(whole))}"
+}
 
 test "chances become shares only if they add up to exactly 100%" {
   expect shares([chance(60, 100), chance(30, 100), chance(10, 100)]) == "[6, 3, 1]"

@@ -44,20 +44,20 @@ fn main() -> u8 {
   }
 
   text = bytes.utf8() else return complain(:bad_plan, "save the plan as plain UTF-8 text")
-  plan = reader.read(text) catch mistake {
+  draft = reader.read(text) catch mistake {
     place = if mistake.line is some(number) { "line {number}: " } else { "" }
     return complain(:bad_plan, "{place}{mistake.message}")
   }
 
   risk = asked_risk
-    else plan.risk
+    else draft.risk
     else return complain(
       :bad_plan,
       "add the chance of running short that you can live with, as in: risk 5%",
     )
 
   style: report.Style = if options.exact { :fractions } else { :percentages }
-  output = report.write(plan, risk, style, Room.new(), cores.count()) catch TooBig(_) {
+  output = report.write(draft, risk, style, Room.new(), cores.count()) catch TooBig(_) {
     io.print_error("payday: {report.refusal()}")
     return Trouble.too_big.exit_code
   }

@@ -335,9 +335,9 @@ test "a damaged plan gets a report or a complaint, and never a crash" (
   var input = copy small_plan.bytes
   index = Int(position) % input.size
   if new_byte is some(byte) { input[index] = byte } else { input.truncate(index) }
-  plan = reader.read(input.utf8_lossy()) catch _ { return }
+  draft = reader.read(input.utf8_lossy()) catch _ { return }
   _ = tasks.isolated(
     limits: tasks.Limits { cpu: :total(1s), memory: 1 << 28 },
-    () => report.write(plan, model.chance(1, 20), :percentages, Room.new(), 4).size,
+    () => report.write(draft, model.chance(1, 20), :percentages, Room.new(), 4).size,
   )
 }

@@ -35,7 +35,7 @@ pub fn Entry.bytes(self) -> Size {
   96 + block_bytes(@name.size) + choices
 }
 
-pub fn is_no_earlier(latest: Date, dates: [Choice<Date>]) -> Bool {
+fn is_no_earlier(latest: Date, dates: [Choice<Date>]) -> Bool {
   dates.all(date => date.value <= latest)
 }
 

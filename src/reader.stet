@@ -2,9 +2,10 @@
 import big { Nat }
 import time { Date }
 import unicode
-import ./chance { Chance, shares_of_whole }
+import ./chance { Chance, common_whole }
+import ./draft { Draft, DraftEntry, Odds }
 import ./money
-import ./plan { Cents, Choice, Entry, Kind, Plan, is_no_earlier }
+import ./plan { Cents, Kind }
 
 // `line` is none if the mistake is in the plan as a whole.
 pub data Mistake { line: Int?, message: Text }
@@ -14,9 +15,9 @@ type Line { number: Int, keyword: Str, words: List<Str> }
 
 fn Line.mistake(self, take message: Text) -> Mistake { Mistake { line: @number, message } }
 
-pub fn read(text: Str) -> Plan {
+pub fn read(text: Str) -> Draft {
   lines = split_lines(text)
-  var cash: Int? = none, risk: Chance? = none, entries = List<Entry>(), at = 0
+  var cash: Int? = none, risk: Chance? = none, entries = List<DraftEntry>(), at = 0
   while at < lines.size {
     line = lines[at]
     at += 1
@@ -36,7 +37,7 @@ pub fn read(text: Str) -> Plan {
   opening = cash
     else fail Mistake { line: none, message: "add your opening cash, as in: cash 250.00" }
   check_sums_fit(opening, entries)
-  Plan { cash: opening, risk, entries }
+  Draft { cash: opening, risk, entries }
 }
 
 const heading_keywords: List<Text> = ["cash", "risk", "bill", "pay"]
@@ -83,7 +84,7 @@ fn read_risk(line: Line) -> Chance {
   Chance.read(line.words.join(" ")) else fail line.mistake("expected one chance, as in: risk 5%")
 }
 
-fn read_entry(kind: Kind, heading: Line, details: [Line]) -> Entry {
+fn read_entry(kind: Kind, heading: Line, details: [Line]) -> DraftEntry {
   name = heading.words.join(" ")
   if name.is_empty() {
     fail heading.mistake("expected a name after '{heading.keyword}'")
@@ -94,8 +95,8 @@ fn read_entry(kind: Kind, heading: Line, details: [Line]) -> Entry {
   date_line = find_detail(details, "date") else fail heading.mistake("'{name}' needs a 'date' line")
   amounts = read_choices(amount_line, word => read_amount(amount_line, word))
   dates = read_choices(date_line, word => read_date(date_line, word))
-  movable_to = find_detail(details, "movable").map(line => read_movable(line, kind, dates))
-  Entry { kind, name, line: heading.number, amounts, dates, movable_to }
+  movable_to = find_detail(details, "movable").map(line => read_movable(line, kind, dates.values))
+  DraftEntry { kind, name, line: heading.number, amounts, dates, movable_to }
 }
 
 fn find_detail(details: [Line], keyword: Str) -> Line? {
@@ -107,12 +108,12 @@ fn find_detail(details: [Line], keyword: Str) -> Line? {
   found
 }
 
-fn read_movable(line: Line, kind: Kind, dates: [Choice<Date>]) -> Date {
+fn read_movable(line: Line, kind: Kind, dates: [Date]) -> Date {
   if kind is not :bill { fail line.mistake("only a bill can be movable") }
   ["to", word] =
     line.words else fail line.mistake("expected one date, as in: movable to 2027-01-20")
   latest = read_date(line, word)
-  if not is_no_earlier(latest, dates) {
+  if dates.any(date => date > latest) {
     fail line.mistake("{latest} is before a date that the bill already has")
   }
 
@@ -129,7 +130,7 @@ fn read_date(line: Line, word: Str) -> Date {
 }
 
 // Reads "A (70%) or B (30%)", or "A or B" if they're equally likely. A choice at 0% is left out.
-fn read_choices<T: Copy>(line: Line, read_value: fn(Str) -> T fails Mistake) -> List<Choice<T>> {
+fn read_choices<T: Copy>(line: Line, read_value: fn(Str) -> T fails Mistake) -> Odds<T> {
   var values = List<T>(), chances = List<Chance>()
   for words in line.words.split_where(word => word == "or") {
     if not (1 <= words.size <= 2) {
@@ -141,22 +142,24 @@ fn read_choices<T: Copy>(line: Line, read_value: fn(Str) -> T fails Mistake) -> 
   }
 
   if chances.is_empty() {
-    return values.map(value => Choice { value, ways: Nat.from_u64(1) })
+    whole = Nat.from_u64(u64(values.size))
+    equal = Chance { ways: Nat.from_u64(1), out_of: whole }
+    return Odds { chances: List.filled(values.size, equal), values, whole }
   }
 
   if chances.size < values.size {
     fail line.mistake("give a chance for every choice, or for none")
   }
 
-  shares = shares_of_whole(chances)
+  whole = common_whole(chances)
     else fail line.mistake("the chances don't add up to exactly 100% (for a third, write 1/3)")
 
-  var choices = List<Choice<T>>()
-  for at, ways in shares {
-    if not ways.is_zero() { choices.push(Choice { value: values[at], ways }) }
+  var possible = List<T>()
+  for at, chance in chances {
+    if not chance.ways.is_zero() { possible.push(values[at]) }
   }
 
-  choices
+  Odds { values: possible, chances: chances.filter(chance => not chance.ways.is_zero()), whole }
 }
 
 fn read_bracketed_chance(line: Line, word: Str) -> Chance {
@@ -170,10 +173,10 @@ fn read_bracketed_chance(line: Line, word: Str) -> Chance {
 
 // No balance or cushion is larger than all of a plan's sums put together, so none overflows if that
 // total doesn't.
-fn check_sums_fit(cash: Int, entries: [Entry]) {
+fn check_sums_fit(cash: Int, entries: [DraftEntry]) {
   var total = cash.abs()
   for entry in entries {
-    largest = entry.amounts.map(amount => amount.value).max() else panic("an entry has an amount")
+    largest = entry.amounts.values.max() else panic("an entry has an amount")
     total = total.checked_add(largest) else fail Mistake {
       line: none,
       message: "the sums add up to more than {money.show(Int.max_value())}, which is too much to count",

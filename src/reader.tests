@@ -1,6 +1,8 @@
 import random
 import ./drawn { LongMonth }
 import ./model { january }
+import ./plan { Choice, Entry }
+import ./room { Room }
 import ./written
 
 fn choice<T>(take value: T, ways: u64) -> Choice<T> { Choice { value, ways: Nat.from_u64(ways) } }
@@ -14,7 +16,7 @@ fn complaint(text: Str) -> Text {
 fn with_amount(amount: Str) -> Text { "cash 0\nbill Gas\namount {amount}\ndate 2027-01-05" }
 
 test "a plan is read with its choices in their proportions" {
-  plan = read("""
+  draft = read("""
     # January
     pay Sam's   shifts #2
       date 2027-01-15 (70%) or 2027-01-18 (30%)
@@ -28,6 +30,8 @@ test "a plan is read with its choices in their proportions" {
     \tmovable to 2027-01-20
     """)
 
+  var room = Room.new()
+  plan = draft.plan(edit room)
   expect plan.cash == -1230
   expect plan.risk?.fraction() == "1/40"
   expect plan.entries == [

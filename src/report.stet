@@ -5,6 +5,7 @@ import unicode
 import zone
 import ./chance { Chance }
 import ./columns { Columns }
+import ./draft { Draft }
 import ./findings { Findings }
 import ./forecast
 import ./money
@@ -21,8 +22,9 @@ fn Style.show(self, chance: Chance) -> Text {
   }
 }
 
-pub fn write(plan: Plan, risk: Chance, style: Style, room: Room, cores: Int) -> Text {
+pub fn write(draft: Draft, risk: Chance, style: Style, room: Room, cores: Int) -> Text {
   var left = room
+  plan = draft.plan(edit left)
   findings = Findings.of(plan, risk, edit left, cores)
   sections: List<Text> = [
     "Chance of running short: {style.show(findings.outlook.short)}\n",

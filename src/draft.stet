@@ -1,0 +1,48 @@
+// A plan as it was written, with no mistakes in it.
+//
+// A line's shares can be thousands of times as long as the line. They're worked out only once the
+// whole plan has been read, so a mistake is pointed out however big the plan is.
+import big { Nat }
+import time { Date }
+import ./chance { Chance }
+import ./plan { Cents, Choice, Entry, Kind, Plan }
+import ./room { Room }
+
+// The values that are possible, and the chance of each. `whole` is their common denominator.
+pub data Odds<T> { values: List<T>, chances: List<Chance>, whole: Nat }
+  where values.size == chances.size > 0
+
+pub data DraftEntry {
+  kind: Kind,
+  name: Text,
+  line: Int,
+  amounts: Odds<Cents>,
+  dates: Odds<Date>,
+  movable_to: Date?,
+}
+
+pub data Draft { cash: Int, risk: Chance?, entries: List<DraftEntry> }
+
+pub fn Draft.plan(self, edit room: Room) -> Plan {
+  entries = @entries.map(entry => Entry {
+    kind: entry.kind,
+    name: entry.name,
+    line: entry.line,
+    amounts: entry.amounts.choices(edit room),
+    dates: entry.dates.choices(edit room),
+    movable_to: entry.movable_to,
+  })
+
+  Plan { cash: @cash, risk: @risk, entries }
+}
+
+fn Odds.choices<T: Copy>(self, edit room: Room) -> List<Choice<T>> {
+  var choices = List<Choice<T>>()
+  for at, value in @values {
+    choice = Choice<T> { value, ways: @chances[at].share_of(@whole) }
+    room.hold(choice.bytes())
+    choices.push(choice)
+  }
+
+  choices
+}
