@@ -5,6 +5,7 @@
 import big { Nat }
 import time { Date }
 import ./chance { Chance }
+import ./meaning { day_of }
 import ./plan { Cents, Choice, Entry, Kind, Plan }
 import ./room { Room }
 
@@ -45,4 +46,33 @@ fn Odds.choices<T: Copy>(self, edit room: Room) -> List<Choice<T>> {
   }
 
   choices
+}
+
+// How many days there are from its first possible date to its last.
+pub fn DraftEntry.span(self) -> Int {
+  claim every a in @dates.values {
+    every b in @dates.values { day_of(b) - day_of(a) <= result }
+  }
+
+  claim any a in @dates.values {
+    any b in @dates.values { day_of(b) - day_of(a) == result }
+  }
+
+  days = @dates.values.map(date => Int(date.day_number()))
+  first = days.min() else panic("an entry has a date")
+  last = days.max() else panic("an entry has a date")
+  last - first
+}
+
+// The position of the entry whose dates are the most days apart, or none if each has just one.
+pub fn Draft.first_to_narrow(self) -> Size? {
+  claim (result is none) == every entry in @entries { entry.span() == 0 }
+  claim if result is some(at) {
+    at < @entries.size
+      and (every entry in @entries { entry.span() <= @entries[at].span() })
+      and every earlier in @entries[..at] { earlier.span() < @entries[at].span() }
+  }
+
+  at = try @entries.find_max_by(entry => entry.span())
+  if @entries[at].span() > 0 { at } else { none }
 }

@@ -58,7 +58,7 @@ fn main() -> u8 {
 
   style: report.Style = if options.exact { :fractions } else { :percentages }
   output = report.write(draft, risk, style, Room.new(), cores.count()) catch TooBig(_) {
-    io.print_error("payday: {report.refusal()}")
+    io.print_error("payday: {report.refusal(draft)}")
     return Trouble.too_big.exit_code
   }
 

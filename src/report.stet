@@ -37,9 +37,15 @@ pub fn write(draft: Draft, risk: Chance, style: Style, room: Room, cores: Int) -
 }
 
 // What's said in place of a report, when the plan is too big.
-pub fn refusal() -> Text {
-  """
-    this plan is too big to work out exactly.
+pub fn refusal(draft: Draft) -> Text {
+  var text = "this plan is too big to work out exactly.\n"
+  if draft.first_to_narrow() is some(at) {
+    entry = draft.entries[at]
+    name = printf.replace_control_chars(entry.name)
+    text.add("Narrow {name} (line {entry.line}) first, since its dates are the most days apart.\n")
+  }
+
+  text + """
     These make a plan smaller, and can only overstate the risk:
     - give a bill just its earliest date
     - give pay just its latest date

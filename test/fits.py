@@ -3,6 +3,13 @@
 import plans
 from runs import expect_report, finish
 
+# The owner's two cases.
+bills = [plans.entry(f"bill B{i}", [plans.dollars(2000 + 137 * i)], [0, 2]) for i in range(16)]
+wages = plans.entry("pay Wages", ["900"], [1])
+expect_report("16 bills on either day", plans.plan(250, bills + [wages]), "802ca4e2e939", ["--exact"])
+tens = [plans.entry(f"bill B{i}", ["0", "10"], [i // 20]) for i in range(60)]
+expect_report("2^60 outcomes that merge", plans.plan(300, tens), "177d75d97b06")
+
 coins = [plans.entry("bill B", ["0", "10"], [i // 100]) for i in range(2000)]
 expect_report("2^2000 outcomes that merge", plans.plan(300, coins), "013742952e38")
 expect_report("a month in whole dollars", plans.month(30, [0, 6], 100, 5), "f3a58df193fa")

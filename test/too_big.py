@@ -1,16 +1,32 @@
 #!/usr/bin/env python3
 """A plan that's too big is refused before it holds 3 GB."""
 import plans
-from runs import expect, expect_refusal, expect_report, finish, run
+from runs import expect, expect_refusal, expect_report, finish, is_refusal, run
 
 expect_refusal("30 entries in odd cents, on dates nine days apart", plans.month(30, [0, 9]))
 expect_refusal("40 fixed bills, on either of two days", plans.either_day(40))
+
+huge = plans.balances(40)
+result = run(huge)
+expect("no entry to narrow", result, is_refusal(result) and "(line" not in result.errors)
+
+spread_out = [
+    plans.entry("bill Gas", ["40"], [1, 2, 3, 4]),
+    plans.entry("bill Vet", ["90"], [19, 0]),
+    plans.entry("pay Tips", ["60"], [2, 21]),
+]
+result = run(plans.plan(500, spread_out + plans.doubling(40)))
+expect("an entry to narrow", result, is_refusal(result) and "Vet (line 6)" in result.errors)
+
+result = run(huge, ["--risk", "5"])
+expect("too big, with a wrong option", result, result.exit_code == 2)
 
 # Each of these postponements fits, but not all of them at once.
 expect_report("large postponements on four cores", plans.movable(23, 4), "dd103e037bdd")
 
 fine = plans.fine_shares(150, 35_000)
 for title, plan, complaint in [
+    ("too big, with no such date", huge + "bill Water\namount 40\ndate 2027-02-30", "line 125"),
     ("too big, and doesn't add up", plans.fine_shares(400, 35_000, False), "line 4: the chances"),
     ("too big, and then a mistake", fine + "cash 1", "line 6: this is a second 'cash' line"),
     ("too big, with no risk", fine.replace("risk 5%", ""), "add the chance of running short"),

@@ -1,0 +1,45 @@
+import ./reader
+
+const ways_to_shrink = """
+  These make a plan smaller, and can only overstate the risk:
+  - give a bill just its earliest date
+  - give pay just its latest date
+  - round bills up and pay down to whole dollars
+  """
+
+fn entry(heading: Str, dates: Str) -> Text { "{heading}\namount 5\ndate {dates}\n" }
+
+fn refusal_of(entries: [Text]) -> Text { refusal(reader.read("cash 0\n{entries.join("")}")) }
+
+test "a refusal names the first of the entries whose dates are the most days apart" {
+  gas = entry("bill Gas", "2027-02-02 or 2027-02-03 or 2027-02-04 or 2027-02-05")
+  vet = entry("bill Vet", "2027-02-20 or 2027-02-01")
+  tips = entry("pay Tips", "2027-02-03 or 2027-02-22")
+  expect refusal_of([gas, vet, tips]) == """
+    this plan is too big to work out exactly.
+    Narrow Vet (line 5) first, since its dates are the most days apart.
+    {ways_to_shrink}
+    """
+  expect refusal_of([gas, tips, vet]).contains("Tips (line 5)")
+
+  new_year = entry("bill Tax", "2028-01-02 or 2028-01-19 or 2027-12-30")
+  expect refusal_of([vet, new_year]).contains("Tax (line 5)")
+}
+
+test "a refusal names no entry if each has just one possible date" {
+  rent = entry(
+    "bill Rent",
+    each(
+      "2027-02-01",
+      "2027-02-01 or 2027-02-01",
+      "2027-02-01 (100%) or 2027-03-01 (0%)",
+      "2027-02-01\nmovable to 2027-03-01",
+    ),
+  )
+  expect refusal_of([rent]) == "this plan is too big to work out exactly.\n{ways_to_shrink}"
+}
+
+test "a refusal can't send a name's codes to the terminal" {
+  expect not refusal_of([entry("bill Vet\u{1B}[31m", "2027-02-01 or 2027-02-02")])
+    .contains("\u{1B}")
+}
