@@ -81,6 +81,21 @@ def cut_short(bills, waiting):
     return plan(1, late + doubling(bills, on=1) + [entry("bill Z", ["0"], [2, 3])] * 6)
 
 
+def scattered(bills, stages, backward=False):
+    """Each stage fills memory with chances of another length, of which one here and there is kept.
+
+    A stage is a number of amounts that are dropped, and the digits of its chances. Working forward
+    drops the bills that run short, and working backward drops the pay that's more than enough.
+    """
+    step, kind = (-1, "pay") if backward else (1, "bill")
+    entries = [entry(f"bill W{i}", ["0"], [0, 99 * step]) for i in range(bills)]
+    for on, (amounts, digits) in enumerate(stages, 1):
+        sums = " or ".join(["0"] + [str(10 + i) for i in range(amounts)])
+        dates = " or ".join(odds([day(on * step), day(98 * step)], digits))
+        entries.append(f"{kind} Large\namount {sums}\ndate {dates}\n")
+    return plan(step, entries)
+
+
 def grid(amounts, dates):
     """One bill with many amounts and many dates."""
     return plan(0, [entry("bill Grid", ["1"] * amounts, range(dates))])
