@@ -16,7 +16,7 @@ const slot_bytes = 64
 
 fn key_bytes(landed: [Bool]) -> Size { slot_bytes + block_bytes(landed.size) }
 
-fn Branches.bytes(self) -> Size {
+pub fn Branches.bytes(self) -> Size {
   var total = 0
   for landed, spread in @spreads { total += key_bytes(landed) + spread.bytes() }
   total
@@ -176,5 +176,15 @@ pub fn Branches.cap_at_zero(edit self) {
     }
   }
 
+  bytes_before = @bytes()
   for _, edit spread in @spreads { spread.cap_at_zero() }
+  @repack(bytes_before)
+}
+
+// Call this after taking points out. A few that are left can keep all the others' memory from being
+// used again, by being scattered through it. A copy of them is packed together.
+pub fn Branches.repack(edit self, bytes_before: Size) {
+  claim identical(self, old self)
+
+  if 2 * @bytes() < bytes_before { @spreads = copy @spreads }
 }

@@ -113,7 +113,9 @@ fn days(timeline: Timeline, cash: Int, room: Room) -> List<Day> {
       }
       :count(date) => {
         proof ways_left_after(steps)
+        bytes_before = branches.bytes()
         ways = remove_short(edit branches, ways_left)
+        branches.repack(bytes_before)
         prove every last_day: Int {
           before.ways_to_dip_in(Rest { steps, last_day })
             == branches.ways_to_dip_in(Rest { steps: steps[1..], last_day })
