@@ -1,7 +1,12 @@
 #!/usr/bin/env python3
-"""A plan that took up to 1 GB before there was a limit still gets the report that it got then."""
+"""An ordinary month is never refused, and a plan that took up to 1 GB before there was a limit
+still gets the report that it got then."""
 import plans
-from runs import expect_report, finish
+from runs import expect, expect_report, finish, run
+
+for seed in range(100):
+    result = run(plans.ordinary_month(seed))
+    expect(f"ordinary month {seed}", result, result.exit_code == 0)
 
 # The owner's two cases.
 bills = [plans.entry(f"bill B{i}", [plans.dollars(2000 + 137 * i)], [0, 2]) for i in range(16)]

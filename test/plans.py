@@ -1,4 +1,5 @@
 """Plans that grow in each of the ways that a plan can. Each function returns a plan's text."""
+import random
 from datetime import date, timedelta
 
 
@@ -34,6 +35,24 @@ def month(size, dates, unit=1, movable_every=None):
             40 if is_movable else None,
         ))
     return plan(300, entries)
+
+
+def ordinary_month(seed):
+    """Up to 40 entries. Up to 14 have uncertain amounts, and up to 8 may be a few days late."""
+    draw = random.Random(seed)
+    size = draw.randint(15, 40)
+    varying, late = draw.sample(range(size), 14), draw.sample(range(size), 8)
+    entries = []
+    for i in range(size):
+        is_pay = draw.random() < 0.2
+        usual = draw.randint(30000, 150000) if is_pay else draw.randint(1000, 40000)
+        count = draw.randint(1, 3) if i in varying else 1
+        amounts = [dollars(draw.randint(usual * 3 // 4, usual)) for _ in range(count)]
+        first = draw.randrange(28)
+        days = range(first, first + (draw.randint(1, 4) if i in late else 1))
+        movable_to = 35 if not is_pay and draw.random() < 0.2 else None
+        entries.append(entry(f"{'pay' if is_pay else 'bill'} Entry {i}", amounts, days, movable_to))
+    return plan(draw.randint(0, 2000), entries)
 
 
 def either_day(bills, others=0):
