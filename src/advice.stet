@@ -53,10 +53,19 @@ pub fn postponements(plan: Plan, risk: Chance, edit room: Room, cores: Int) -> L
   // `cores` changes only the speed, and never what's refused.
   var options = List<Postponement>()
   while options.size < moves.size {
+    invariant options.size <= moves.size and every done, option in options {
+      option.entry == moves[done].0 and option.is_true_of(plan, risk)
+    }
+
+    spec first = options.size
     batch = moves[options.size..].first_items(cores)
     share = room.share(batch.size)
     tried = parallel.map(batch, ((entry, date)) => if_it_fits(plan, entry, date, risk, share))
     for at, (entry, date) in batch {
+      invariant options.size == first + at and every done, option in options {
+        option.entry == moves[done].0 and option.is_true_of(plan, risk)
+      }
+
       option = match tried[at] {
         some(found) if share.free <= room.free => found
         else => Postponement.of(plan, entry, date, risk, room)
@@ -70,13 +79,23 @@ pub fn postponements(plan: Plan, risk: Chance, edit room: Room, cores: Int) -> L
   options
 }
 
+spec fn Postponement.is_move_of(self, plan: Plan, entry: Size, date: Date, risk: Chance) -> Bool {
+  @entry == entry
+    and @date == date
+    and @outlook.is_true_of(Household.if_moved(plan, entry, day_of(date)), risk)
+}
+
 fn Postponement.of(plan: Plan, entry: Size, date: Date, risk: Chance, room: Room) -> Postponement {
+  claim if succeeds { result.is_move_of(plan, entry, date, risk) }
+
   beside_copy = room.without(plan.entries.sum(each => each.bytes()))
   outlook = Outlook.of_plan(postponed(plan, entry, date), risk, beside_copy)
   Postponement { entry, date, outlook }
 }
 
 fn if_it_fits(plan: Plan, entry: Size, date: Date, risk: Chance, room: Room) -> Postponement? {
+  claim if result is some(option) { option.is_move_of(plan, entry, date, risk) }
+
   Postponement.of(plan, entry, date, risk, room) catch TooBig(_) { none }
 }
 
