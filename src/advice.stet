@@ -39,6 +39,10 @@ pub fn postponements(plan: Plan, risk: Chance, edit room: Room, cores: Int) -> L
     every option in result { option.is_true_of(plan, risk) }
   }
 
+  claim if succeeds {
+    room.free == old room.free - result.sum(option => option.outlook.bytes())
+  }
+
   var moves = List<(Size, Date)>()
   for index, entry in plan.entries {
     invariant moves.map(move => Int(move.0))
@@ -57,6 +61,8 @@ pub fn postponements(plan: Plan, risk: Chance, edit room: Room, cores: Int) -> L
       option.entry == moves[done].0 and option.is_true_of(plan, risk)
     }
 
+    invariant room.free == old room.free - options.sum(option => option.outlook.bytes())
+
     spec first = options.size
     batch = moves[options.size..].first_items(cores)
     share = room.share(batch.size)
@@ -65,6 +71,8 @@ pub fn postponements(plan: Plan, risk: Chance, edit room: Room, cores: Int) -> L
       invariant options.size == first + at and every done, option in options {
         option.entry == moves[done].0 and option.is_true_of(plan, risk)
       }
+
+      invariant room.free == old room.free - options.sum(option => option.outlook.bytes())
 
       option = match tried[at] {
         some(found) if share.free <= room.free => found

@@ -4,7 +4,9 @@
 // Otherwise a bill with an uncertain date could be paid twice, or never.
 import ./reckoning { Future, Progress }
 import ./room { Room, block_bytes }
-import ./spread { Point, Purse, Spread, ways_from, ways_from_after, ways_short, ways_short_after }
+import ./spread {
+  Point, Purse, Spread, ways_from, ways_from_after, ways_short, ways_short_after, bytes_of,
+}
 import ./timeline { Landing, Step }
 
 // A key has a flag for each entry of the plan. An entry that hasn't landed yet has added nothing to
@@ -16,7 +18,13 @@ const slot_bytes = 64
 
 fn key_bytes(landed: [Bool]) -> Size { slot_bytes + block_bytes(landed.size) }
 
+pub spec fn Branches.all_bytes(self) -> Int {
+  @spreads.entry_list().sum(branch => key_bytes(branch.key) + bytes_of(branch.value.points))
+}
+
 pub fn Branches.bytes(self) -> Size {
+  claim result == @all_bytes()
+
   var total = 0
   for landed, spread in @spreads { total += key_bytes(landed) + spread.bytes() }
   total
@@ -93,6 +101,8 @@ pub fn Branches.land(edit self, landing: Landing, room: Room) {
     }
   }
 
+  claim if succeeds { @all_bytes() <= room.free }
+
   var left = room.without(@bytes())
   for landed, _ in @spreads { left.hold(key_bytes(landed)) }
   keys = @spreads.keys()
@@ -115,6 +125,8 @@ pub fn Branches.land(edit self, landing: Landing, room: Room) {
         @points(landed) == (old self).points(landed)
       }
     }
+
+    invariant left.free + @all_bytes() <= room.free
 
     if not before[landing.entry] { @land_in(before, landing, edit left) }
   }
@@ -142,6 +154,10 @@ fn Branches.land_in(edit self, before: [Bool], landing: Landing, edit room: Room
         == (old self).ways_to_dip_in(rest)
           + ways_if_landed(before, (old self).points(before), landing, rest)
     }
+  }
+
+  claim if succeeds {
+    room.free + @all_bytes() == old room.free + (old self).all_bytes()
   }
 
   var after = copy before

@@ -46,6 +46,14 @@ pub fn Findings.of(plan: Plan, risk: Chance, edit room: Room, cores: Int) -> Fin
     }
   }
 
+  // All that's kept for the report is counted against the room.
+  claim if succeeds {
+    old room.free - room.free
+      == result.days.sum(day => day.bytes())
+        + result.outlook.bytes()
+        + result.options.sum(option => option.outlook.bytes())
+  }
+
   days = forecast.days_of_plan(plan, room)
   room.hold(days.sum(day => day.bytes()))
   outlook = Outlook.of_plan(plan, risk, room)

@@ -30,6 +30,9 @@ pub fn Room.release(edit self, bytes: Size) { @free += bytes }
 
 // What's left while this many bytes are held.
 pub fn Room.without(self, bytes: Size) -> Room {
+  claim fails == (bytes > @free)
+  claim if succeeds { result.free == @free - bytes }
+
   var left = self
   left.hold(bytes)
   left

@@ -61,7 +61,13 @@ pub fn Spread.certain(cents: Int) -> Spread {
   Spread { points: [Point { cents, ways: Nat.from_u64(1) }] }
 }
 
-pub fn Spread.bytes(self) -> Size { @points.sum(point => point.bytes()) }
+pub spec fn bytes_of(points: [Point]) -> Int { points.sum(point => point.bytes()) }
+
+pub fn Spread.bytes(self) -> Size {
+  claim result == bytes_of(@points)
+
+  @points.sum(point => point.bytes())
+}
 
 // Adds each sum in `source`, as it would be after `change`.
 pub fn Spread.add_changed(edit self, source: Spread, change: Point, edit room: Room) {
@@ -71,6 +77,11 @@ pub fn Spread.add_changed(edit self, source: Spread, change: Point, edit room: R
         == ways_short(old @points, purse)
           + change.ways.value() * ways_short(source.points, purse.plus(change.cents))
     }
+  }
+
+  // Every byte that the spread gains comes out of the room.
+  claim if succeeds {
+    room.free + bytes_of(@points) == old room.free + bytes_of(old @points)
   }
 
   // The old list is held until all of its points have moved to the new one.
@@ -92,12 +103,18 @@ pub fn Spread.add_changed(edit self, source: Spread, change: Point, edit room: R
           + change.ways.value() * ways_short(source.points[..next], purse.plus(change.cents))
     }
 
+    invariant room.free + old_list_bytes + bytes_of(merged)
+      == old room.free + bytes_of((old @points)[..at])
+
     while next < source.points.size and source.points[next].cents + change.cents < point.cents {
       invariant 0 <= next <= source.points.size and is_rising(merged)
       invariant every done in merged {
         done.cents < point.cents
           and (next == source.points.size or done.cents < source.points[next].cents + change.cents)
       }
+
+      invariant room.free + old_list_bytes + bytes_of(merged)
+        == old room.free + bytes_of((old @points)[..at])
 
       merged.push(source.points[next].after(change, edit room))
       next += 1
@@ -120,6 +137,8 @@ pub fn Spread.add_changed(edit self, source: Spread, change: Point, edit room: R
       at == source.points.size or done.cents < source.points[at].cents + change.cents
     }
 
+    invariant room.free + old_list_bytes + bytes_of(merged) == old room.free + bytes_of(old @points)
+
     merged.push(source.points[at].after(change, edit room))
   }
 
@@ -141,6 +160,10 @@ pub fn Spread.add_each_changed(edit self, source: Spread, changes: [Point], edit
       ways_from(@points, future)
         == ways_from(old @points, future) + ways_from_after(source.points, changes, future)
     }
+  }
+
+  claim if succeeds {
+    room.free + bytes_of(@points) == old room.free + bytes_of(old @points)
   }
 
   for change in changes {
