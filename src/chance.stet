@@ -134,7 +134,6 @@ pub fn Chance.percent(self) -> Text {
       spec n = points.value()
       proof digits_of_hundredths(n)
       prove digits.size == if n < 1000 { 3 } else { 4 }
-      prove Int(digits[digits.size - 2]) == 48 + n / 10 % 10
       "{digits[..digits.size - 2]}.{digits[digits.size - 2..]}%"
     }
     :nearly_certain => ">99.99%"

@@ -74,8 +74,6 @@ pub fn Findings.of(plan: Plan, risk: Chance, edit room: Room, cores: Int) -> Fin
 
   prove every index, entry in plan.entries {
     if entry.movable_to is not none { findings.options.any(option => option.entry == index) }
-  } by {
-    prove movable_among(plan.entries).has(index)
   }
 
   findings
