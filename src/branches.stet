@@ -5,7 +5,7 @@
 import ./reckoning { Future, Progress }
 import ./room { Room, block_bytes }
 import ./spread {
-  Point, Purse, Spread, ways_from, ways_from_after, ways_short, ways_short_after, bytes_of,
+  Point, Purse, Spread, bytes_of, ways_from, ways_from_after, ways_short, ways_short_after,
 }
 import ./timeline { Landing, Step }
 
@@ -104,7 +104,7 @@ pub fn Branches.land(edit self, landing: Landing, room: Room) {
   claim if succeeds { @all_bytes() <= room.free }
 
   var left = room.without(@bytes())
-  for landed, _ in @spreads { left.hold(key_bytes(landed)) }
+  for landed, _ in @spreads { left.hold(key_bytes(landed)) }  // for their copies in `keys`
   keys = @spreads.keys()
   for at, before in keys {
     invariant every rest: Rest {

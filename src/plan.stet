@@ -10,7 +10,11 @@ pub type Cents = Int where it >= 0
 // One of the things that may happen. Its chance is its share of all the ways in its list.
 pub data Choice<T> { value: T, ways: Nat } where not ways.is_zero()
 
-pub fn Choice.bytes<T>(self) -> Size { 32 + digit_bytes(@ways) }
+// What each takes up in a list, apart from what it points to.
+const choice_slot_bytes = 32
+const entry_slot_bytes = 96
+
+pub fn Choice.bytes<T>(self) -> Size { choice_slot_bytes + digit_bytes(@ways) }
 
 pub table Kind | sign: Int {
   bill         | -1
@@ -32,7 +36,7 @@ pub data Entry {
 
 pub fn Entry.bytes(self) -> Size {
   choices = @amounts.sum(amount => amount.bytes()) + @dates.sum(date => date.bytes())
-  96 + block_bytes(@name.size) + choices
+  entry_slot_bytes + block_bytes(@name.size) + choices
 }
 
 fn is_no_earlier(latest: Date, dates: [Choice<Date>]) -> Bool {

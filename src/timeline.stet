@@ -126,13 +126,17 @@ pub fn Timeline.of(plan: Plan, edit room: Room) -> Timeline {
     sorting_keeps_payments(landings, listed, entry)
   }
 
+  // allow(slow-guard): one pass over the steps costs less than making them did.
   Timeline { entry_count: plan.entries.size, steps }
 }
 
 fn landings_of(entries: [Entry], edit room: Room) -> List<Landing> {
   claim if succeeds {
-    (every landing in result { landing.entry < entries.size })
-      and every at, entry in entries { payments_among(result, at) == possible_payments(entry) }
+    every landing in result { landing.entry < entries.size }
+  }
+
+  claim if succeeds {
+    every at, entry in entries { payments_among(result, at) == possible_payments(entry) }
   }
 
   var landings = List<Landing>()
@@ -159,9 +163,9 @@ fn landings_of(entries: [Entry], edit room: Room) -> List<Landing> {
 }
 
 fn Landing.of(index: Size, entry: Entry, date: Choice<Date>, edit room: Room) -> Landing {
+  claim if succeeds { result.entry == index }
   claim if succeeds {
-    result.entry == index
-      and result.payments() == payments_on(entry, day_of(date.value), date.ways.value())
+    result.payments() == payments_on(entry, day_of(date.value), date.ways.value())
   }
 
   room.hold(slot_bytes)
