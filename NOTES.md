@@ -34,4 +34,8 @@ None.
 - A sum may have a `$` and commas between thousands. A fraction of a cent is refused.
 - Two entries may have the same name. A choice at 0% is ignored. An amount or a date that's listed
   twice on a line has both of its chances.
+- A plan that takes up to 1 GB is never refused as too big.
+- A report's text counts toward that limit, so a plan may fit as percentages and not with `--exact`.
+  A plan is refused whole if just one of its postponements is too big.
+- A date at 0% and a `movable to` date aren't possible dates, when a refusal picks the entry to narrow.
 - A plan is refused if its sums together are more than $92,233,720,368,547,758.07.

@@ -10,7 +10,8 @@ family's risk, and which movable bill is best postponed.
 
 `--risk` replaces the plan's risk, `--exact` shows chances as fractions, and `-` reads the plan from
 standard input. It exits with 0 after any report, 1 for a mistake in the plan, 2 for a wrong option
-or an unreadable file, and 3 if the output couldn't be written (or 141 if a pipe was closed early).
+or an unreadable file, 3 if the output couldn't be written (or 141 if a pipe was closed early), and
+4 if the plan is too big to work out exactly.
 
 ## A plan
 
@@ -66,7 +67,7 @@ that share a name are shown with their line in the plan, as in `Card (line 7)`.
 src/meaning.stet says what the figures mean. An outcome picks one amount and one date for each bill
 and paycheck, so each lands exactly once. It's short if any day ends below zero, even if it recovers.
 
-**Proved** against that, for every plan once it's been read (see `Findings.of` in src/findings.stet):
+**Proved** against that, for every report that's given (see `Findings.of` in src/findings.stet):
 - The month's chance of running short is exactly what you'd get by listing every outcome.
 - So are each day's chances of first running short, and of being short by then. The days are in
   calendar order, none on which you could first run short is left out, and they add up to the month.
@@ -79,9 +80,15 @@ and paycheck, so each lands exactly once. It's short if any day ends below zero,
 It's also proved that a percentage is written to the nearest hundredth, and never as 0% if it can
 happen, or as 100% if it might not. Those that would round to either are `<0.01%` and `>99.99%`.
 
-**Where the proofs stop.** They begin after the plan is read, and end before the report is laid out.
-They're about runs that finish, and don't rule out a crash or running out of memory. They assume the
-claims of Stet's own libraries, such as its big numbers and dates.
+Of the limit, it's proved that the balances fit what's left of it each time that an entry has landed,
+and that every day's and postponement's chances are counted against it. That's by the program's own
+count of bytes. The entry that's picked for a refusal is proved to be the first of those whose dates
+are the most days apart, and to be none only if no entry has two.
+
+**Where the proofs stop.** They begin after the plan is read and its chances are made whole shares,
+and end before the report is laid out. They're about runs that finish, and don't rule out a crash,
+running out of memory or a needless refusal. They assume the claims of Stet's own libraries, such as
+its big numbers and dates.
 
 **Checked on every run:** the days' chances add up to the month's, and with the outcomes that never
 run short they make exactly 100%. A sum that overflowed would stop the program.
@@ -94,18 +101,40 @@ run short they make exactly 100%. A sum that overflowed would stop the program.
 - That each bill in the advice can be taken for just one in the plan, even if bills share a name.
 - That mistakes are pointed out. Besides examples, four kinds of slip are tried on each line of
   generated plans.
-- By examples alone: `--risk`, the exit codes, how the columns line up, and that a plan is refused
+- That no run holds 3 GB. Scripts measure the built program on plans that make each part of the work
+  huge, and generated plans are run under a small limit. The most that's been seen is 2.2 GB.
+- That 100 generated ordinary months aren't refused, that plans of up to 1 GB of each kind get the
+  reports they got before there was a limit, and that the number of cores doesn't move the line.
+- By examples alone: `--risk`, the exit codes, a refusal's words, how the columns line up, and that a plan is refused
   before its sums could overflow.
 
-## Speed
+## Plans that are too big
 
-The example takes a few milliseconds. A month of 30 entries, each with three amounts in odd cents and
-three neighboring dates, takes about 4 seconds and 350 MB. Time and memory double with each further
-entry whose range of dates covers the same day, so with five dates each, that month takes 40 seconds
-and 2 GB. Amounts in whole dollars merge far more often, and are much quicker.
+No run on a plan file of up to 1 MB holds more than 3 GB. The program counts the bytes that its work
+needs, including the postponements and the report's text, and refuses the plan if that passes 1.4 GB.
+The count doesn't depend on the machine, its free memory or the clock, and nothing is ever estimated.
+A refusal exits with 4, prints nothing on standard output, and says this on standard error:
 
-**A plan with many widely spread dates can use up the machine's memory, with no warning.** One month of
-30 entries in odd cents, whose dates were up to two weeks apart so that nine ranges overlapped, had
-used 12 GB when it was stopped. In whole dollars it took 5 seconds and 900 MB. Even with fixed amounts,
-24 bills that may each land on either of the same two days take 90 seconds and 7 GB. If a run is slow,
-stop it, and give each bill just its earliest date. That can only overstate the risk.
+    payday: this plan is too big to work out exactly.
+    Narrow Vet (line 9) first, since its dates are the most days apart.
+    These make a plan smaller, and can only overstate the risk:
+    - give a bill just its earliest date
+    - give pay just its latest date
+    - round bills up and pay down to whole dollars
+
+If every entry has just one possible date, none is named. A mistake in the plan or a wrong option is
+pointed out in place of a refusal.
+
+Time and memory double with each further entry whose range of dates covers the same day. Amounts in
+whole dollars merge far more often than odd cents do. The example takes a few milliseconds, and these
+show roughly where the line is:
+
+| Plan | Gets its report | Is refused |
+|-|-|-|
+| 30 entries with three amounts each, in odd cents | on three neighboring dates each (2 s, 130 MB), or five (30 s, 1.4 GB) | on two dates a week apart |
+| The same, in whole dollars | on two dates a week apart (5 s, 500 MB) | on two dates nine days apart |
+| A paycheck, and fixed bills that may each land the day before or after it | 21 bills (7 s, 1 GB) | 22 bills |
+| Bills of two amounts and one date each | 2,000 whose balances merge (0.2 s, 20 MB) | 24 whose balances never do |
+
+There's no limit on time. A refusal usually comes within 20 seconds, and each movable bill adds to the
+time that a report takes.
