@@ -80,10 +80,11 @@ and paycheck, so each lands exactly once. It's short if any day ends below zero,
 It's also proved that a percentage is written to the nearest hundredth, and never as 0% if it can
 happen, or as 100% if it might not. Those that would round to either are `<0.01%` and `>99.99%`.
 
-Of the limit, it's proved that the balances fit what's left of it each time that an entry has landed,
-and that every day's and postponement's chances are counted against it. That's by the program's own
-count of bytes. The entry that's picked for a refusal is proved to be the first of those whose dates
-are the most days apart, and to be none only if no entry has two.
+Of the limit, it's proved that the balances fit the room that they're given each time that an entry
+has landed, and that the chances that are kept for the report are all counted. That's by the program's
+own count of bytes. How much room each part is given is only tested. The entry that's picked for a
+refusal is proved to be the first of those whose dates are the most days apart, and to be none just
+when each entry has one possible date.
 
 **Where the proofs stop.** They begin after the plan is read and its chances are made whole shares,
 and end before the report is laid out. They're about runs that finish, and don't rule out a crash,
