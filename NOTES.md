@@ -15,17 +15,29 @@ None.
 8. We get the whole exact report or a plain refusal, never a guess or half a report.
 9. A plan (of up to 1 MB) never takes more than 3 GB of our computer's memory.
 10. An ordinary month is never refused.
+11. If we make the moves and have the cushion shown after them, we meet our risk, with every fee paid.
+12. No set of moves is better than the one that we're given.
+13. Each moved bill is still paid exactly once, and so is its fee.
 
 ## Other rules
 - The balance is counted once, at the end of each day. Pay covers a bill that lands on the same day.
 - Every amount and every date is independent of the others.
-- The best bill to postpone leaves the lowest chance of running short, then the smallest cushion, and
-  is then the one listed first. One bill is moved, and moving it costs no fee.
+- A move is one `movable` line. The bill lands on that date in every outcome, with that line's fee
+  alone added. Where the bill's amount turns out to be 0, there's no fee.
+- A move's date can't be before any of the bill's own dates, and has to be later than that of the
+  bill's `movable` line before it. A fee is one sum, with no choices and no minus sign.
+- The best bill to postpone is the one move that leaves the lowest chance of running short, then the
+  least cushion plus fee, and is then listed first. It has to beat moving nothing by that measure.
+- The best set of moves meets our risk with no cushion, then has the least cushion plus fees, then
+  moves the fewest bills, then leaves the lowest chance without the cushion, and then has the earlier
+  `movable` line where the sets first differ. Moving nothing is a set too.
+- Moves are weighed and totaled by their fees as written, even for a bill that may be 0. `Fees in all`
+  is shown even when it's $0.00.
+- `--moves` refuses a plan of more than 4,096 sets, even if it needs no moves. That comes after
+  mistakes and wrong options, and before a refusal for being too big.
 - A balance of exactly zero isn't short, and a chance that's exactly the chosen risk meets it.
 - Negative opening cash is short from the start, even if pay comes on the first day.
 - The month runs to the last date in the plan, so a postponed bill is still paid, however late it is.
-- A movable bill is moved to its `movable to` date in every outcome. That date can't be before any of
-  the bill's own dates.
 - Percentages are rounded to two places only for showing, so a column may not seem to add up. One that
   would round to 0% or 100% is shown as `<0.01%` or `>99.99%`.
 - A risk has to be given, in the plan or by `--risk`. There's no default.
@@ -36,6 +48,8 @@ None.
   twice on a line has both of its chances.
 - A plan that takes up to 1 GB is never refused as too big.
 - A report's text counts toward that limit, so a plan may fit as percentages and not with `--exact`.
-  A plan is refused whole if just one of its postponements is too big.
+  A plan is refused whole if just one of its postponements, or one step of the search for moves, is
+  too big.
 - A date at 0% and a `movable to` date aren't possible dates, when a refusal picks the entry to narrow.
-- A plan is refused if its sums together are more than $92,233,720,368,547,758.07.
+- A plan is refused if its sums together are more than $92,233,720,368,547,758.07. Each entry counts
+  for its largest amount and its largest fee.
