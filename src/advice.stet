@@ -1,25 +1,43 @@
 // Which bill is best postponed.
 part proofs/advice
 
-import big { Nat }
 import parallel
-import time { Date }
 import ./chance { Chance }
-import ./meaning {
-  Household, Payment, day_of, payments_on, possible_payments, total_by, ways_to_dip, ways_to_pick,
-}
+import ./meaning { Household, Payment, day_of, total_by, ways_to_dip, ways_to_pick }
 import ./outlook { Outlook }
-import ./plan { Choice, Entry, Plan }
+import ./plan { Cents, Entry, Plan, Terms }
 import ./room { Room, TooBig }
 
-// How the month would look if just this entry of the plan were paid on `date`.
-pub data Postponement { entry: Size, date: Date, outlook: Outlook }
+// What postponements are weighed by. `cost` is the cushion plus the fee. The cushion may have to
+// cover that fee too, so their sum can be more than all of the plan's sums together.
+pub data Score { short: Chance, cost: i128 }
 
-// It moves a bill to that bill's latest date, and has the figures for that.
+pub fn Score.of(outlook: Outlook, fee: Cents) -> Score {
+  Score { short: outlook.short, cost: i128(outlook.cushion) + fee }
+}
+
+// The chance of running short matters most, and the cost breaks a tie.
+pub spec fn Score.beats(self, other: Score) -> Bool {
+  @short.is_below(other.short) or (not other.short.is_below(@short) and @cost < other.cost)
+}
+
+fn Score.is_better_than(self, other: Score) -> Bool {
+  claim result == @beats(other)
+
+  order = @short.compare(other.short)
+  order < 0 or (order == 0 and @cost < other.cost)
+}
+
+// How the month would look if just this entry of the plan were moved.
+pub data Postponement { entry: Size, terms: Terms, outlook: Outlook }
+
+pub fn Postponement.score(self) -> Score { Score.of(@outlook, @terms.fee) }
+
+// It moves a bill as that bill's line allows, and has the figures for that.
 pub spec fn Postponement.is_true_of(self, plan: Plan, risk: Chance) -> Bool {
   @entry < plan.entries.size
-    and plan.entries[@entry].movable_to == @date
-    and @outlook.is_true_of(Household.if_moved(plan, @entry, day_of(@date)), risk)
+    and plan.entries[@entry].movable_to == @terms
+    and @is_move_of(plan, @entry, @terms, risk)
 }
 
 pub spec fn movable_among(entries: [Entry]) -> List<Int> {
@@ -43,13 +61,13 @@ pub fn postponements(plan: Plan, risk: Chance, edit room: Room, cores: Int) -> L
     room.free == old room.free - result.sum(option => option.outlook.bytes())
   }
 
-  var moves = List<(Size, Date)>()
+  var moves = List<(Size, Terms)>()
   for index, entry in plan.entries {
     invariant moves.map(move => Int(move.0))
       == range_list(0, index).filter(at => plan.entries[at].movable_to is not none)
     invariant every move in moves { move.0 < index and plan.entries[move.0].movable_to == move.1 }
 
-    if entry.movable_to is some(date) { moves.push((index, date)) }
+    if entry.movable_to is some(terms) { moves.push((index, terms)) }
   }
 
   // The moves of a batch run side by side, each in a share of the room. One that outgrows its share
@@ -66,8 +84,8 @@ pub fn postponements(plan: Plan, risk: Chance, edit room: Room, cores: Int) -> L
     spec first = options.size
     batch = moves[options.size..].first_items(cores)
     share = room.share(batch.size)
-    tried = parallel.map(batch, ((entry, date)) => if_it_fits(plan, entry, date, risk, share))
-    for at, (entry, date) in batch {
+    tried = parallel.map(batch, ((entry, terms)) => if_it_fits(plan, entry, terms, risk, share))
+    for at, (entry, terms) in batch {
       invariant options.size == first + at and every done, option in options {
         option.entry == moves[done].0 and option.is_true_of(plan, risk)
       }
@@ -76,7 +94,7 @@ pub fn postponements(plan: Plan, risk: Chance, edit room: Room, cores: Int) -> L
 
       option = match tried[at] {
         some(found) if share.free <= room.free => found
-        else => Postponement.of(plan, entry, date, risk, room)
+        else => Postponement.of(plan, entry, terms, risk, room)
       }
 
       room.hold(option.outlook.bytes())
@@ -87,27 +105,33 @@ pub fn postponements(plan: Plan, risk: Chance, edit room: Room, cores: Int) -> L
   options
 }
 
-spec fn Postponement.is_move_of(self, plan: Plan, entry: Size, date: Date, risk: Chance) -> Bool {
+spec fn Postponement.is_move_of(self, plan: Plan, entry: Size, terms: Terms, risk: Chance) -> Bool {
   @entry == entry
-    and @date == date
-    and @outlook.is_true_of(Household.if_moved(plan, entry, day_of(date)), risk)
+    and @terms == terms
+    and @outlook.is_true_of(Household.if_moved(plan, entry, day_of(terms.date), terms.fee), risk)
 }
 
-fn Postponement.of(plan: Plan, entry: Size, date: Date, risk: Chance, room: Room) -> Postponement {
-  claim if succeeds { result.is_move_of(plan, entry, date, risk) }
+fn Postponement.of(
+  plan: Plan,
+  entry: Size,
+  terms: Terms,
+  risk: Chance,
+  room: Room,
+) -> Postponement {
+  claim if succeeds { result.is_move_of(plan, entry, terms, risk) }
 
   beside_copy = room.without(plan.entries.sum(each => each.bytes()))
-  outlook = Outlook.of_plan(postponed(plan, entry, date), risk, beside_copy)
-  Postponement { entry, date, outlook }
+  outlook = Outlook.of_plan(postponed(plan, entry, terms), risk, beside_copy)
+  Postponement { entry, terms, outlook }
 }
 
-fn if_it_fits(plan: Plan, entry: Size, date: Date, risk: Chance, room: Room) -> Postponement? {
-  claim if result is some(option) { option.is_move_of(plan, entry, date, risk) }
+fn if_it_fits(plan: Plan, entry: Size, terms: Terms, risk: Chance, room: Room) -> Postponement? {
+  claim if result is some(option) { option.is_move_of(plan, entry, terms, risk) }
 
-  Postponement.of(plan, entry, date, risk, room) catch TooBig(_) { none }
+  Postponement.of(plan, entry, terms, risk, room) catch TooBig(_) { none }
 }
 
-// No earlier date would be better, since paying later never lowers a balance.
+// No earlier date would be better for the same fee, since paying later never lowers a balance.
 pub proof fn latest_is_best(
   plan: Plan,
   risk: Chance,
@@ -115,109 +139,103 @@ pub proof fn latest_is_best(
   day: Int,
   other: Outlook,
 ) {
-  require option.is_true_of(plan, risk) and day <= day_of(option.date)
-  require other.is_true_of(Household.if_moved(plan, option.entry, day), risk)
-  claim not other.beats(option.outlook)
+  require option.is_true_of(plan, risk) and day <= day_of(option.terms.date)
+  require other.is_true_of(Household.if_moved(plan, option.entry, day, option.terms.fee), risk)
+  claim not Score.of(other, option.terms.fee).beats(option.score())
 
-  later_is_safer(plan, option.entry, day, day_of(option.date), 0)
-  later_is_safer(plan, option.entry, day, day_of(option.date), other.cushion)
+  later_is_safer(plan, option.entry, day, option.terms, 0)
+  later_is_safer(plan, option.entry, day, option.terms, other.cushion)
 }
 
-// Whether moving this entry, to any day up to `latest`, does no better than `to_beat`.
+// Whether moving this entry, for this fee and to any day up to this date, does no better than
+// `to_beat`.
 pub spec fn no_move_beats(
-  to_beat: Outlook,
+  to_beat: Score,
   plan: Plan,
   risk: Chance,
   index: Int,
-  latest: Int,
+  terms: Terms,
 ) -> Bool {
-  every day in meaning.start..=latest {
+  every day in meaning.start..=day_of(terms.date) {
     every moved: Outlook {
-      if moved.is_true_of(Household.if_moved(plan, index, day), risk) { not moved.beats(to_beat) }
+      if moved.is_true_of(Household.if_moved(plan, index, day, terms.fee), risk) {
+        not Score.of(moved, terms.fee).beats(to_beat)
+      }
     }
   }
 }
 
-pub proof fn earlier_days_lose_too(
-  to_beat: Outlook,
-  plan: Plan,
-  risk: Chance,
-  option: Postponement,
-) {
-  require option.is_true_of(plan, risk) and not option.outlook.beats(to_beat)
-  claim no_move_beats(to_beat, plan, risk, option.entry, day_of(option.date))
+pub proof fn earlier_days_lose_too(to_beat: Score, plan: Plan, risk: Chance, option: Postponement) {
+  require option.is_true_of(plan, risk) and not option.score().beats(to_beat)
+  claim no_move_beats(to_beat, plan, risk, option.entry, option.terms)
 
-  prove every day in meaning.start..=day_of(option.date) {
+  prove every day in meaning.start..=day_of(option.terms.date) {
     every moved: Outlook {
-      if moved.is_true_of(Household.if_moved(plan, option.entry, day), risk) {
-        not moved.beats(to_beat)
+      if moved.is_true_of(Household.if_moved(plan, option.entry, day, option.terms.fee), risk) {
+        not Score.of(moved, option.terms.fee).beats(to_beat)
       }
     }
   } by {
     latest_is_best(plan, risk, option, day, moved)
-    beats_the_unbeaten(moved, to_beat, option.outlook)
+    beats_the_unbeaten(Score.of(moved, option.terms.fee), to_beat, option.score())
   }
 }
 
-fn postponed(plan: Plan, index: Size, date: Date) -> Plan {
+fn postponed(plan: Plan, index: Size, terms: Terms) -> Plan {
   // No bill is dropped or made smaller, and only this one is moved.
   claim result.cash == plan.cash and result.entries.size == plan.entries.size
   claim every at, entry in result.entries {
     if at == index {
       entry.kind == plan.entries[at].kind
-        and entry.amounts == plan.entries[at].amounts
-        and every choice in entry.dates { choice.value == date }
+        and entry.amounts.size == plan.entries[at].amounts.size
+        and (every i, amount in entry.amounts { amount.value >= plan.entries[at].amounts[i].value })
+        and every choice in entry.dates { choice.value == terms.date }
     } else {
       entry == plan.entries[at]
     }
   }
 
-  claim Household.of(result) == Household.if_moved(plan, index, day_of(date))
+  claim Household.of(result) == Household.if_moved(plan, index, day_of(terms.date), terms.fee)
 
   var entries = copy plan.entries
-  entries[index] = Entry {
-    ..plan.entries[index],
-    dates: [Choice { value: date, ways: Nat.from_u64(1) }],
-    movable_to: none,
-  }
-
+  entries[index] = plan.entries[index].moved(terms)
   Plan { cash: plan.cash, risk: plan.risk, entries }
 }
 
 // Returns the position of the best option, or none if none is better than changing nothing.
-pub fn best(options: [Postponement], unchanged: Outlook) -> Size? {
+pub fn best(options: [Postponement], unchanged: Score) -> Size? {
   claim if result is some(at) {
     at < options.size
-      and options[at].outlook.beats(unchanged)
-      and every option in options { not option.outlook.beats(options[at].outlook) }
+      and options[at].score().beats(unchanged)
+      and every option in options { not option.score().beats(options[at].score()) }
   } else {
-    every option in options { not option.outlook.beats(unchanged) }
+    every option in options { not option.score().beats(unchanged) }
   }
 
   // A tie goes to the one that's listed first.
   claim if result is some(at) {
-    every earlier in options[..at] { options[at].outlook.beats(earlier.outlook) }
+    every earlier in options[..at] { options[at].score().beats(earlier.score()) }
   }
 
   var chosen: Size? = none, to_beat = unchanged
   for at, option in options {
     invariant if chosen is some(index) {
-      index < at and to_beat == options[index].outlook and to_beat.beats(unchanged)
+      index < at and to_beat == options[index].score() and to_beat.beats(unchanged)
     } else {
       to_beat == unchanged
     }
 
-    invariant every earlier in options[..at] { not earlier.outlook.beats(to_beat) }
+    invariant every earlier in options[..at] { not earlier.score().beats(to_beat) }
 
     invariant if chosen is some(index) {
-      every earlier in options[..index] { to_beat.beats(earlier.outlook) }
+      every earlier in options[..index] { to_beat.beats(earlier.score()) }
     }
 
-    if option.outlook.is_better_than(to_beat) {
-      proof beats_in_turn(option.outlook, to_beat, unchanged)
+    if option.score().is_better_than(to_beat) {
+      proof beats_in_turn(option.score(), to_beat, unchanged)
 
       chosen = at
-      to_beat = option.outlook
+      to_beat = option.score()
     }
   }
 

@@ -1,5 +1,5 @@
 import ./drawn { LongMonth, SmallMonth }
-import ./model { Item, Month, Risk, chance }
+import ./model { Item, Month, Offer, Risk, chance }
 
 fn options_of(plan: Plan, risk: Chance) -> List<Postponement> {
   var room = Room.new()
@@ -9,11 +9,11 @@ fn options_of(plan: Plan, risk: Chance) -> List<Postponement> {
 fn advised_item(month: Month, risk: Chance) -> Int? {
   plan = month.plan()
   options = options_of(plan, risk)
-  options[try best(options, Outlook.of_plan(plan, risk, Room.new()))].entry
+  options[try best(options, Score.of(Outlook.of_plan(plan, risk, Room.new()), 0))].entry
 }
 
-fn movable_bill(amounts: model.Choices, to: Int) -> Item {
-  Item { kind: :bill, amounts, days: [(1, 1)], movable_to: to }
+fn movable_bill(amounts: model.Choices, to: Int, fee: Int = 0) -> Item {
+  Item { kind: :bill, amounts, days: [(1, 1)], movable_to: Offer { day: to, fee } }
 }
 
 fn payday() -> Item { Item { kind: :pay, amounts: [(9, 1)], days: [(3, 1)] } }
@@ -40,6 +40,19 @@ test "equal chances go to the smaller cushion, and then to the first bill" {
   expect advised_item(Month { cash: 0, items: [small, large, large, payday()] }, chance(0, 1)) == 1
 }
 
+test "at the same chance, a move has to save more than its fee" {
+  rent = Item { kind: :bill, amounts: [(3, 1)], days: [(1, 1)] }
+  fee = each(1, 2, 3)
+  month = Month { cash: 0, items: [rent, movable_bill([(2, 1)], 3, fee), payday()] }
+  expect (advised_item(month, chance(0, 1)) == 1) == (fee < 2)
+}
+
+test "a fee is paid with its bill, unless the bill is 0" {
+  month = Month { cash: 4, items: [movable_bill([(0, 2), (1, 1)], 5, fee: 7)] }
+  outlook = options_of(month.plan(), chance(0, 1))[0].outlook
+  expect outlook.short.fraction() == "1/3" and outlook.cushion == 4
+}
+
 test "a bill that's moved past every other date is still paid" {
   month = Month { cash: 4, items: [movable_bill([(5, 1)], 5)] }
   expect options_of(month.plan(), chance(0, 1))[0].outlook.short.fraction() == "1/1"
@@ -64,12 +77,12 @@ test "a long month's advice is that of trying every bill and day" (sample: LongM
   expect advised_item(month, chance(risk, 12)) == month.best_to_postpone(risk)
 }
 
-test "postponing never makes things worse" (sample: SmallMonth, risk: Risk) {
+test "postponing never makes things worse, but for its fee" (sample: SmallMonth, risk: Risk) {
   month = sample.month()
   unchanged = Outlook.of_plan(month.plan(), chance(risk, 12), Room.new())
   for option in options_of(month.plan(), chance(risk, 12)) {
-    expect option.outlook.short.compare(unchanged.short) <= 0
-    expect option.outlook.cushion <= unchanged.cushion
+    if option.terms.fee == 0 { expect option.outlook.short.compare(unchanged.short) <= 0 }
+    expect option.outlook.cushion <= unchanged.cushion + option.terms.fee
   }
 }
 

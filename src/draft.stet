@@ -6,7 +6,7 @@ import big { Nat }
 import time { Date }
 import ./chance { Chance }
 import ./meaning { day_of }
-import ./plan { Cents, Choice, Entry, Kind, Plan }
+import ./plan { Cents, Choice, Entry, Kind, Plan, Terms }
 import ./room { Room }
 
 // The values that are possible, and the chance of each. `whole` is their common denominator.
@@ -19,7 +19,7 @@ pub data DraftEntry {
   line: Int,
   amounts: Odds<Cents>,
   dates: Odds<Date>,
-  movable_to: Date?,
+  movable_to: Terms?,
 }
 
 pub data Draft { cash: Int, risk: Chance?, entries: List<DraftEntry> }

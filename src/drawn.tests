@@ -1,7 +1,7 @@
 // Generated months, for comparing the program with the model.
 import random { Rng }
 import time { Date }
-import ./model { Choices, Item, Month }
+import ./model { Choices, Item, Month, Offer }
 import ./plan { Kind }
 
 // A small month has few values, so that equal balances, shared days and exact zeros are common.
@@ -12,7 +12,8 @@ type Weight = Int where 1 <= it <= 4
 type Cash = Int where -2 <= it <= 15
 type Amounts = List<(Amount, Weight)> where 1 <= it.size <= 3
 type Days = List<(DayNumber, Weight)> where 1 <= it.size <= 3
-type SmallItem { kind: Kind, amounts: Amounts, days: Days, movable_to: DayNumber? }
+type Fee = Int where 0 <= it <= 3
+type SmallItem { kind: Kind, amounts: Amounts, days: Days, movable_to: (DayNumber, Fee)? }
 type SmallItems = List<SmallItem> where it.size <= 4
 pub type SmallMonth { cash: Cash, items: SmallItems, calendar_seed: u64 }
 
@@ -22,16 +23,20 @@ pub fn SmallMonth.month(self) -> Month {
     kind: item.kind,
     amounts: item.amounts.map(((cents, weight)) => (Int(cents), Int(weight))),
     days: item.days.map(((day, weight)) => (Int(day), Int(weight))),
-    movable_to: item.latest_day(),
+    movable_to: item.offer(),
   })
 
   Month { cash: @cash, items, calendar: calendar(edit rng, small_day_count) }
 }
 
 // A generated date that a plan couldn't have is taken to mean that the item can't be moved.
-fn SmallItem.latest_day(self) -> Int? {
-  latest = try @movable_to
-  if @kind is :bill and @days.all(((day, _)) => day <= latest) { Int(latest) } else { none }
+fn SmallItem.offer(self) -> Offer? {
+  (latest, fee) = try @movable_to
+  if @kind is :bill and @days.all(((day, _)) => day <= latest) {
+    Offer { day: latest, fee }
+  } else {
+    none
+  }
 }
 
 // A long month has up to 16 items on up to 16 days, and most of its bills are movable. Only some
@@ -44,6 +49,7 @@ pub fn LongMonth.month(self) -> Month {
   var rng = random.new(@seed)
   day_count = rng.between(6, 16)
   largest = pick(edit rng, [9, 2_000, 300_000, 500_000_000_000])
+  largest_fee = pick(edit rng, [0, 2, largest / 8, largest])
   var items = List<Item>(), room = max_outcomes
   for _ in 0..rng.between(5, 16) {
     kind: Kind = if rng.below(3) == 0 { :pay } else { :bill }
@@ -51,7 +57,13 @@ pub fn LongMonth.month(self) -> Month {
     days = choices(edit rng, 1, day_count, edit room)
     last = days.map(((day, _)) => day).max() else panic("an item has a day")
     is_movable = kind is :bill and rng.below(4) > 0
-    movable_to: Int? = if is_movable { rng.between(last, day_count) } else { none }
+    fee = pick(edit rng, [0, rng.between(0, largest_fee)])
+    movable_to: Offer? = if is_movable {
+      Offer { day: rng.between(last, day_count), fee }
+    } else {
+      none
+    }
+
     items.push(Item { kind, amounts, days, movable_to })
   }
 

@@ -1,8 +1,8 @@
 // Every figure in a report. The claims here go from the plan to all that the family is told.
-import ./advice { Postponement, movable_among, no_move_beats }
+import ./advice { Postponement, Score, movable_among, no_move_beats }
 import ./chance { Chance }
 import ./forecast { Day, are_days_of }
-import ./meaning { Household, day_of }
+import ./meaning { Household }
 import ./outlook { Outlook }
 import ./plan { Plan }
 import ./room { Room }
@@ -11,8 +11,12 @@ import ./room { Room }
 pub data Findings { days: List<Day>, outlook: Outlook, options: List<Postponement>, best: Size? }
 
 // How the month looks to a family that follows the advice.
-pub spec fn Findings.as_advised(self) -> Outlook {
-  if @best is some(at) and @options.get(at) is some(option) { option.outlook } else { @outlook }
+pub spec fn Findings.as_advised(self) -> Score {
+  if @best is some(at) and @options.get(at) is some(option) {
+    option.score()
+  } else {
+    Score.of(@outlook, 0)
+  }
 }
 
 pub fn Findings.of(plan: Plan, risk: Chance, edit room: Room, cores: Int) -> Findings {
@@ -32,16 +36,16 @@ pub fn Findings.of(plan: Plan, risk: Chance, edit room: Room, cores: Int) -> Fin
   claim if succeeds {
     if result.best is some(at) {
       at < result.options.size
-        and result.as_advised().beats(result.outlook)
-        and every earlier in result.options[..at] { result.as_advised().beats(earlier.outlook) }
+        and result.as_advised().beats(Score.of(result.outlook, 0))
+        and every earlier in result.options[..at] { result.as_advised().beats(earlier.score()) }
     }
   }
 
   // We couldn't do better than the advice, with any movable bill on any day that it allows.
   claim if succeeds {
     every index, entry in plan.entries {
-      if entry.movable_to is some(latest) {
-        no_move_beats(result.as_advised(), plan, risk, index, day_of(latest))
+      if entry.movable_to is some(terms) {
+        no_move_beats(result.as_advised(), plan, risk, index, terms)
       }
     }
   }
@@ -64,10 +68,10 @@ pub fn Findings.of(plan: Plan, risk: Chance, edit room: Room, cores: Int) -> Fin
   if last.short_by_then != outlook.short { panic("the days don't add up to the month") }
 
   options = advice.postponements(plan, risk, edit room, cores)
-  best = advice.best(options, outlook)
+  best = advice.best(options, Score.of(outlook, 0))
   findings = Findings { days, outlook, options, best }
   prove every option in findings.options {
-    no_move_beats(findings.as_advised(), plan, risk, option.entry, day_of(option.date))
+    no_move_beats(findings.as_advised(), plan, risk, option.entry, option.terms)
   } by {
     advice.earlier_days_lose_too(findings.as_advised(), plan, risk, option)
   }

@@ -248,6 +248,15 @@ test "the largest sum and the farthest dates are handled" with scenarios {
   })
 }
 
+test "the largest fee is weighed, though it's counted in the cushion too" with scenarios {
+  with_tool(() => {
+    gas = "bill Gas\namount 0.01\ndate 2027-01-05\nmovable to 2027-01-09 fee 92233720368547758.06"
+    output = run_command("-", input: "cash 0\nrisk 0%\n{gas}").stdout
+    expect output.contains("postpone: none would help\n")
+    expect output.ends_with("100%  $92,233,720,368,547,758.07\n")
+  })
+}
+
 test "--exact shows fractions" with scenarios {
   with_tool(() => {
     output = run_command("plan --exact").stdout

@@ -34,6 +34,15 @@ pub spec fn possible_payments(entry: Entry) -> List<Payment> {
   entry.dates.flat_map(date => payments_on(entry, day_of(date.value), date.ways.value()))
 }
 
+// A bill that's moved is sure to land on `day`, and its fee lands with it. A bill of 0 has no fee.
+pub spec fn late_payments(bill: Entry, day: Int, fee: Int) -> List<Payment> {
+  bill.amounts.map(amount => Payment {
+    day,
+    cents: if amount.value == 0 { 0 } else { -amount.value - fee },
+    ways: amount.ways.value(),
+  })
+}
+
 // The opening cash, and for each entry, the payments that it may turn out to be.
 pub spec data Household { cash: Int, entries: List<List<Payment>> }
 
@@ -41,13 +50,13 @@ pub spec fn Household.of(plan: Plan) -> Household {
   Household { cash: plan.cash, entries: plan.entries.map(entry => possible_payments(entry)) }
 }
 
-// The same, if just this entry were sure to land on `day`.
-pub spec fn Household.if_moved(plan: Plan, index: Int, day: Int) -> Household {
+// The same, if just this bill were moved.
+pub spec fn Household.if_moved(plan: Plan, index: Int, day: Int, fee: Int) -> Household {
   as_planned = Household.of(plan)
   entry = plan.entries.get(index) else return as_planned
   Household {
     ..as_planned,
-    entries: as_planned.entries.with_item_at(index, payments_on(entry, day, 1)),
+    entries: as_planned.entries.with_item_at(index, late_payments(entry, day, fee)),
   }
 }
 

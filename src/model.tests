@@ -3,12 +3,13 @@
 import big { Nat }
 import time { Date }
 import ./chance { Chance }
-import ./plan { Cents, Choice, Entry, Kind, Plan }
+import ./plan { Cents, Choice, Entry, Kind, Plan, Terms }
 
 // Pairs of a value and its weight. An amount is in cents, and a day is a place in the month's
 // calendar, counted from 1.
 pub type Choices = List<(Int, Int)>
-pub data Item { kind: Kind, amounts: Choices, days: Choices, movable_to: Int? = none }
+pub data Offer { day: Int, fee: Int = 0 }  // a `movable` line
+pub data Item { kind: Kind, amounts: Choices, days: Choices, movable_to: Offer? = none }
 
 // `calendar` has the date of each day, in order. Its dates needn't be next to each other.
 pub data Month {
@@ -40,7 +41,7 @@ pub fn Month.plan(self) -> Plan {
       dates: item.days.map(((day, weight)) => {
         Choice { value: @date(day), ways: Nat.from_u64(u64(weight)) }
       }),
-      movable_to: item.movable_to.map(day => @date(day)),
+      movable_to: item.movable_to.map(offer => Terms { date: @date(offer.day), fee: offer.fee }),
     })
   }
 
@@ -110,21 +111,25 @@ pub fn Outcomes.cushion(self, risk: Risk) -> Int {
 }
 
 // Keeping the weights keeps the scores on one scale.
-pub fn Month.moved(self, index: Int, day: Int) -> Month {
+pub fn Month.moved(self, index: Int, offer: Offer) -> Month {
   var moved = copy self
-  moved.items[index].days = @items[index].days.map(((_, weight)) => (day, weight))
+  moved.items[index].days = @items[index].days.map(((_, weight)) => (offer.day, weight))
+  for edit amount in moved.items[index].amounts {
+    if amount.0 != 0 { amount.0 += offer.fee }
+  }
+
   moved
 }
 
 // Tries each movable bill on each day from its last date to its latest.
 pub fn Month.best_to_postpone(self, risk: Risk) -> Int? {
-  var best: Int? = none, best_score = @outcomes().score(risk)
+  var best: Int? = none, best_score = @outcomes().score(risk, 0)
   for index, item in @items {
-    latest = item.movable_to else continue
-    for day in 1..=latest {
+    offer = item.movable_to else continue
+    for day in 1..=offer.day {
       if item.days.any(((due, _)) => due > day) { continue }
 
-      score = @moved(index, day).outcomes().score(risk)
+      score = @moved(index, Offer { ..offer, day }).outcomes().score(risk, offer.fee)
       if score < best_score {
         best = index
         best_score = score
@@ -135,4 +140,6 @@ pub fn Month.best_to_postpone(self, risk: Risk) -> Int? {
   best
 }
 
-fn Outcomes.score(self, risk: Risk) -> (Int, Int) { (@short_weight(0), @cushion(risk)) }
+fn Outcomes.score(self, risk: Risk, fee: Int) -> (Int, Int) {
+  (@short_weight(0), @cushion(risk) + fee)
+}

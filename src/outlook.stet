@@ -76,18 +76,6 @@ pub fn Outlook.of(timeline: Timeline, cash: Int, risk: Chance, room: Room) -> Ou
   }
 }
 
-// The chance of running short matters most, and the cushion breaks a tie.
-pub spec fn Outlook.beats(self, other: Outlook) -> Bool {
-  @short.is_below(other.short) or (not other.short.is_below(@short) and @cushion < other.cushion)
-}
-
-pub fn Outlook.is_better_than(self, other: Outlook) -> Bool {
-  claim result == @beats(other)
-
-  order = @short.compare(other.short)
-  order < 0 or (order == 0 and @cushion < other.cushion)
-}
-
 // The lowest balance that the month reaches, if it starts from zero.
 fn lowest_points(timeline: Timeline, room: Room) -> Spread {
   claim if succeeds {

@@ -4,7 +4,7 @@ import time { Date }
 import ./chance { Chance }
 import ./room { block_bytes, digit_bytes }
 
-// The size of a bill or a paycheck.
+// The size of a bill, a paycheck or a fee.
 pub type Cents = Int where it >= 0
 
 // One of the things that may happen. Its chance is its share of all the ways in its list.
@@ -21,6 +21,9 @@ pub table Kind | sign: Int {
   pay          | 1
 }
 
+// What a `movable` line offers: the bill may be paid on this date, for this fee.
+pub data Terms { date: Date, fee: Cents }
+
 // A bill or a paycheck. It lands once, on one of its dates and for one of its amounts.
 pub data Entry {
   kind: Kind,
@@ -28,11 +31,11 @@ pub data Entry {
   line: Int,  // where it begins in the plan's text
   amounts: List<Choice<Cents>>,
   dates: List<Choice<Date>>,
-  movable_to: Date? = none,  // the latest date to which a bill could be postponed
+  movable_to: Terms? = none,
 }
   where amounts.size > 0
     and dates.size > 0
-    and (movable_to is not some(latest) or (kind is :bill and is_no_earlier(latest, dates)))
+    and (movable_to is not some(terms) or (kind is :bill and is_no_earlier(terms.date, dates)))
 
 pub fn Entry.bytes(self) -> Size {
   choices = @amounts.sum(amount => amount.bytes()) + @dates.sum(date => date.bytes())
@@ -41,6 +44,19 @@ pub fn Entry.bytes(self) -> Size {
 
 fn is_no_earlier(latest: Date, dates: [Choice<Date>]) -> Bool {
   dates.all(date => date.value <= latest)
+}
+
+// The bill as it is once it's been moved.
+pub fn Entry.moved(self, terms: Terms) -> Entry {
+  Entry {
+    ..self,
+    amounts: @amounts.map(amount => Choice<Cents> {
+      value: if amount.value > 0 { amount.value + terms.fee } else { 0 },
+      ways: amount.ways,
+    }),
+    dates: [Choice { value: terms.date, ways: Nat.from_u64(1) }],
+    movable_to: none,
+  }
 }
 
 // `cash` is the opening balance in cents, which is negative if the account is overdrawn. `risk`

@@ -5,7 +5,7 @@ import unicode
 import ./chance { Chance, common_whole }
 import ./draft { Draft, DraftEntry, Odds }
 import ./money
-import ./plan { Cents, Kind }
+import ./plan { Cents, Kind, Terms }
 
 // `line` is none if the mistake is in the plan as a whole.
 pub data Mistake { line: Int?, message: Text }
@@ -108,16 +108,21 @@ fn find_detail(details: [Line], keyword: Str) -> Line? {
   found
 }
 
-fn read_movable(line: Line, kind: Kind, dates: [Date]) -> Date {
+fn read_movable(line: Line, kind: Kind, dates: [Date]) -> Terms {
   if kind is not :bill { fail line.mistake("only a bill can be movable") }
-  ["to", word] =
-    line.words else fail line.mistake("expected one date, as in: movable to 2027-01-20")
-  latest = read_date(line, word)
-  if dates.any(date => date > latest) {
-    fail line.mistake("{latest} is before a date that the bill already has")
+  terms = match line.words {
+    ["to", date] => Terms { date: read_date(line, date), fee: 0 }
+    ["to", date, "fee", fee] => Terms { date: read_date(line, date), fee: read_amount(line, fee) }
+    ["to", _, "fee", ..] =>
+      fail line.mistake("expected one fee, as in: movable to 2027-01-20 fee 50")
+    else => fail line.mistake("expected one date, as in: movable to 2027-01-20")
   }
 
-  latest
+  if dates.any(date => date > terms.date) {
+    fail line.mistake("{terms.date} is before a date that the bill already has")
+  }
+
+  terms
 }
 
 fn read_amount(line: Line, word: Str) -> Cents {
@@ -177,7 +182,8 @@ fn check_sums_fit(cash: Int, entries: [DraftEntry]) {
   var total = cash.abs()
   for entry in entries {
     largest = entry.amounts.values.max() else panic("an entry has an amount")
-    total = total.checked_add(largest) else fail Mistake {
+    fee = entry.movable_to?.fee else 0
+    total = total.checked_add(largest)?.checked_add(fee) else fail Mistake {
       line: none,
       message: "the sums add up to more than {money.show(Int.max_value())}, which is too much to count",
     }

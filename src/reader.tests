@@ -27,7 +27,7 @@ test "a plan is read with its choices in their proportions" {
     bill Power
     \tamount 80 or 95
     \tdate 2027-01-09
-    \tmovable to 2027-01-20
+    \tmovable to 2027-01-20 fee $1,008.5
     """)
 
   var room = Room.new()
@@ -48,7 +48,7 @@ test "a plan is read with its choices in their proportions" {
       line: 8,
       amounts: [choice<Cents>(8000, 1), choice<Cents>(9500, 1)],
       dates: [choice(january(9), 1)],
-      movable_to: january(20),
+      movable_to: Terms { date: january(20), fee: 100_850 },
     },
   ]
 }
@@ -146,6 +146,17 @@ test "only a bill can be moved, and never to an earlier date" {
     == "5: only a bill can be movable"
 }
 
+test "a mistake in a fee is pointed out" {
+  gas = "{with_amount("5")}\nmovable to 2027-01-09"
+  expect complaint("{gas} fee 0") == "nothing"
+  expect complaint("{gas} {each("fee", "fee 5 or 6", "fee 5 fee 5")}")
+    == "5: expected one fee, as in: movable to 2027-01-20 fee 50"
+  expect complaint("{gas} fee 5%") == "5: '5%' isn't an amount such as 1,250.50"
+  expect complaint("{gas} fee 0.001") == "5: '0.001' isn't an amount such as 1,250.50"
+  expect complaint("{gas} fee -5") == "5: write an amount without a minus sign, even for a bill"
+  expect complaint("{gas} {each("5", "for 5")}").starts_with("5: expected one date")
+}
+
 test "sums that are too large to count are refused" {
   largest = with_amount("92233720368547758.07")
   expect complaint(largest) == "nothing"
@@ -157,4 +168,10 @@ test "an overdraft and an entry's largest amount count toward that limit" {
   too_much = with_amount(each("1 or 92233720368547758.07", "92233720368547758.07 or 1"))
     .replace("cash 0", each("cash -0.01", "cash 0.01"))
   expect complaint(too_much).starts_with("0: the sums add up to more than")
+}
+
+test "a fee counts toward that limit" {
+  debt = "{with_amount("92233720368547758.06")}\nmovable to 2027-01-09"
+  expect complaint("{debt} fee 0.01") == "nothing"
+  expect complaint("{debt} fee 0.02").starts_with("0: the sums add up to more than")
 }

@@ -10,7 +10,7 @@ import ./findings { Findings }
 import ./forecast
 import ./money
 import ./outlook { Outlook }
-import ./plan { Entry, Plan }
+import ./plan { Entry, Plan, Terms }
 import ./room { Room }
 
 pub type Style = percentages | fractions
@@ -68,19 +68,29 @@ fn postponement_advice(plan: Plan, findings: Findings, style: Style, edit room: 
   bills = options.map(option => plan.entries[option.entry])
   labels = told_apart(bills)
   verdict = if findings.best is some(best) {
-    "{printf.replace_control_chars(labels[best])}, from {due_dates(bills[best])} to {show_date(options[best].date)}"
+    "{printf.replace_control_chars(labels[best])}, from {due_dates(bills[best])} {destination(options[best].terms)}"
   } else {
     "none would help"
   }
 
-  var table = Columns.new([:left, :left, :right, :right])
-  table.add(["Bill", "Moved to", "Chance short", "Cushion"], edit room)
+  has_fees = options.any(option => option.terms.fee > 0)
+  var table = Columns.new([:left, :left, :right, :right, :right])
+  var headings: List<Text> = ["Bill", "Moved to", "Chance short", "Cushion"]
+  if has_fees { headings.insert(2, "Fee") }
+  table.add(headings, edit room)
   for at, option in options {
+    var row: List<Text> = [labels[at], show_date(option.terms.date)]
+    if has_fees { row.push(money.show(option.terms.fee)) }
     figures: List<Text> = [style.show(option.outlook.short), money.show(option.outlook.cushion)]
-    table.add([labels[at], show_date(option.date)] + figures, edit room)
+    table.add(row + figures, edit room)
   }
 
   "{heading}: {verdict}\n\n{table.text(edit room)}"
+}
+
+fn destination(terms: Terms) -> Text {
+  fee = if terms.fee > 0 { ", for a fee of {money.show(terms.fee)}" } else { "" }
+  "to {show_date(terms.date)}{fee}"
 }
 
 // Each bill's name, and its line in the plan too if another's name looks the same.

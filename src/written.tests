@@ -4,7 +4,7 @@ import random { Rng }
 import time { Date }
 import ./chance { Chance }
 import ./drawn { pick }
-import ./model { Choices, Item, Month, Risk }
+import ./model { Choices, Item, Month, Offer, Risk }
 
 // Some entries share a name, as they may in a plan. The two cafés look alike, but aren't typed
 // alike.
@@ -90,10 +90,19 @@ fn entry(month: Month, index: Int, item: Item, edit rng: Rng) -> Text {
     "# date 2027-01-01",
   ]
 
-  if item.movable_to is some(day) { details.push("movable to {date_digits(month.date(day))}") }
+  if item.movable_to is some(offer) { details.push(movable_line(month, offer, edit rng)) }
   rng.shuffle(edit details)
   indent = pick<Str>(edit rng, ["", "  ", "\t"])
   "{item.kind.name} {name(index)}\n{indent}{details.join("\n{indent}")}"
+}
+
+fn movable_line(month: Month, offer: Offer, edit rng: Rng) -> Text {
+  line = "movable to {date_digits(month.date(offer.day))}"
+  if offer.fee == 0 and rng.below(3) > 0 {
+    line
+  } else {
+    "{line} fee {any_money(offer.fee, edit rng)}"
+  }
 }
 
 // `impossible` is a value that may be listed too, at 0%.
@@ -175,9 +184,10 @@ pub fn report(month: Month, plan: [Text], risk: Risk, is_exact: Bool) -> List<Te
 fn advice(month: Month, plan: [Text], risk: Risk, is_exact: Bool) -> List<Text> {
   var rows = List<Text>(), verdict = "none would help"
   best = month.best_to_postpone(risk)
+  has_fees = month.items.any(item => item.movable_to is some(offer) and offer.fee > 0)
   for index, item in month.items {
-    latest = item.movable_to else continue
-    moved = month.moved(index, latest).outcomes()
+    offer = item.movable_to else continue
+    moved = month.moved(index, offer).outcomes()
     figures = "{figure(moved.short_with(0), is_exact)}  {money(moved.cushion(risk))}"
     is_plain = bills_called(name(index), month, plan) == [index]
     called = if is_plain {
@@ -186,10 +196,12 @@ fn advice(month: Month, plan: [Text], risk: Risk, is_exact: Bool) -> List<Text> 
       "{name(index)} (line {heading_numbers(plan)[index]})"
     }
 
-    rows.push("{called}  {day_name(month, latest)}  {figures}")
+    fee = if has_fees { "{money(offer.fee)}  " } else { "" }
+    rows.push("{called}  {day_name(month, offer.day)}  {fee}{figures}")
     if best == index {
       due = item.days.map(((day, _)) => day_name(month, day)).join(" or ")
-      verdict = "{called}, from {due} to {day_name(month, latest)}"
+      verdict = "{called}, from {due} to {day_name(month, offer.day)}"
+      if offer.fee > 0 { verdict.add(", for a fee of {money(offer.fee)}") }
     }
   }
 
@@ -197,7 +209,7 @@ fn advice(month: Month, plan: [Text], risk: Risk, is_exact: Bool) -> List<Text> 
   heading: List<Text> = [
     "Best bill to postpone: {verdict}",
     "",
-    "Bill  Moved to  Chance short  Cushion",
+    "Bill  Moved to  {if has_fees { "Fee  " } else { "" }}Chance short  Cushion",
   ]
 
   heading + rows

@@ -1,11 +1,11 @@
-// Why outlooks can be ranked, and why a bill's latest date is its best.
+// Why scores can be ranked, and why a bill's latest date is its best.
 part of advice
 
-proof fn beats_in_turn(a: Outlook, b: Outlook, c: Outlook) {
+proof fn beats_in_turn(a: Score, b: Score, c: Score) {
   claim if a.beats(b) and b.beats(c) { a.beats(c) }
 }
 
-proof fn beats_the_unbeaten(a: Outlook, b: Outlook, c: Outlook) {
+proof fn beats_the_unbeaten(a: Score, b: Score, c: Score) {
   claim if a.beats(b) and not c.beats(b) { a.beats(c) }
 }
 
@@ -63,11 +63,13 @@ proof fn dips_no_more(
   }
 }
 
-proof fn later_is_safer(plan: Plan, index: Int, early: Int, late: Int, extra: Int) {
-  require 0 <= index < plan.entries.size and plan.entries[index].kind is :bill and early <= late
+proof fn later_is_safer(plan: Plan, index: Int, early: Int, terms: Terms, extra: Int) {
+  require 0 <= index < plan.entries.size
+    and plan.entries[index].kind is :bill
+    and early <= day_of(terms.date)
 
-  spec paid_early = Household.if_moved(plan, index, early)
-  spec paid_late = Household.if_moved(plan, index, late)
+  spec paid_early = Household.if_moved(plan, index, early, terms.fee)
+  spec paid_late = Household.if_moved(plan, index, day_of(terms.date), terms.fee)
   claim paid_late.ways_short_with(extra) <= paid_early.ways_short_with(extra)
   claim paid_late.all_ways() == paid_early.all_ways()
 
