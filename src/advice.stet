@@ -5,7 +5,7 @@ import parallel
 import ./chance { Chance }
 import ./meaning { Household, Payment, day_of, total_by, ways_to_dip, ways_to_pick }
 import ./outlook { Outlook }
-import ./plan { Cents, Entry, Plan, Terms }
+import ./plan { Cents, Move, Plan, Terms }
 import ./room { Room, TooBig }
 
 // What postponements are weighed by. `cost` is the cushion plus the fee. The cushion may have to
@@ -28,30 +28,21 @@ fn Score.is_better_than(self, other: Score) -> Bool {
   order < 0 or (order == 0 and @cost < other.cost)
 }
 
-// How the month would look if just this entry of the plan were moved.
-pub data Postponement { entry: Size, terms: Terms, outlook: Outlook }
+// How the month would look if just this move were made.
+pub data Postponement { move: Move, outlook: Outlook }
 
-pub fn Postponement.score(self) -> Score { Score.of(@outlook, @terms.fee) }
+pub fn Postponement.score(self) -> Score { Score.of(@outlook, @move.terms.fee) }
 
-// It moves a bill as that bill's line allows, and has the figures for that.
+// It's one of the plan's moves, and has the figures for that.
 pub spec fn Postponement.is_true_of(self, plan: Plan, risk: Chance) -> Bool {
-  @entry < plan.entries.size
-    and plan.entries[@entry].movable_to == @terms
-    and @is_move_of(plan, @entry, @terms, risk)
+  plan.offers(@move) and @is_move_of(plan, @move, risk)
 }
 
-pub spec fn movable_among(entries: [Entry]) -> List<Int> {
-  range_list(0, entries.size).filter(index => entries[index].movable_to is not none)
-}
-
-// Tries each movable bill on its latest date.
 pub fn postponements(plan: Plan, risk: Chance, edit room: Room, cores: Int) -> List<Postponement> {
   require cores > 0
 
-  // Every movable bill is tried once, in the plan's order.
-  claim if succeeds {
-    result.map(option => Int(option.entry)) == movable_among(plan.entries)
-  }
+  // Every move is tried once, in the plan's order.
+  claim if succeeds { result.map(option => option.move) == plan.moves() }
 
   claim if succeeds {
     every option in result { option.is_true_of(plan, risk) }
@@ -61,14 +52,7 @@ pub fn postponements(plan: Plan, risk: Chance, edit room: Room, cores: Int) -> L
     room.free == old room.free - result.sum(option => option.outlook.bytes())
   }
 
-  var moves = List<(Size, Terms)>()
-  for index, entry in plan.entries {
-    invariant moves.map(move => Int(move.0))
-      == range_list(0, index).filter(at => plan.entries[at].movable_to is not none)
-    invariant every move in moves { move.0 < index and plan.entries[move.0].movable_to == move.1 }
-
-    if entry.movable_to is some(terms) { moves.push((index, terms)) }
-  }
+  moves = plan.moves()
 
   // The moves of a batch run side by side, each in a share of the room. One that outgrows its share
   // is tried again by itself, as is one whose share has since been used up by the results. So
@@ -76,7 +60,7 @@ pub fn postponements(plan: Plan, risk: Chance, edit room: Room, cores: Int) -> L
   var options = List<Postponement>()
   while options.size < moves.size {
     invariant options.size <= moves.size and every done, option in options {
-      option.entry == moves[done].0 and option.is_true_of(plan, risk)
+      option.move == moves[done] and option.is_true_of(plan, risk)
     }
 
     invariant room.free == old room.free - options.sum(option => option.outlook.bytes())
@@ -84,17 +68,17 @@ pub fn postponements(plan: Plan, risk: Chance, edit room: Room, cores: Int) -> L
     spec first = options.size
     batch = moves[options.size..].first_items(cores)
     share = room.share(batch.size)
-    tried = parallel.map(batch, ((entry, terms)) => if_it_fits(plan, entry, terms, risk, share))
-    for at, (entry, terms) in batch {
+    tried = parallel.map(batch, move => if_it_fits(plan, move, risk, share))
+    for at, move in batch {
       invariant options.size == first + at and every done, option in options {
-        option.entry == moves[done].0 and option.is_true_of(plan, risk)
+        option.move == moves[done] and option.is_true_of(plan, risk)
       }
 
       invariant room.free == old room.free - options.sum(option => option.outlook.bytes())
 
       option = match tried[at] {
         some(found) if share.free <= room.free => found
-        else => Postponement.of(plan, entry, terms, risk, room)
+        else => Postponement.of(plan, move, risk, room)
       }
 
       room.hold(option.outlook.bytes())
@@ -105,30 +89,26 @@ pub fn postponements(plan: Plan, risk: Chance, edit room: Room, cores: Int) -> L
   options
 }
 
-spec fn Postponement.is_move_of(self, plan: Plan, entry: Size, terms: Terms, risk: Chance) -> Bool {
-  @entry == entry
-    and @terms == terms
-    and @outlook.is_true_of(Household.if_moved(plan, entry, day_of(terms.date), terms.fee), risk)
+spec fn Postponement.is_move_of(self, plan: Plan, move: Move, risk: Chance) -> Bool {
+  @move == move
+    and @outlook.is_true_of(
+      Household.if_moved(plan, move.entry, day_of(move.terms.date), move.terms.fee),
+      risk,
+    )
 }
 
-fn Postponement.of(
-  plan: Plan,
-  entry: Size,
-  terms: Terms,
-  risk: Chance,
-  room: Room,
-) -> Postponement {
-  claim if succeeds { result.is_move_of(plan, entry, terms, risk) }
+fn Postponement.of(plan: Plan, move: Move, risk: Chance, room: Room) -> Postponement {
+  claim if succeeds { result.is_move_of(plan, move, risk) }
 
   beside_copy = room.without(plan.entries.sum(each => each.bytes()))
-  outlook = Outlook.of_plan(postponed(plan, entry, terms), risk, beside_copy)
-  Postponement { entry, terms, outlook }
+  outlook = Outlook.of_plan(postponed(plan, move.entry, move.terms), risk, beside_copy)
+  Postponement { move, outlook }
 }
 
-fn if_it_fits(plan: Plan, entry: Size, terms: Terms, risk: Chance, room: Room) -> Postponement? {
-  claim if result is some(option) { option.is_move_of(plan, entry, terms, risk) }
+fn if_it_fits(plan: Plan, move: Move, risk: Chance, room: Room) -> Postponement? {
+  claim if result is some(option) { option.is_move_of(plan, move, risk) }
 
-  Postponement.of(plan, entry, terms, risk, room) catch TooBig(_) { none }
+  Postponement.of(plan, move, risk, room) catch TooBig(_) { none }
 }
 
 // No earlier date would be better for the same fee, since paying later never lowers a balance.
@@ -139,12 +119,15 @@ pub proof fn latest_is_best(
   day: Int,
   other: Outlook,
 ) {
-  require option.is_true_of(plan, risk) and day <= day_of(option.terms.date)
-  require other.is_true_of(Household.if_moved(plan, option.entry, day, option.terms.fee), risk)
-  claim not Score.of(other, option.terms.fee).beats(option.score())
+  require option.is_true_of(plan, risk) and day <= day_of(option.move.terms.date)
+  require other.is_true_of(
+    Household.if_moved(plan, option.move.entry, day, option.move.terms.fee),
+    risk,
+  )
+  claim not Score.of(other, option.move.terms.fee).beats(option.score())
 
-  later_is_safer(plan, option.entry, day, option.terms, 0)
-  later_is_safer(plan, option.entry, day, option.terms, other.cushion)
+  later_is_safer(plan, option.move.entry, day, option.move.terms, 0)
+  later_is_safer(plan, option.move.entry, day, option.move.terms, other.cushion)
 }
 
 // Whether moving this entry, for this fee and to any day up to this date, does no better than
@@ -167,17 +150,20 @@ pub spec fn no_move_beats(
 
 pub proof fn earlier_days_lose_too(to_beat: Score, plan: Plan, risk: Chance, option: Postponement) {
   require option.is_true_of(plan, risk) and not option.score().beats(to_beat)
-  claim no_move_beats(to_beat, plan, risk, option.entry, option.terms)
+  claim no_move_beats(to_beat, plan, risk, option.move.entry, option.move.terms)
 
-  prove every day in meaning.start..=day_of(option.terms.date) {
+  prove every day in meaning.start..=day_of(option.move.terms.date) {
     every moved: Outlook {
-      if moved.is_true_of(Household.if_moved(plan, option.entry, day, option.terms.fee), risk) {
-        not Score.of(moved, option.terms.fee).beats(to_beat)
+      if moved.is_true_of(
+        Household.if_moved(plan, option.move.entry, day, option.move.terms.fee),
+        risk,
+      ) {
+        not Score.of(moved, option.move.terms.fee).beats(to_beat)
       }
     }
   } by {
     latest_is_best(plan, risk, option, day, moved)
-    beats_the_unbeaten(Score.of(moved, option.terms.fee), to_beat, option.score())
+    beats_the_unbeaten(Score.of(moved, option.move.terms.fee), to_beat, option.score())
   }
 }
 

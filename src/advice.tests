@@ -6,14 +6,16 @@ fn options_of(plan: Plan, risk: Chance) -> List<Postponement> {
   postponements(plan, risk, edit room, 4)
 }
 
-fn advised_item(month: Month, risk: Chance) -> Int? {
+fn advised_move(month: Month, risk: Chance) -> Move? {
   plan = month.plan()
   options = options_of(plan, risk)
-  options[try best(options, Score.of(Outlook.of_plan(plan, risk, Room.new()), 0))].entry
+  options[try best(options, Score.of(Outlook.of_plan(plan, risk, Room.new()), 0))].move
 }
 
+fn advised_item(month: Month, risk: Chance) -> Int? { (try advised_move(month, risk)).entry }
+
 fn movable_bill(amounts: model.Choices, to: Int, fee: Int = 0) -> Item {
-  Item { kind: :bill, amounts, days: [(1, 1)], movable_to: Offer { day: to, fee } }
+  Item { kind: :bill, amounts, days: [(1, 1)], movable_to: [Offer { day: to, fee }] }
 }
 
 fn payday() -> Item { Item { kind: :pay, amounts: [(9, 1)], days: [(3, 1)] } }
@@ -69,20 +71,22 @@ test "a small month's advice is that of trying every bill and day" (
   risk: Risk,
 ) {
   month = sample.month()
-  expect advised_item(month, chance(risk, 12)) == month.best_to_postpone(risk)
+  expect advised_move(month, chance(risk, 12))
+    == month.best_to_postpone(risk).map(move => month.move(move))
 }
 
 test "a long month's advice is that of trying every bill and day" (sample: LongMonth, risk: Risk) {
   month = sample.month()
-  expect advised_item(month, chance(risk, 12)) == month.best_to_postpone(risk)
+  expect advised_move(month, chance(risk, 12))
+    == month.best_to_postpone(risk).map(move => month.move(move))
 }
 
 test "postponing never makes things worse, but for its fee" (sample: SmallMonth, risk: Risk) {
   month = sample.month()
   unchanged = Outlook.of_plan(month.plan(), chance(risk, 12), Room.new())
   for option in options_of(month.plan(), chance(risk, 12)) {
-    if option.terms.fee == 0 { expect option.outlook.short.compare(unchanged.short) <= 0 }
-    expect option.outlook.cushion <= unchanged.cushion + option.terms.fee
+    if option.move.terms.fee == 0 { expect option.outlook.short.compare(unchanged.short) <= 0 }
+    expect option.outlook.cushion <= unchanged.cushion + option.move.terms.fee
   }
 }
 

@@ -19,7 +19,7 @@ pub data DraftEntry {
   line: Int,
   amounts: Odds<Cents>,
   dates: Odds<Date>,
-  movable_to: Terms?,
+  movable_to: List<Terms>,
 }
 
 pub data Draft { cash: Int, risk: Chance?, entries: List<DraftEntry> }

@@ -13,7 +13,8 @@ type Cash = Int where -2 <= it <= 15
 type Amounts = List<(Amount, Weight)> where 1 <= it.size <= 3
 type Days = List<(DayNumber, Weight)> where 1 <= it.size <= 3
 type Fee = Int where 0 <= it <= 3
-type SmallItem { kind: Kind, amounts: Amounts, days: Days, movable_to: (DayNumber, Fee)? }
+type Offers = List<(DayNumber, Fee)> where it.size <= 3
+type SmallItem { kind: Kind, amounts: Amounts, days: Days, movable_to: Offers }
 type SmallItems = List<SmallItem> where it.size <= 4
 pub type SmallMonth { cash: Cash, items: SmallItems, calendar_seed: u64 }
 
@@ -23,20 +24,26 @@ pub fn SmallMonth.month(self) -> Month {
     kind: item.kind,
     amounts: item.amounts.map(((cents, weight)) => (Int(cents), Int(weight))),
     days: item.days.map(((day, weight)) => (Int(day), Int(weight))),
-    movable_to: item.offer(),
+    movable_to: item.offers(),
   })
 
   Month { cash: @cash, items, calendar: calendar(edit rng, small_day_count) }
 }
 
-// A generated date that a plan couldn't have is taken to mean that the item can't be moved.
-fn SmallItem.offer(self) -> Offer? {
-  (latest, fee) = try @movable_to
-  if @kind is :bill and @days.all(((day, _)) => day <= latest) {
-    Offer { day: latest, fee }
-  } else {
-    none
-  }
+// A generated date that a plan couldn't have is left out.
+fn SmallItem.offers(self) -> List<Offer> {
+  in_order(
+    @movable_to
+      .filter(((to, _)) => @kind is :bill and @days.all(((day, _)) => day <= to))
+      .map(((day, fee)) => Offer { day, fee })
+  )
+}
+
+// The fees are left as they were drawn, so a later date may be cheaper.
+fn in_order(offers: [Offer]) -> List<Offer> {
+  var ordered = offers.sorted_by(offer => offer.day)
+  ordered.dedup_by(offer => offer.day)
+  ordered
 }
 
 // A long month has up to 16 items on up to 16 days, and most of its bills are movable. Only some
@@ -57,14 +64,12 @@ pub fn LongMonth.month(self) -> Month {
     days = choices(edit rng, 1, day_count, edit room)
     last = days.map(((day, _)) => day).max() else panic("an item has a day")
     is_movable = kind is :bill and rng.below(4) > 0
-    fee = pick(edit rng, [0, rng.between(0, largest_fee)])
-    movable_to: Offer? = if is_movable {
-      Offer { day: rng.between(last, day_count), fee }
-    } else {
-      none
-    }
+    offers = List.filled_by(if is_movable { pick(edit rng, [1, 1, 2, 3]) } else { 0 }, _ => Offer {
+      day: rng.between(last, day_count),
+      fee: pick(edit rng, [0, rng.between(0, largest_fee)]),
+    })
 
-    items.push(Item { kind, amounts, days, movable_to })
+    items.push(Item { kind, amounts, days, movable_to: in_order(offers) })
   }
 
   rng.shuffle(edit items)

@@ -1,10 +1,10 @@
 // Every figure in a report. The claims here go from the plan to all that the family is told.
-import ./advice { Postponement, Score, movable_among, no_move_beats }
+import ./advice { Postponement, Score, no_move_beats }
 import ./chance { Chance }
 import ./forecast { Day, are_days_of }
 import ./meaning { Household }
 import ./outlook { Outlook }
-import ./plan { Plan }
+import ./plan { Move, Plan, movable_lines }
 import ./room { Room }
 
 // `best` is the position among `options` of the bill to postpone, or none if no move would help.
@@ -23,9 +23,10 @@ pub fn Findings.of(plan: Plan, risk: Chance, edit room: Room, cores: Int) -> Fin
   claim if succeeds { are_days_of(result.days, Household.of(plan)) }
   claim if succeeds { result.outlook.is_true_of(Household.of(plan), risk) }
 
-  // Each movable bill is listed once, in the plan's order, with the figures for its latest date.
+  // Each move is listed once, in the plan's order, with its figures.
   claim if succeeds {
-    result.options.map(option => Int(option.entry)) == movable_among(plan.entries)
+    result.options.map(option => (Int(option.move.entry), option.move.terms))
+      == movable_lines(plan.entries)
   }
 
   claim if succeeds {
@@ -41,10 +42,10 @@ pub fn Findings.of(plan: Plan, risk: Chance, edit room: Room, cores: Int) -> Fin
     }
   }
 
-  // We couldn't do better than the advice, with any movable bill on any day that it allows.
+  // We couldn't do better than the advice, with any move on any day up to its date.
   claim if succeeds {
     every index, entry in plan.entries {
-      if entry.movable_to is some(terms) {
+      every terms in entry.movable_to {
         no_move_beats(result.as_advised(), plan, risk, index, terms)
       }
     }
@@ -71,13 +72,15 @@ pub fn Findings.of(plan: Plan, risk: Chance, edit room: Room, cores: Int) -> Fin
   best = advice.best(options, Score.of(outlook, 0))
   findings = Findings { days, outlook, options, best }
   prove every option in findings.options {
-    no_move_beats(findings.as_advised(), plan, risk, option.entry, option.terms)
+    no_move_beats(findings.as_advised(), plan, risk, option.move.entry, option.move.terms)
   } by {
     advice.earlier_days_lose_too(findings.as_advised(), plan, risk, option)
   }
 
   prove every index, entry in plan.entries {
-    if entry.movable_to is not none { findings.options.any(option => option.entry == index) }
+    every terms in entry.movable_to {
+      findings.options.any(option => option.move == Move { entry: index, terms })
+    }
   }
 
   findings

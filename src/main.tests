@@ -180,6 +180,50 @@ test "a lower chance beats a smaller cushion" with scenarios {
   expect_report(plan, report)
 }
 
+test "each move has a row, and the cheaper of two that help as much is best" with scenarios {
+  plan = """
+    cash 100
+    risk 10%
+    bill Card
+      amount 80
+      date 2027-02-02
+      movable to 2027-02-09 fee 25
+    bill Water
+      amount 40 (75%) or 70 (25%)
+      date 2027-02-03
+      movable to 2027-02-04 fee 0
+      movable to 2027-02-09 fee 10
+      movable to 2027-02-20 fee 200
+    pay Wages
+      amount 200
+      date 2027-02-08
+    """
+
+  report = """
+    Chance of running short: 100%
+
+    Day             First short  Short by then  What may land
+    Start                    0%             0%  Opening cash of $100.00
+    Tue 2027-02-02           0%             0%  Card
+    Wed 2027-02-03         100%           100%  Water
+    Mon 2027-02-08           0%           100%  Wages
+
+    Cushion for a risk of at most 10.00%: $50.00
+    With that much more at the start, the chance is 0%.
+
+    Best bill to postpone: Water, from Wed 2027-02-03 to Tue 2027-02-09, for a fee of $10.00
+
+    Bill   Moved to            Fee  Chance short  Cushion
+    Card   Tue 2027-02-09   $25.00            0%    $0.00
+    Water  Thu 2027-02-04    $0.00          100%   $50.00
+    Water  Tue 2027-02-09   $10.00            0%    $0.00
+    Water  Sat 2027-02-20  $200.00          100%   $50.00
+
+    """
+
+  expect_report(plan, report)
+}
+
 // From the plan as it's written to each figure as it's printed, in both styles.
 fn expect_report_of_model(month: Month, risk: Risk, spelling_seed: u64) {
   var rng = random.new(spelling_seed)
@@ -214,14 +258,13 @@ test "each bill in the advice can be taken for just one in the plan, and the rig
   lines = written.plan_lines(month, risk, edit rng)
   input = written.as_file(lines, edit rng)
   with_tool(() => {
-    if month.best_to_postpone(risk) is some(best) {
+    if month.best_to_postpone(risk) is some((best, _)) {
       expect written.bills_called(verdict(input).cut_text(", from ").0, month, lines) == [best]
     }
 
-    // The report ends with a row for each movable bill.
+    // The report ends with a row for each move.
     var rows = written.without_padding(run_command("-", input: input).stdout)
-    for index, item in reverse month.items {
-      if item.movable_to is none { continue }
+    for (index, _) in month.moves().reversed() {
       row = rows.pop() else panic("there's no report")
       expect written.bills_called(row.cut_text("  ").0, month, lines) == [index]
     }

@@ -3,13 +3,13 @@
 import big { Nat }
 import time { Date }
 import ./chance { Chance }
-import ./plan { Cents, Choice, Entry, Kind, Plan, Terms }
+import ./plan { Cents, Choice, Entry, Kind, Move, Plan, Terms }
 
 // Pairs of a value and its weight. An amount is in cents, and a day is a place in the month's
 // calendar, counted from 1.
 pub type Choices = List<(Int, Int)>
 pub data Offer { day: Int, fee: Int = 0 }  // a `movable` line
-pub data Item { kind: Kind, amounts: Choices, days: Choices, movable_to: Offer? = none }
+pub data Item { kind: Kind, amounts: Choices, days: Choices, movable_to: List<Offer> = [] }
 
 // `calendar` has the date of each day, in order. Its dates needn't be next to each other.
 pub data Month {
@@ -28,6 +28,12 @@ pub fn chance(ways: Int, out_of: Int) -> Chance {
 
 pub fn Month.date(self, day: Int) -> Date { @calendar[day - 1] }
 
+fn Month.terms(self, offer: Offer) -> Terms { Terms { date: @date(offer.day), fee: offer.fee } }
+
+pub fn Month.move(self, move: (Int, Offer)) -> Move {
+  Move { entry: move.0, terms: @terms(move.1) }
+}
+
 pub fn Month.plan(self) -> Plan {
   var entries = List<Entry>()
   for index, item in @items {
@@ -41,7 +47,7 @@ pub fn Month.plan(self) -> Plan {
       dates: item.days.map(((day, weight)) => {
         Choice { value: @date(day), ways: Nat.from_u64(u64(weight)) }
       }),
-      movable_to: item.movable_to.map(offer => Terms { date: @date(offer.day), fee: offer.fee }),
+      movable_to: item.movable_to.map(offer => @terms(offer)),
     })
   }
 
@@ -121,19 +127,29 @@ pub fn Month.moved(self, index: Int, offer: Offer) -> Month {
   moved
 }
 
-// Tries each movable bill on each day from its last date to its latest.
-pub fn Month.best_to_postpone(self, risk: Risk) -> Int? {
-  var best: Int? = none, best_score = @outcomes().score(risk, 0)
+// Each `movable` line, with the position of its item.
+pub fn Month.moves(self) -> List<(Int, Offer)> {
+  var moves = List<(Int, Offer)>()
   for index, item in @items {
-    offer = item.movable_to else continue
-    for day in 1..=offer.day {
-      if item.days.any(((due, _)) => due > day) { continue }
+    for offer in item.movable_to { moves.push((index, offer)) }
+  }
 
-      score = @moved(index, Offer { ..offer, day }).outcomes().score(risk, offer.fee)
-      if score < best_score {
-        best = index
-        best_score = score
-      }
+  moves
+}
+
+pub fn Month.best_to_postpone(self, risk: Risk) -> (Int, Offer)? {
+  var best: (Int, Offer)? = none, best_score = @outcomes().score(risk, 0)
+  for (index, offer) in @moves() {
+    score = @moved(index, offer).outcomes().score(risk, offer.fee)
+    if score < best_score {
+      best = (index, offer)
+      best_score = score
+    }
+
+    // Paying the same fee on an earlier day, from the bill's last date on, would be no better.
+    for day in 1..offer.day {
+      if @items[index].days.any(((due, _)) => due > day) { continue }
+      expect @moved(index, Offer { ..offer, day }).outcomes().score(risk, offer.fee) >= score
     }
   }
 

@@ -31,20 +31,22 @@ pub data Entry {
   line: Int,  // where it begins in the plan's text
   amounts: List<Choice<Cents>>,
   dates: List<Choice<Date>>,
-  movable_to: Terms? = none,
+  movable_to: List<Terms> = [],  // in the plan's order, which is by date
 }
   where amounts.size > 0
     and dates.size > 0
-    and (movable_to is not some(terms) or (kind is :bill and is_no_earlier(terms.date, dates)))
+    and (movable_to.is_empty() or (kind is :bill and are_no_earlier(movable_to, dates)))
 
 pub fn Entry.bytes(self) -> Size {
   choices = @amounts.sum(amount => amount.bytes()) + @dates.sum(date => date.bytes())
   entry_slot_bytes + block_bytes(@name.size) + choices
 }
 
-fn is_no_earlier(latest: Date, dates: [Choice<Date>]) -> Bool {
-  dates.all(date => date.value <= latest)
+fn are_no_earlier(movable_to: [Terms], dates: [Choice<Date>]) -> Bool {
+  movable_to.all(terms => dates.all(date => date.value <= terms.date))
 }
+
+pub fn Entry.is_movable(self) -> Bool { not @movable_to.is_empty() }
 
 // The bill as it is once it's been moved.
 pub fn Entry.moved(self, terms: Terms) -> Entry {
@@ -55,10 +57,36 @@ pub fn Entry.moved(self, terms: Terms) -> Entry {
       ways: amount.ways,
     }),
     dates: [Choice { value: terms.date, ways: Nat.from_u64(1) }],
-    movable_to: none,
+    movable_to: [],
   }
 }
 
 // `cash` is the opening balance in cents, which is negative if the account is overdrawn. `risk`
 // is the chance of running short that the family can live with.
 pub data Plan { cash: Int, risk: Chance? = none, entries: List<Entry> }
+
+// One `movable` line. `entry` is its bill's position in the plan.
+pub data Move { entry: Size, terms: Terms }
+
+pub spec fn Plan.offers(self, move: Move) -> Bool {
+  @entries.get(move.entry) is some(bill) and bill.movable_to.has(move.terms)
+}
+
+// Each `movable` line's bill and terms, in the plan's order.
+pub spec fn movable_lines(entries: [Entry]) -> List<(Int, Terms)> {
+  last = entries.last() else return []
+  index = entries.size - 1
+  movable_lines(entries[..index]) + last.movable_to.map(terms => (index, terms))
+}
+
+pub fn Plan.moves(self) -> List<Move> {
+  claim result.map(move => (Int(move.entry), move.terms)) == movable_lines(@entries)
+  claim every move: Move { result.has(move) == @offers(move) }
+
+  var moves = List<Move>()
+  for index, entry in @entries {
+    moves.append(entry.movable_to.map(terms => Move { entry: index, terms }))
+  }
+
+  moves
+}

@@ -95,7 +95,7 @@ fn read_entry(kind: Kind, heading: Line, details: [Line]) -> DraftEntry {
   date_line = find_detail(details, "date") else fail heading.mistake("'{name}' needs a 'date' line")
   amounts = read_choices(amount_line, word => read_amount(amount_line, word))
   dates = read_choices(date_line, word => read_date(date_line, word))
-  movable_to = find_detail(details, "movable").map(line => read_movable(line, kind, dates.values))
+  movable_to = read_movable(details, kind, dates.values)
   DraftEntry { kind, name, line: heading.number, amounts, dates, movable_to }
 }
 
@@ -108,21 +108,35 @@ fn find_detail(details: [Line], keyword: Str) -> Line? {
   found
 }
 
-fn read_movable(line: Line, kind: Kind, dates: [Date]) -> Terms {
-  if kind is not :bill { fail line.mistake("only a bill can be movable") }
-  terms = match line.words {
+fn read_movable(details: [Line], kind: Kind, dates: [Date]) -> List<Terms> {
+  last_due = dates.max() else panic("an entry has a date")
+  var movable_to = List<Terms>()
+  for line in details {
+    if line.keyword != "movable" { continue }
+    if kind is not :bill { fail line.mistake("only a bill can be movable") }
+    terms = read_terms(line)
+    if terms.date < last_due {
+      fail line.mistake("{terms.date} is before a date that the bill already has")
+    }
+
+    if movable_to.last() is some(before) and terms.date <= before.date {
+      fail line.mistake("expected a date after {before.date}, which the bill is already movable to")
+    }
+
+    movable_to.push(terms)
+  }
+
+  movable_to
+}
+
+fn read_terms(line: Line) -> Terms {
+  match line.words {
     ["to", date] => Terms { date: read_date(line, date), fee: 0 }
     ["to", date, "fee", fee] => Terms { date: read_date(line, date), fee: read_amount(line, fee) }
     ["to", _, "fee", ..] =>
       fail line.mistake("expected one fee, as in: movable to 2027-01-20 fee 50")
     else => fail line.mistake("expected one date, as in: movable to 2027-01-20")
   }
-
-  if dates.any(date => date > terms.date) {
-    fail line.mistake("{terms.date} is before a date that the bill already has")
-  }
-
-  terms
 }
 
 fn read_amount(line: Line, word: Str) -> Cents {
@@ -182,7 +196,7 @@ fn check_sums_fit(cash: Int, entries: [DraftEntry]) {
   var total = cash.abs()
   for entry in entries {
     largest = entry.amounts.values.max() else panic("an entry has an amount")
-    fee = entry.movable_to?.fee else 0
+    fee = entry.movable_to.map(terms => terms.fee).max() else 0
     total = total.checked_add(largest)?.checked_add(fee) else fail Mistake {
       line: none,
       message: "the sums add up to more than {money.show(Int.max_value())}, which is too much to count",

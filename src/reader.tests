@@ -27,6 +27,7 @@ test "a plan is read with its choices in their proportions" {
     bill Power
     \tamount 80 or 95
     \tdate 2027-01-09
+    \tmovable to 2027-01-12
     \tmovable to 2027-01-20 fee $1,008.5
     """)
 
@@ -48,7 +49,7 @@ test "a plan is read with its choices in their proportions" {
       line: 8,
       amounts: [choice<Cents>(8000, 1), choice<Cents>(9500, 1)],
       dates: [choice(january(9), 1)],
-      movable_to: Terms { date: january(20), fee: 100_850 },
+      movable_to: [Terms { date: january(12), fee: 0 }, Terms { date: january(20), fee: 100_850 }],
     },
   ]
 }
@@ -146,6 +147,13 @@ test "only a bill can be moved, and never to an earlier date" {
     == "5: only a bill can be movable"
 }
 
+test "each of a bill's movable lines needs a later date than the one before" {
+  gas = "{with_amount("5")}\nmovable to 2027-01-07 fee 9\nmovable to 2027-01-09"
+  expect complaint("{gas}\nmovable to 2027-01-10") == "nothing"
+  expect complaint("{gas}\nmovable to {each("2027-01-09", "2027-01-09 fee 1", "2027-01-08")}")
+    == "7: expected a date after 2027-01-09, which the bill is already movable to"
+}
+
 test "a mistake in a fee is pointed out" {
   gas = "{with_amount("5")}\nmovable to 2027-01-09"
   expect complaint("{gas} fee 0") == "nothing"
@@ -170,8 +178,9 @@ test "an overdraft and an entry's largest amount count toward that limit" {
   expect complaint(too_much).starts_with("0: the sums add up to more than")
 }
 
-test "a fee counts toward that limit" {
+test "a bill's largest fee counts toward that limit" {
   debt = "{with_amount("92233720368547758.06")}\nmovable to 2027-01-09"
-  expect complaint("{debt} fee 0.01") == "nothing"
-  expect complaint("{debt} fee 0.02").starts_with("0: the sums add up to more than")
+  expect complaint("{debt} fee 0.01\nmovable to 2027-01-10 fee 0.01") == "nothing"
+  expect complaint("{debt} fee 0.02\nmovable to 2027-01-10")
+    .starts_with("0: the sums add up to more than")
 }

@@ -64,23 +64,22 @@ fn postponement_advice(plan: Plan, findings: Findings, style: Style, edit room: 
   options = findings.options
   heading = "Best bill to postpone"
   if options.is_empty() { return "{heading}: none is marked as movable\n" }
-  room.hold(options.sum(option => plan.entries[option.entry].bytes()))
-  bills = options.map(option => plan.entries[option.entry])
-  labels = told_apart(bills)
+  labels = told_apart(plan)
   verdict = if findings.best is some(best) {
-    "{printf.replace_control_chars(labels[best])}, from {due_dates(bills[best])} {destination(options[best].terms)}"
+    move = options[best].move
+    "{printf.replace_control_chars(labels[move.entry])}, from {due_dates(plan.entries[move.entry])} {destination(move.terms)}"
   } else {
     "none would help"
   }
 
-  has_fees = options.any(option => option.terms.fee > 0)
+  has_fees = options.any(option => option.move.terms.fee > 0)
   var table = Columns.new([:left, :left, :right, :right, :right])
   var headings: List<Text> = ["Bill", "Moved to", "Chance short", "Cushion"]
   if has_fees { headings.insert(2, "Fee") }
   table.add(headings, edit room)
-  for at, option in options {
-    var row: List<Text> = [labels[at], show_date(option.terms.date)]
-    if has_fees { row.push(money.show(option.terms.fee)) }
+  for option in options {
+    var row: List<Text> = [labels[option.move.entry], show_date(option.move.terms.date)]
+    if has_fees { row.push(money.show(option.move.terms.fee)) }
     figures: List<Text> = [style.show(option.outlook.short), money.show(option.outlook.cushion)]
     table.add(row + figures, edit room)
   }
@@ -93,15 +92,21 @@ fn destination(terms: Terms) -> Text {
   "to {show_date(terms.date)}{fee}"
 }
 
-// Each bill's name, and its line in the plan too if another's name looks the same.
-fn told_apart(bills: [Entry]) -> List<Text> {
-  var counts = Map<Text, Int>()
-  for bill in bills { counts.increment(as_seen(bill.name)) }
-  bills.map(bill => if counts[as_seen(bill.name)] > 1 {
-    "{bill.name} (line {bill.line})"
-  } else {
-    bill.name
-  })
+// Each movable bill's name, by its position in the plan. Its line is added if another's name looks
+// the same.
+fn told_apart(plan: Plan) -> Map<Int, Text> {
+  var counts = Map<Text, Int>(), labels = Map<Int, Text>()
+  for bill in plan.entries {
+    if bill.is_movable() { counts.increment(as_seen(bill.name)) }
+  }
+
+  for index, bill in plan.entries {
+    if not bill.is_movable() { continue }
+    is_shared = counts[as_seen(bill.name)] > 1
+    labels[index] = if is_shared { "{bill.name} (line {bill.line})" } else { bill.name }
+  }
+
+  labels
 }
 
 // Ignores case, how accents were typed, and marks that can't be seen.

@@ -30,7 +30,9 @@ pub fn bills_called(words: Str, month: Month, lines: [Text]) -> List<Int> {
   var found = List<Int>()
   for index, number in heading_numbers(lines) {
     is_there = place is none or place == "{number})"
-    if month.items[index].movable_to is not none and look_alike(name(index), called) and is_there {
+    if not month.items[index].movable_to.is_empty()
+        and look_alike(name(index), called)
+        and is_there {
       found.push(index)
     }
   }
@@ -90,8 +92,14 @@ fn entry(month: Month, index: Int, item: Item, edit rng: Rng) -> Text {
     "# date 2027-01-01",
   ]
 
-  if item.movable_to is some(offer) { details.push(movable_line(month, offer, edit rng)) }
   rng.shuffle(edit details)
+  var at = 0
+  for offer in item.movable_to {
+    at = rng.between(at, details.size)
+    details.insert(at, movable_line(month, offer, edit rng))
+    at += 1
+  }
+
   indent = pick<Str>(edit rng, ["", "  ", "\t"])
   "{item.kind.name} {name(index)}\n{indent}{details.join("\n{indent}")}"
 }
@@ -184,9 +192,8 @@ pub fn report(month: Month, plan: [Text], risk: Risk, is_exact: Bool) -> List<Te
 fn advice(month: Month, plan: [Text], risk: Risk, is_exact: Bool) -> List<Text> {
   var rows = List<Text>(), verdict = "none would help"
   best = month.best_to_postpone(risk)
-  has_fees = month.items.any(item => item.movable_to is some(offer) and offer.fee > 0)
-  for index, item in month.items {
-    offer = item.movable_to else continue
+  has_fees = month.moves().any(((_, offer)) => offer.fee > 0)
+  for (index, offer) in month.moves() {
     moved = month.moved(index, offer).outcomes()
     figures = "{figure(moved.short_with(0), is_exact)}  {money(moved.cushion(risk))}"
     is_plain = bills_called(name(index), month, plan) == [index]
@@ -198,8 +205,8 @@ fn advice(month: Month, plan: [Text], risk: Risk, is_exact: Bool) -> List<Text> 
 
     fee = if has_fees { "{money(offer.fee)}  " } else { "" }
     rows.push("{called}  {day_name(month, offer.day)}  {fee}{figures}")
-    if best == index {
-      due = item.days.map(((day, _)) => day_name(month, day)).join(" or ")
+    if best == (index, offer) {
+      due = month.items[index].days.map(((day, _)) => day_name(month, day)).join(" or ")
       verdict = "{called}, from {due} to {day_name(month, offer.day)}"
       if offer.fee > 0 { verdict.add(", for a fee of {money(offer.fee)}") }
     }
