@@ -1,12 +1,12 @@
 // Which bill is best postponed.
 part proofs/advice
 
-import parallel
 import ./chance { Chance }
 import ./meaning { Household, Payment, day_of, total_by, ways_to_dip, ways_to_pick }
 import ./outlook { Outlook }
 import ./plan { Cents, Move, Plan, Terms }
-import ./room { Room, TooBig }
+import ./room { Room }
+import ./trials
 
 // What postponements are weighed by. `cost` is the cushion plus the fee. The cushion may have to
 // cover that fee too, so their sum can be more than all of the plan's sums together.
@@ -35,7 +35,7 @@ pub fn Postponement.score(self) -> Score { Score.of(@outlook, @move.terms.fee) }
 
 // It's one of the plan's moves, and has the figures for that.
 pub spec fn Postponement.is_true_of(self, plan: Plan, risk: Chance) -> Bool {
-  plan.offers(@move) and @is_move_of(plan, @move, risk)
+  plan.offers(@move) and @outlook.is_true_of(Household.after(plan, [@move]), risk)
 }
 
 pub fn postponements(plan: Plan, risk: Chance, edit room: Room, cores: Int) -> List<Postponement> {
@@ -54,61 +54,10 @@ pub fn postponements(plan: Plan, risk: Chance, edit room: Room, cores: Int) -> L
 
   moves = plan.moves()
 
-  // The moves of a batch run side by side, each in a share of the room. One that outgrows its share
-  // is tried again by itself, as is one whose share has since been used up by the results. So
-  // `cores` changes only the speed, and never what's refused.
+  outlooks = trials.outlooks_after(plan, moves.map(move => [move]), risk, edit room, cores)
   var options = List<Postponement>()
-  while options.size < moves.size {
-    invariant options.size <= moves.size and every done, option in options {
-      option.move == moves[done] and option.is_true_of(plan, risk)
-    }
-
-    invariant room.free == old room.free - options.sum(option => option.outlook.bytes())
-
-    spec first = options.size
-    batch = moves[options.size..].first_items(cores)
-    share = room.share(batch.size)
-    tried = parallel.map(batch, move => if_it_fits(plan, move, risk, share))
-    for at, move in batch {
-      invariant options.size == first + at and every done, option in options {
-        option.move == moves[done] and option.is_true_of(plan, risk)
-      }
-
-      invariant room.free == old room.free - options.sum(option => option.outlook.bytes())
-
-      option = match tried[at] {
-        some(found) if share.free <= room.free => found
-        else => Postponement.of(plan, move, risk, room)
-      }
-
-      room.hold(option.outlook.bytes())
-      options.push(option)
-    }
-  }
-
+  for at, outlook in take outlooks { options.push(Postponement { move: moves[at], outlook }) }
   options
-}
-
-spec fn Postponement.is_move_of(self, plan: Plan, move: Move, risk: Chance) -> Bool {
-  @move == move
-    and @outlook.is_true_of(
-      Household.if_moved(plan, move.entry, day_of(move.terms.date), move.terms.fee),
-      risk,
-    )
-}
-
-fn Postponement.of(plan: Plan, move: Move, risk: Chance, room: Room) -> Postponement {
-  claim if succeeds { result.is_move_of(plan, move, risk) }
-
-  beside_copy = room.without(plan.entries.sum(each => each.bytes()))
-  outlook = Outlook.of_plan(postponed(plan, move.entry, move.terms), risk, beside_copy)
-  Postponement { move, outlook }
-}
-
-fn if_it_fits(plan: Plan, move: Move, risk: Chance, room: Room) -> Postponement? {
-  claim if result is some(option) { option.is_move_of(plan, move, risk) }
-
-  Postponement.of(plan, move, risk, room) catch TooBig(_) { none }
 }
 
 // No earlier date would be better for the same fee, since paying later never lowers a balance.
@@ -165,27 +114,6 @@ pub proof fn earlier_days_lose_too(to_beat: Score, plan: Plan, risk: Chance, opt
     latest_is_best(plan, risk, option, day, moved)
     beats_the_unbeaten(Score.of(moved, option.move.terms.fee), to_beat, option.score())
   }
-}
-
-fn postponed(plan: Plan, index: Size, terms: Terms) -> Plan {
-  // No bill is dropped or made smaller, and only this one is moved.
-  claim result.cash == plan.cash and result.entries.size == plan.entries.size
-  claim every at, entry in result.entries {
-    if at == index {
-      entry.kind == plan.entries[at].kind
-        and entry.amounts.size == plan.entries[at].amounts.size
-        and (every i, amount in entry.amounts { amount.value >= plan.entries[at].amounts[i].value })
-        and every choice in entry.dates { choice.value == terms.date }
-    } else {
-      entry == plan.entries[at]
-    }
-  }
-
-  claim Household.of(result) == Household.if_moved(plan, index, day_of(terms.date), terms.fee)
-
-  var entries = copy plan.entries
-  entries[index] = plan.entries[index].moved(terms)
-  Plan { cash: plan.cash, risk: plan.risk, entries }
 }
 
 // Returns the position of the best option, or none if none is better than changing nothing.

@@ -1,5 +1,6 @@
 import ./drawn { LongMonth, SmallMonth }
 import ./model { Item, Month, Offer, Risk, chance }
+import ./room { TooBig }
 
 fn options_of(plan: Plan, risk: Chance) -> List<Postponement> {
   var room = Room.new()

@@ -5,7 +5,7 @@
 // is sorted, merged or carried forward.
 import time { Date, epoch_day }
 import ./chance { Chance }
-import ./plan { Entry, Plan }
+import ./plan { Entry, Move, Plan }
 
 // Days are numbered along the calendar. The start of a month is before any date that a plan can
 // have.
@@ -38,7 +38,7 @@ pub spec fn possible_payments(entry: Entry) -> List<Payment> {
 pub spec fn late_payments(bill: Entry, day: Int, fee: Int) -> List<Payment> {
   bill.amounts.map(amount => Payment {
     day,
-    cents: if amount.value == 0 { 0 } else { -amount.value - fee },
+    cents: if amount.value == 0 { 0 } else { -(amount.value + fee) },
     ways: amount.ways.value(),
   })
 }
@@ -57,6 +57,23 @@ pub spec fn Household.if_moved(plan: Plan, index: Int, day: Int, fee: Int) -> Ho
   Household {
     ..as_planned,
     entries: as_planned.entries.with_item_at(index, late_payments(entry, day, fee)),
+  }
+}
+
+pub spec fn payments_after(plan: Plan, moves: [Move], index: Int) -> List<Payment> {
+  entry = plan.entries.get(index) else return []
+  if entry.kind is :bill and moves.first_where(move => move.entry == index) is some(move) {
+    late_payments(entry, day_of(move.terms.date), move.terms.fee)
+  } else {
+    possible_payments(entry)
+  }
+}
+
+// The same, if these moves were made.
+pub spec fn Household.after(plan: Plan, moves: [Move]) -> Household {
+  Household {
+    cash: plan.cash,
+    entries: range_list(0, plan.entries.size).map(index => payments_after(plan, moves, index)),
   }
 }
 

@@ -2,6 +2,7 @@
 import big { Nat }
 import time { Date }
 import ./chance { Chance }
+import ./meaning { Household }
 import ./room { block_bytes, digit_bytes }
 
 // The size of a bill, a paycheck or a fee.
@@ -37,6 +38,7 @@ pub data Entry {
     and dates.size > 0
     and (movable_to.is_empty() or (kind is :bill and are_no_earlier(movable_to, dates)))
 
+// Its `movable` lines aren't counted, since they can't outgrow their text and are never copied.
 pub fn Entry.bytes(self) -> Size {
   choices = @amounts.sum(amount => amount.bytes()) + @dates.sum(date => date.bytes())
   entry_slot_bytes + block_bytes(@name.size) + choices
@@ -49,7 +51,7 @@ fn are_no_earlier(movable_to: [Terms], dates: [Choice<Date>]) -> Bool {
 pub fn Entry.is_movable(self) -> Bool { not @movable_to.is_empty() }
 
 // The bill as it is once it's been moved.
-pub fn Entry.moved(self, terms: Terms) -> Entry {
+fn Entry.moved(self, terms: Terms) -> Entry {
   Entry {
     ..self,
     amounts: @amounts.map(amount => Choice<Cents> {
@@ -64,6 +66,8 @@ pub fn Entry.moved(self, terms: Terms) -> Entry {
 // `cash` is the opening balance in cents, which is negative if the account is overdrawn. `risk`
 // is the chance of running short that the family can live with.
 pub data Plan { cash: Int, risk: Chance? = none, entries: List<Entry> }
+
+pub fn Plan.bytes(self) -> Size { @entries.sum(entry => entry.bytes()) }
 
 // One `movable` line. `entry` is its bill's position in the plan.
 pub data Move { entry: Size, terms: Terms }
@@ -89,4 +93,36 @@ pub fn Plan.moves(self) -> List<Move> {
   }
 
   moves
+}
+
+// The plan once these moves are made, with no more left to make.
+pub fn Plan.after(self, moves: [Move]) -> Plan {
+  claim Household.of(result) == Household.after(self, moves)
+
+  // No bill is dropped, and only these are changed. Each lands on its new date, and is charged its
+  // fee once, unless it's 0.
+  claim result.cash == @cash and result.entries.size == @entries.size
+  claim every index, entry in result.entries {
+    entry.kind == @entries[index].kind
+      and entry.amounts.size == @entries[index].amounts.size
+      and if entry.kind is :bill and moves.first_where(move => move.entry == index) is some(move) {
+        (every date in entry.dates { date.value == move.terms.date })
+          and every at, due in @entries[index].amounts {
+            entry.amounts[at].ways == due.ways
+              and entry.amounts[at].value - due.value
+                == if due.value == 0 { 0 } else { move.terms.fee }
+          }
+      } else {
+        entry.amounts == @entries[index].amounts and entry.dates == @entries[index].dates
+      }
+  }
+
+  entries = List.filled_by(@entries.size, index => {
+    match moves.first_where(move => move.entry == index) {
+      some(move) if @entries[index].kind is :bill => @entries[index].moved(move.terms)
+      else => Entry { ..@entries[index], movable_to: [] }
+    }
+  })
+
+  Plan { cash: @cash, risk: @risk, entries }
 }
