@@ -77,6 +77,32 @@ pub fn LongMonth.month(self) -> Month {
   Month { cash, items, calendar: calendar(edit rng, day_count) }
 }
 
+// A tight month has small bills before its pay, and too little cash for them. So it often takes
+// several moves, and sets often tie.
+pub type TightMonth { seed: u64 }
+
+pub fn TightMonth.month(self) -> Month {
+  var rng = random.new(@seed), room = 12
+  largest_fee = pick(edit rng, [0, 1, 3, 8])
+  var items = List.filled_by(rng.between(3, 7), _ => Item {
+    kind: :bill,
+    amounts: choices(edit rng, 0, 6, edit room),
+    days: choices(edit rng, 1, 3, edit room),
+    movable_to: in_order(List.filled_by(rng.between(0, 3), _ => {
+      Offer { day: rng.between(3, 7), fee: rng.between(0, largest_fee) }
+    })),
+  })
+
+  room *= 4
+  for _ in 0..2 {
+    amounts = choices(edit rng, 5, 25, edit room)
+    items.push(Item { kind: :pay, amounts, days: choices(edit rng, 3, 6, edit room) })
+  }
+
+  rng.shuffle(edit items)
+  Month { cash: rng.between(-1, 12), items, calendar: calendar(edit rng, 7) }
+}
+
 // `room` is how many times over the month's outcomes may still be multiplied.
 fn choices(edit rng: Rng, low: Int, high: Int, edit room: Int) -> Choices {
   count = min(pick(edit rng, [1, 1, 1, 2, 2, 3, 5]), room)

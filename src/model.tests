@@ -159,3 +159,38 @@ pub fn Month.best_to_postpone(self, risk: Risk) -> (Int, Offer)? {
 fn Outcomes.score(self, risk: Risk, fee: Int) -> (Int, Int) {
   (@short_weight(0), @cushion(risk) + fee)
 }
+
+pub fn Month.after(self, moves: [(Int, Offer)]) -> Month {
+  var month = copy self
+  for (index, offer) in moves { month = month.moved(index, offer) }
+  month
+}
+
+// Tries every set of moves that has at most one for each bill.
+pub fn Month.best_set(self, risk: Risk) -> List<(Int, Offer)> {
+  lines = @moves()
+  var sets: List<List<Int>> = [[]]
+  for at, (index, _) in lines {
+    sets += sets.filter(set => set.all(other => lines[other].0 != index)).map(set => set + [at])
+  }
+
+  ranks = sets.map(set => {
+    outcomes = @after(set.map(at => lines[at])).outcomes()
+    short = outcomes.short_weight(0)
+    cost = outcomes.cushion(risk) + set.sum(at => lines[at].1.fee)
+    (12 * short > risk * outcomes.weight(), cost, set.size, short, set)
+  })
+
+  (ranks.min() else panic("moving nothing is a set")).4.map(at => lines[at])
+}
+
+// Leaves out the `movable` lines that would make more sets than this.
+pub fn Month.with_few_sets(self, most: Int) -> Month {
+  var month = copy self, room = most
+  for edit item in month.items {
+    item.movable_to.truncate(room - 1)
+    room /= item.movable_to.size + 1
+  }
+
+  month
+}

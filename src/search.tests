@@ -1,0 +1,73 @@
+import ./drawn { LongMonth, SmallMonth, TightMonth }
+import ./model { Choices, Item, Month, Offer, Risk, chance }
+
+fn best_of(month: Month, risk: Chance) -> MoveSet {
+  plan = month.plan()
+  best_set(plan, risk, Outlook.of_plan(plan, risk, Room.new()), Room.new(), 4)
+}
+
+// The best moves for bills that are due on day 1, as in "0 to 3". Pay comes on day 3.
+fn advised(cash: Int, bills: List<Item>, risk: Chance = chance(0, 1)) -> List<Text> {
+  pay = Item { kind: :pay, amounts: [(1000, 1)], days: [(3, 1)] }
+  best_of(Month { cash, items: bills + [pay] }, risk).moves
+    .map(move => "{move.entry} to {move.terms.date.day}")
+}
+
+fn bill(amounts: Choices, movable_to: List<Offer>) -> Item {
+  Item { kind: :bill, amounts, days: [(1, 1)], movable_to }
+}
+
+fn can_wait(cents: Int, fee: Int) -> Item { bill([(cents, 1)], [Offer { day: 3, fee }]) }
+
+test "meeting the risk comes first, whatever it costs" {
+  expect advised(0, [can_wait(1, 400), can_wait(1, 400)]) == ["0 to 3", "1 to 3"]
+}
+
+test "the least cushion plus fees comes before the fewest bills" {
+  expect advised(9, [can_wait(9, 3), can_wait(4, 1), can_wait(4, 1)]) == ["1 to 3", "2 to 3"]
+  expect advised(-1, [can_wait(5, 4), can_wait(5, 5), can_wait(5, 6)]) == ["0 to 3"]
+}
+
+test "the fewest bills come before the lowest chance" {
+  seldom = bill([(0, 9), (5, 1)], [Offer { day: 3 }])
+  expect advised(0, [seldom, can_wait(5, 0)], chance(1, 10)) == ["1 to 3"]
+}
+
+test "the lowest chance comes before the earlier line" {
+  seldom = bill([(0, 9), (5, 1)], [Offer { day: 3 }])
+  often = bill([(0, 8), (5, 2)], [Offer { day: 3 }])
+  expect advised(0, [seldom, often], chance(1, 5)) == ["1 to 3"]
+}
+
+test "a tie goes to the earlier line, where the sets first differ" {
+  either = bill([(5, 1)], [Offer { day: 2 }, Offer { day: 4, fee: 1 }, Offer { day: 5, fee: 1 }])
+  expect advised(5, [either, either, either]) == ["0 to 4", "1 to 4"]
+}
+
+test "two moves are found that meet the risk only together" {
+  maybe = bill([(0, 1), (5, 1)], [Offer { day: 3 }])
+  expect advised(0, [maybe, maybe], chance(1, 4)) == ["0 to 3", "1 to 3"]
+}
+
+fn expect_best_set_of_model(month: Month, risk: Risk) {
+  found = best_of(month, chance(risk, 12))
+  expected = month.best_set(risk)
+  expect found.moves == expected.map(move => month.move(move))
+
+  outcomes = month.after(expected).outcomes()
+  expect found.outlook.short.compare(outcomes.short_with(0)) == 0
+  expect found.outlook.cushion == outcomes.cushion(risk)
+  expect outcomes.short_with(found.outlook.cushion).compare(chance(risk, 12)) <= 0
+}
+
+test "a small month's best set is that of trying every set" (sample: SmallMonth, risk: Risk) {
+  expect_best_set_of_model(sample.month().with_few_sets(32), risk)
+}
+
+test "a long month's best set is that of trying every set" (sample: LongMonth, risk: Risk) {
+  expect_best_set_of_model(sample.month().with_few_sets(64), risk)
+}
+
+test "a tight month's best set is that of trying every set" (sample: TightMonth, risk: Risk) {
+  expect_best_set_of_model(sample.month().with_few_sets(128), risk)
+}
