@@ -6,6 +6,7 @@ import ./meaning { Household }
 import ./outlook { Outlook }
 import ./plan { Move, Plan, movable_lines }
 import ./room { Room }
+import ./search { MoveSet }
 
 // `best` is the position among `options` of the bill to postpone, or none if no move would help.
 pub data Findings { days: List<Day>, outlook: Outlook, options: List<Postponement>, best: Size? }
@@ -63,10 +64,7 @@ pub fn Findings.of(plan: Plan, risk: Chance, edit room: Room, cores: Int) -> Fin
   room.hold(days.sum(day => day.bytes()))
   outlook = Outlook.of_plan(plan, risk, room)
   room.hold(outlook.bytes())
-
-  // The days were worked out forward and the outlook backward, so each is a check on the other.
-  last = days.last() else panic("the start is always counted")
-  if last.short_by_then != outlook.short { panic("the days don't add up to the month") }
+  check_days_add_up(days, outlook)
 
   options = advice.postponements(plan, risk, edit room, cores)
   best = advice.best(options, Score.of(outlook, 0))
@@ -84,4 +82,32 @@ pub fn Findings.of(plan: Plan, risk: Chance, edit room: Room, cores: Int) -> Fin
   }
 
   findings
+}
+
+// The best set of moves, with the plan and its days as they are once those moves are made.
+pub data MovedMonth { set: MoveSet, plan: Plan, days: List<Day> }
+
+// Returns none if it's best to move nothing. `unchanged` is how the month looks then.
+pub fn MovedMonth.best(
+  plan: Plan,
+  risk: Chance,
+  unchanged: Outlook,
+  edit room: Room,
+  cores: Int,
+) -> MovedMonth? {
+  set = search.best_set(plan, risk, unchanged, room, cores)
+  if set.moves.is_empty() { return none }
+
+  room.hold(set.outlook.bytes() + plan.bytes())
+  moved = plan.after(set.moves)
+  days = forecast.days_of_plan(moved, room)
+  room.hold(days.sum(day => day.bytes()))
+  check_days_add_up(days, set.outlook)
+  MovedMonth { set, plan: moved, days }
+}
+
+// The days were worked out forward and the outlook backward, so each is a check on the other.
+fn check_days_add_up(days: [Day], outlook: Outlook) {
+  last = days.last() else panic("the start is always counted")
+  if last.short_by_then != outlook.short { panic("the days don't add up to the month") }
 }

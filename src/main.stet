@@ -1,4 +1,4 @@
-// payday PLAN [--risk CHANCE] [--exact]
+// payday PLAN [--risk CHANCE] [--exact] [--moves]
 //
 // Only this module reaches the outside world. The others work on plain values.
 import cli
@@ -16,6 +16,7 @@ data Options {
   // the chance of running short that you can live with, such as 5%, in place of the plan's
   risk: Text?,
   exact: Bool,  // show chances as exact fractions, not as rounded percentages
+  moves: Bool,  // also find the best set of bills to move, late fees included
 }
 
 Options is cli.Cli { plan as "PLAN", risk as "--risk CHANCE" }
@@ -57,7 +58,14 @@ fn main() -> u8 {
     )
 
   style: report.Style = if options.exact { :fractions } else { :percentages }
-  output = report.write(draft, risk, style, Room.new(), cores.count()) catch TooBig(_) {
+  output = report.write(
+    draft,
+    risk,
+    style,
+    Room.new(),
+    cores.count(),
+    options.moves,
+  ) catch TooBig(_) {
     io.print_error("payday: {report.refusal(draft)}")
     return Trouble.too_big.exit_code
   }

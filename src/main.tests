@@ -2,7 +2,7 @@
 import random
 import tasks
 import server/scenarios { CommandResult, run_command, start_command, write_file }
-import ./drawn { LongMonth, SmallMonth }
+import ./drawn { LongMonth, SmallMonth, TightMonth }
 import ./model { Month, Risk }
 import ./written
 
@@ -74,9 +74,9 @@ test "the example" with scenarios {
 }
 
 // The owner's cases for the rules that SPEC.md left open.
-fn expect_report(plan: Str, report: Str) {
+fn expect_report(plan: Str, report: Str, options: Str = "") {
   with_tool(() => {
-    expect run_command("-", input: plan) == CommandResult { stdout: report }
+    expect run_command("- {options}", input: plan) == CommandResult { stdout: report }
   })
 }
 
@@ -224,6 +224,335 @@ test "each move has a row, and the cheaper of two that help as much is best" wit
   expect_report(plan, report)
 }
 
+test "two cheap moves beat the best single one" with scenarios {
+  plan = """
+    cash 700
+    risk 5%
+    pay Shifts
+      amount 800 (25%) or 1000 (75%)
+      date 2027-02-05 (80%) or 2027-02-08 (20%)
+    bill Rent
+      amount 650
+      date 2027-02-01
+      movable to 2027-02-04
+      movable to 2027-02-10 fee 50
+    bill Power
+      amount 90 or 130
+      date 2027-02-03
+      movable to 2027-02-12 fee 8.50
+    bill Phone
+      amount 60
+      date 2027-02-04
+      movable to 2027-02-09
+    bill Gas
+      amount 40
+      date 2027-02-02
+    """
+
+  report = """
+    Chance of running short: 100%
+
+    Day             First short  Short by then  What may land
+    Start                    0%             0%  Opening cash of $700.00
+    Mon 2027-02-01           0%             0%  Rent
+    Tue 2027-02-02           0%             0%  Gas
+    Wed 2027-02-03         100%           100%  Power
+    Thu 2027-02-04           0%           100%  Phone
+    Fri 2027-02-05           0%           100%  Shifts
+    Mon 2027-02-08           0%           100%  Shifts
+
+    Cushion for a risk of at most 5.00%: $180.00
+    With that much more at the start, the chance is 0%.
+
+    Best bill to postpone: Rent, from Mon 2027-02-01 to Wed 2027-02-10, for a fee of $50.00
+
+    Bill   Moved to           Fee  Chance short  Cushion
+    Rent   Thu 2027-02-04   $0.00          100%  $180.00
+    Rent   Wed 2027-02-10  $50.00            0%    $0.00
+    Power  Fri 2027-02-12   $8.50          100%   $50.00
+    Phone  Tue 2027-02-09   $0.00          100%  $120.00
+
+    Moves to make:
+    - Power to Fri 2027-02-12, for a fee of $8.50
+    - Phone to Tue 2027-02-09
+    Fees in all: $8.50
+
+    Chance of running short after these moves: 0%
+
+    Day             First short  Short by then  What may land
+    Start                    0%             0%  Opening cash of $700.00
+    Mon 2027-02-01           0%             0%  Rent
+    Tue 2027-02-02           0%             0%  Gas
+    Fri 2027-02-05           0%             0%  Shifts
+    Mon 2027-02-08           0%             0%  Shifts
+    Tue 2027-02-09           0%             0%  Phone
+    Fri 2027-02-12           0%             0%  Power
+
+    Cushion for a risk of at most 5.00%: none needed
+
+    """
+
+  expect_report(plan, report, "--moves")
+}
+
+test "a bill that may be 0 is moved, with exact chances" with scenarios {
+  plan = """
+    cash 50
+    risk 1/8
+    bill Repair
+      amount 0 or 100
+      date 2027-02-02 or 2027-02-03
+      movable to 2027-02-09 fee 20
+    pay Wages
+      amount 100
+      date 2027-02-08
+    bill Food
+      amount 30 (75%) or 140 (25%)
+      date 2027-02-09
+    """
+
+  report = """
+    Chance of running short: 1/2
+
+    Day             First short  Short by then  What may land
+    Start                   0/1            0/1  Opening cash of $50.00
+    Tue 2027-02-02          1/4            1/4  Repair
+    Wed 2027-02-03          1/4            1/2  Repair
+    Mon 2027-02-08          0/1            1/2  Wages
+    Tue 2027-02-09          0/1            1/2  Food
+
+    Cushion for a risk of at most 1/8: $50.00
+    With that much more at the start, the chance is 1/8.
+
+    Best bill to postpone: Repair, from Tue 2027-02-02 or Wed 2027-02-03 to Tue 2027-02-09, for a fee of $20.00
+
+    Bill    Moved to           Fee  Chance short  Cushion
+    Repair  Tue 2027-02-09  $20.00           1/8    $0.00
+
+    Moves to make:
+    - Repair to Tue 2027-02-09, for a fee of $20.00
+    Fees in all: $20.00
+
+    Chance of running short after these moves: 1/8
+
+    Day             First short  Short by then  What may land
+    Start                   0/1            0/1  Opening cash of $50.00
+    Mon 2027-02-08          0/1            0/1  Wages
+    Tue 2027-02-09          1/8            1/8  Repair, Food
+
+    Cushion for a risk of at most 1/8: none needed
+
+    """
+
+  expect_report(plan, report, "--moves --exact")
+}
+
+test "if no set meets the risk, a move has to save more than its fee" with scenarios {
+  plan = """
+    cash 100
+    risk 0%
+    bill Rent
+      amount 400
+      date 2027-02-01
+    bill Loan
+      amount 200
+      date 2027-02-02
+      movable to 2027-02-12 fee 15
+    bill Gym
+      amount 20
+      date 2027-02-03
+      movable to 2027-02-12 fee 30
+    bill Web
+      amount 25
+      date 2027-02-03
+      movable to 2027-02-12 fee 25
+    pay Wages
+      amount 600 or 900
+      date 2027-02-10
+    """
+
+  report = """
+    Chance of running short: 100%
+
+    Day             First short  Short by then  What may land
+    Start                    0%             0%  Opening cash of $100.00
+    Mon 2027-02-01         100%           100%  Rent
+    Tue 2027-02-02           0%           100%  Loan
+    Wed 2027-02-03           0%           100%  Gym, Web
+    Wed 2027-02-10           0%           100%  Wages
+
+    Cushion for a risk of at most 0%: $545.00
+    With that much more at the start, the chance is 0%.
+
+    Best bill to postpone: Loan, from Tue 2027-02-02 to Fri 2027-02-12, for a fee of $15.00
+
+    Bill  Moved to           Fee  Chance short  Cushion
+    Loan  Fri 2027-02-12  $15.00          100%  $345.00
+    Gym   Fri 2027-02-12  $30.00          100%  $525.00
+    Web   Fri 2027-02-12  $25.00          100%  $520.00
+
+    Moves to make:
+    - Loan to Fri 2027-02-12, for a fee of $15.00
+    Fees in all: $15.00
+
+    Chance of running short after these moves: 100%
+
+    Day             First short  Short by then  What may land
+    Start                    0%             0%  Opening cash of $100.00
+    Mon 2027-02-01         100%           100%  Rent
+    Wed 2027-02-03           0%           100%  Gym, Web
+    Wed 2027-02-10           0%           100%  Wages
+    Fri 2027-02-12           0%           100%  Loan
+
+    Cushion for a risk of at most 0%: $345.00
+    With that much more at the start, the chance is 0%.
+
+    """
+
+  expect_report(plan, report, "--moves")
+}
+
+test "moves are named as in the table, and ties are broken in order" with scenarios {
+  plan = """
+    cash 100
+    risk 0%
+    bill Water
+      amount 50 (75%) or 70 (25%)
+      date 2027-02-03
+      movable to 2027-02-09 fee 5
+    bill Card
+      amount 60
+      date 2027-02-02
+      movable to 2027-02-09 fee 5
+    bill Card
+      amount 60
+      date 2027-02-02
+      movable to 2027-02-09 fee 5
+      movable to 2027-02-11 fee 5
+    bill Bus
+      amount 1
+      date 2027-02-01
+      movable to 2027-02-09
+    bill Food
+      amount 10 (75%) or 45 (25%)
+      date 2027-02-04
+    pay Wages
+      amount 400
+      date 2027-02-08
+    """
+
+  report = """
+    Chance of running short: 100%
+
+    Day             First short  Short by then  What may land
+    Start                    0%             0%  Opening cash of $100.00
+    Mon 2027-02-01           0%             0%  Bus
+    Tue 2027-02-02         100%           100%  Card, Card
+    Wed 2027-02-03           0%           100%  Water
+    Thu 2027-02-04           0%           100%  Food
+    Mon 2027-02-08           0%           100%  Wages
+
+    Cushion for a risk of at most 25.00%: $101.00
+    With that much more at the start, the chance is 25.00%.
+
+    Best bill to postpone: Water, from Wed 2027-02-03 to Tue 2027-02-09, for a fee of $5.00
+
+    Bill            Moved to          Fee  Chance short  Cushion
+    Water           Tue 2027-02-09  $5.00          100%   $31.00
+    Card (line 7)   Tue 2027-02-09  $5.00          100%   $41.00
+    Card (line 11)  Tue 2027-02-09  $5.00          100%   $41.00
+    Card (line 11)  Thu 2027-02-11  $5.00          100%   $41.00
+    Bus             Tue 2027-02-09  $0.00          100%  $100.00
+
+    Moves to make:
+    - Card (line 7) to Tue 2027-02-09, for a fee of $5.00
+    - Card (line 11) to Tue 2027-02-09, for a fee of $5.00
+    Fees in all: $10.00
+
+    Chance of running short after these moves: 6.25%
+
+    Day             First short  Short by then  What may land
+    Start                    0%             0%  Opening cash of $100.00
+    Mon 2027-02-01           0%             0%  Bus
+    Wed 2027-02-03           0%             0%  Water
+    Thu 2027-02-04        6.25%          6.25%  Food
+    Mon 2027-02-08           0%          6.25%  Wages
+    Tue 2027-02-09           0%          6.25%  Card, Card
+
+    Cushion for a risk of at most 25.00%: none needed
+
+    """
+
+  expect_report(plan, report, "--moves --risk 25%")
+}
+
+test "no move is worth making" with scenarios {
+  plan = """
+    cash 100
+    risk 5%
+    bill Rent
+      amount 300
+      date 2027-02-01
+    bill Phone
+      amount 20
+      date 2027-02-02
+      movable to 2027-02-09 fee 35
+    pay Wages
+      amount 500
+      date 2027-02-08
+    """
+
+  report = """
+    Chance of running short: 100%
+
+    Day             First short  Short by then  What may land
+    Start                    0%             0%  Opening cash of $100.00
+    Mon 2027-02-01         100%           100%  Rent
+    Tue 2027-02-02           0%           100%  Phone
+    Mon 2027-02-08           0%           100%  Wages
+
+    Cushion for a risk of at most 5.00%: $220.00
+    With that much more at the start, the chance is 0%.
+
+    Best bill to postpone: none would help
+
+    Bill   Moved to           Fee  Chance short  Cushion
+    Phone  Tue 2027-02-09  $35.00          100%  $200.00
+
+    Moves to make: none worth making
+
+    """
+
+  expect_report(plan, report, "--moves")
+}
+
+test "no moves are needed if the risk is met already" with scenarios {
+  with_tool(() => {
+    usual = run_command("plan --risk 3/8").stdout
+    expect run_command("plan --risk 3/8 --moves").stdout == "{usual}\nMoves to make: none needed\n"
+  })
+}
+
+test "a second movable line with the same date is a mistake" with scenarios {
+  plan = """
+    cash 100
+    risk 5%
+    bill Rent
+      amount 650
+      date 2027-02-01
+      movable to 2027-02-04
+      movable to 2027-02-10 fee 50
+      movable to 2027-02-10 fee 75
+    """
+
+  with_tool(() => {
+    expect run_command("- --moves", input: plan) == CommandResult {
+      exit_code: 1,
+      stderr: "payday: line 8: expected a date after 2027-02-10, which the bill is already movable to\n",
+    }
+  })
+}
+
 // From the plan as it's written to each figure as it's printed, in both styles.
 fn expect_report_of_model(month: Month, risk: Risk, spelling_seed: u64) {
   var rng = random.new(spelling_seed)
@@ -246,6 +575,29 @@ test "a small month's report is the model's" (sample: SmallMonth, risk: Risk, se
 test "a long month's report is the model's" (sample: LongMonth, risk: Risk, seed: u64)
     with scenarios {
   expect_report_of_model(sample.month(), risk, seed)
+}
+
+fn expect_moves_of_model(month: Month, risk: Risk, spelling_seed: u64) {
+  var rng = random.new(spelling_seed)
+  lines = written.plan_lines(month, risk, edit rng)
+  input = written.as_file(lines, edit rng)
+  is_exact = rng.below(2) == 0
+  with_tool(() => {
+    result = run_command(if is_exact { "- --moves --exact" } else { "- --moves" }, input: input)
+    expect result.stderr == "" and result.exit_code == 0
+    expect written.without_padding(result.stdout)
+      == written.report_with_moves(month, lines, risk, is_exact)
+  })
+}
+
+test "a long month's moves are the model's" (sample: LongMonth, risk: Risk, seed: u64)
+    with scenarios {
+  expect_moves_of_model(sample.month().with_few_sets(32), risk, seed)
+}
+
+test "a tight month's moves are the model's" (sample: TightMonth, risk: Risk, seed: u64)
+    with scenarios {
+  expect_moves_of_model(sample.month().with_few_sets(64), risk, seed)
 }
 
 test "each bill in the advice can be taken for just one in the plan, and the right one" (
@@ -347,7 +699,7 @@ test "the advice says which of two bills with the same name to postpone" with sc
 
 test "a name can't send codes to the terminal" with scenarios {
   with_tool(() => {
-    result = run_command("-", input: small_plan.replace("Rent", "Rent\u{1B}[2J"))
+    result = run_command(each("-", "- --moves"), input: small_plan.replace("Rent", "Rent\u{1B}[2J"))
     expect result.stdout.contains("postpone: Rent") and not result.stdout.contains("\u{1B}")
   })
 }
@@ -390,6 +742,13 @@ test "a damaged plan gets a report or a complaint, and never a crash" (
   draft = reader.read(input.utf8_lossy()) catch _ { return }
   _ = tasks.isolated(
     limits: tasks.Limits { cpu: :total(1s), memory: 1 << 28 },
-    () => report.write(draft, model.chance(1, 20), :percentages, Room.new(), 4).size,
+    () => report.write(
+      draft,
+      model.chance(1, 20),
+      :percentages,
+      Room.new(),
+      4,
+      with_moves: true,
+    ).size,
   )
 }

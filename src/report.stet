@@ -6,12 +6,13 @@ import zone
 import ./chance { Chance }
 import ./columns { Columns }
 import ./draft { Draft }
-import ./findings { Findings }
+import ./findings { Findings, MovedMonth }
 import ./forecast
 import ./money
 import ./outlook { Outlook }
 import ./plan { Entry, Plan, Terms }
 import ./room { Room }
+import ./search { MoveSet }
 
 pub type Style = percentages | fractions
 
@@ -22,16 +23,41 @@ fn Style.show(self, chance: Chance) -> Text {
   }
 }
 
-pub fn write(draft: Draft, risk: Chance, style: Style, room: Room, cores: Int) -> Text {
+pub fn write(
+  draft: Draft,
+  risk: Chance,
+  style: Style,
+  room: Room,
+  cores: Int,
+  with_moves: Bool = false,
+) -> Text {
   var left = room
   plan = draft.plan(edit left)
   findings = Findings.of(plan, risk, edit left, cores)
-  sections: List<Text> = [
+  moved = if with_moves {
+    MovedMonth.best(plan, risk, findings.outlook, edit left, cores)
+  } else {
+    none
+  }
+
+  var sections: List<Text> = [
     "Chance of running short: {style.show(findings.outlook.short)}\n",
     day_table(plan, findings.days, style, edit left),
     cushion_advice(findings.outlook, risk, style),
     postponement_advice(plan, findings, style, edit left),
   ]
+
+  if moved is some(month) {
+    sections.append([
+      move_list(plan, month.set, edit left),
+      "Chance of running short after these moves: {style.show(month.set.outlook.short)}\n",
+      day_table(month.plan, month.days, style, edit left),
+      cushion_advice(month.set.outlook, risk, style),
+    ])
+  } else if with_moves {
+    verdict = if findings.outlook.cushion == 0 { "none needed" } else { "none worth making" }
+    sections.push("Moves to make: {verdict}\n")
+  }
 
   sections.join("\n")
 }
@@ -85,6 +111,17 @@ fn postponement_advice(plan: Plan, findings: Findings, style: Style, edit room: 
   }
 
   "{heading}: {verdict}\n\n{table.text(edit room)}"
+}
+
+// It's a table of one column, so that a name is printed just as it is among the postponements.
+fn move_list(plan: Plan, set: MoveSet, edit room: Room) -> Text {
+  labels = told_apart(plan)
+  var list = Columns.new([])
+  for move in set.moves {
+    list.add(["- {labels[move.entry]} {destination(move.terms)}"], edit room)
+  }
+
+  "Moves to make:\n{list.text(edit room)}Fees in all: {money.show(set.fees())}\n"
 }
 
 fn destination(terms: Terms) -> Text {

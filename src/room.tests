@@ -43,15 +43,16 @@ fn with_chances(values: [Text], digits: Int) -> Text {
 test "no plan takes much more memory than its room, or gets another report for having less" (
   seed: u64,
   style: Style,
+  with_moves: Bool,
 ) {
   set_time_limit(120s)
   var rng = random.new(seed)
   draft = reader.read(plan_that_may_be_huge(edit rng))
   written = tasks.isolated(limits: tasks.Limits { memory: 4 * small_room }, () => {
-    report.write(draft, chance(1, 20), style, Room.new(small_room), 4)
+    report.write(draft, chance(1, 20), style, Room.new(small_room), 4, with_moves)
   }) catch TooBig(_) {
     return
   }
 
-  expect written == report.write(draft, chance(1, 20), style, Room.new(), 1)
+  expect written == report.write(draft, chance(1, 20), style, Room.new(), 1, with_moves)
 }

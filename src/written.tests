@@ -150,9 +150,34 @@ fn any_money(cents: Int, edit rng: Rng) -> Text {
 
 // The report's lines, with two spaces between a table's cells in place of their padding.
 pub fn report(month: Month, plan: [Text], risk: Risk, is_exact: Bool) -> List<Text> {
+  month_lines("Chance of running short", month, risk, is_exact)
+    + [""]
+    + advice(month, plan, risk, is_exact)
+}
+
+pub fn report_with_moves(month: Month, plan: [Text], risk: Risk, is_exact: Bool) -> List<Text> {
+  var lines = report(month, plan, risk, is_exact) + [""]
+  moves = month.best_set(risk)
+  if moves.is_empty() {
+    is_met = month.outcomes().short_with(0).compare(model.chance(risk, 12)) <= 0
+    return lines + ["Moves to make: {if is_met { "none needed" } else { "none worth making" }}"]
+  }
+
+  lines.push("Moves to make:")
+  for (index, offer) in moves {
+    lines.push("- {label(index, month, plan)} {where_to(month, offer)}")
+  }
+
+  lines += ["Fees in all: {money(moves.sum(((_, offer)) => offer.fee))}", ""]
+  lines
+    + month_lines("Chance of running short after these moves", month.after(moves), risk, is_exact)
+}
+
+// The month's chance, its days and its cushion.
+fn month_lines(title: Str, month: Month, risk: Risk, is_exact: Bool) -> List<Text> {
   outcomes = month.outcomes()
   var lines: List<Text> = [
-    "Chance of running short: {figure(outcomes.short_with(0), is_exact)}",
+    "{title}: {figure(outcomes.short_with(0), is_exact)}",
     "",
     "Day  First short  Short by then  What may land",
   ]
@@ -185,8 +210,16 @@ pub fn report(month: Month, plan: [Text], risk: Risk, is_exact: Bool) -> List<Te
     lines.push("With that much more at the start, the chance is {with_cushion}.")
   }
 
-  lines.push("")
-  lines + advice(month, plan, risk, is_exact)
+  lines
+}
+
+fn label(index: Int, month: Month, plan: [Text]) -> Text {
+  is_plain = bills_called(name(index), month, plan) == [index]
+  if is_plain { name(index) } else { "{name(index)} (line {heading_numbers(plan)[index]})" }
+}
+
+fn where_to(month: Month, offer: Offer) -> Text {
+  "to {day_name(month, offer.day)}{if offer.fee > 0 { ", for a fee of {money(offer.fee)}" } else { "" }}"
 }
 
 fn advice(month: Month, plan: [Text], risk: Risk, is_exact: Bool) -> List<Text> {
@@ -196,19 +229,12 @@ fn advice(month: Month, plan: [Text], risk: Risk, is_exact: Bool) -> List<Text> 
   for (index, offer) in month.moves() {
     moved = month.moved(index, offer).outcomes()
     figures = "{figure(moved.short_with(0), is_exact)}  {money(moved.cushion(risk))}"
-    is_plain = bills_called(name(index), month, plan) == [index]
-    called = if is_plain {
-      name(index)
-    } else {
-      "{name(index)} (line {heading_numbers(plan)[index]})"
-    }
-
+    called = label(index, month, plan)
     fee = if has_fees { "{money(offer.fee)}  " } else { "" }
     rows.push("{called}  {day_name(month, offer.day)}  {fee}{figures}")
     if best == (index, offer) {
       due = month.items[index].days.map(((day, _)) => day_name(month, day)).join(" or ")
-      verdict = "{called}, from {due} to {day_name(month, offer.day)}"
-      if offer.fee > 0 { verdict.add(", for a fee of {money(offer.fee)}") }
+      verdict = "{called}, from {due} {where_to(month, offer)}"
     }
   }
 
