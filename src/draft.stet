@@ -76,3 +76,26 @@ pub fn Draft.first_to_narrow(self) -> Size? {
   at = try @entries.find_max_by(entry => entry.span())
   if @entries[at].span() > 0 { at } else { none }
 }
+
+// Twelve bills with one move each make this many sets. An ordinary month has no more.
+pub const max_sets = 4096
+
+pub data TooManySets {}
+
+// Each bill may be left where it is, or moved by any one of its lines.
+pub spec fn set_count(entries: [DraftEntry]) -> Int {
+  claim result >= 1
+
+  last = entries.last() else return 1
+  set_count(entries[..entries.size - 1]) * (1 + last.movable_to.size)
+}
+
+pub fn Draft.check_set_count(self) {
+  claim fails == (set_count(@entries) > max_sets)
+
+  var sets = 1
+  for entry in @entries {
+    sets *= 1 + entry.movable_to.size
+    if sets > max_sets { fail TooManySets {} }
+  }
+}

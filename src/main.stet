@@ -6,6 +6,7 @@ import cores
 import io
 import system
 import ./chance { Chance }
+import ./draft { TooManySets }
 import ./reader
 import ./report
 import ./room { Room, TooBig }
@@ -58,15 +59,13 @@ fn main() -> u8 {
     )
 
   style: report.Style = if options.exact { :fractions } else { :percentages }
-  output = report.write(
-    draft,
-    risk,
-    style,
-    Room.new(),
-    cores.count(),
-    options.moves,
-  ) catch TooBig(_) {
-    io.print_error("payday: {report.refusal(draft)}")
+  output = report.write(draft, risk, style, Room.new(), cores.count(), options.moves) catch e {
+    refusal = match e {
+      TooBig(_) => report.refusal(draft)
+      TooManySets(_) => report.too_many_sets()
+    }
+
+    io.print_error("payday: {refusal}")
     return Trouble.too_big.exit_code
   }
 

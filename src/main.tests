@@ -533,6 +533,52 @@ test "no moves are needed if the risk is met already" with scenarios {
   })
 }
 
+// A bill for each of these counts of `movable` lines.
+fn plan_with_moves(counts: [Int], cash: Int = 20) -> Text {
+  var plan = "cash {cash}\nrisk 5%\n"
+  for index, count in counts {
+    plan.add("bill B{index}\namount {10 + index}\ndate 2027-02-01\n")
+    for at in 0..count {
+      plan.add("movable to 2027-02-{(9 + 3 * at).zero_pad(2)} fee {5 * at}\n")
+    }
+  }
+
+  plan + "pay Wages\namount 500\ndate 2027-02-08\n"
+}
+
+test "up to 4,096 sets are tried" with scenarios {
+  plan = plan_with_moves(each<List<Int>>(List.filled(12, 1), [3, 3, 3, 0, 3, 3, 3]))
+  with_tool(() => {
+    expect run_command("- --moves", input: plan).stdout.contains("after these moves: 0%\n")
+  })
+}
+
+test "more sets are refused, even if no move is needed, but only with --moves" with scenarios {
+  counts =
+    each<List<Int>>(List.filled(8, 2), List.filled(13, 1), [6, 6, 6, 5, 1], List.filled(70, 1))
+  plan = plan_with_moves(counts, cash: each(20, 9000))
+  refusal = """
+    payday: there are too many sets of moves to try.
+    The limit is 4,096, which is what twelve bills with one move each make.
+    Remove some 'movable' lines, or leave out --moves.
+
+    """
+
+  with_tool(() => {
+    expect run_command("- --moves", input: plan) == CommandResult { exit_code: 4, stderr: refusal }
+    expect run_command("-", input: plan).exit_code == 0
+  })
+}
+
+test "a mistake or a wrong option comes before too many sets" with scenarios {
+  plan = plan_with_moves(List.filled(13, 1))
+  with_tool(() => {
+    expect run_command("- --moves", input: "{plan}cash 1").exit_code == 1
+    expect run_command("- --moves", input: plan.replace("risk 5%", "")).exit_code == 1
+    expect run_command("- --moves --risk 5", input: plan).exit_code == 2
+  })
+}
+
 test "a second movable line with the same date is a mistake" with scenarios {
   plan = """
     cash 100

@@ -5,7 +5,7 @@ import unicode
 import zone
 import ./chance { Chance }
 import ./columns { Columns }
-import ./draft { Draft }
+import ./draft { Draft, max_sets }
 import ./findings { Findings, MovedMonth }
 import ./forecast
 import ./money
@@ -31,6 +31,8 @@ pub fn write(
   cores: Int,
   with_moves: Bool = false,
 ) -> Text {
+  if with_moves { draft.check_set_count() }
+
   var left = room
   plan = draft.plan(edit left)
   findings = Findings.of(plan, risk, edit left, cores)
@@ -76,6 +78,14 @@ pub fn refusal(draft: Draft) -> Text {
     - give a bill just its earliest date
     - give pay just its latest date
     - round bills up and pay down to whole dollars
+    """
+}
+
+pub fn too_many_sets() -> Text {
+  """
+    there are too many sets of moves to try.
+    The limit is {max_sets.with_commas()}, which is what twelve bills with one move each make.
+    Remove some 'movable' lines, or leave out --moves.
     """
 }
 

@@ -1,6 +1,7 @@
 // The scripts in test/ try the real limit. These try many more kinds of plan in a small room.
 import random { Rng }
 import tasks
+import ./draft { TooManySets }
 import ./drawn { pick }
 import ./model { chance, january }
 import ./reader
@@ -50,7 +51,7 @@ test "no plan takes much more memory than its room, or gets another report for h
   draft = reader.read(plan_that_may_be_huge(edit rng))
   written = tasks.isolated(limits: tasks.Limits { memory: 4 * small_room }, () => {
     report.write(draft, chance(1, 20), style, Room.new(small_room), 4, with_moves)
-  }) catch TooBig(_) {
+  }) catch TooBig(_) | TooManySets(_) {
     return
   }
 
