@@ -1,7 +1,11 @@
 // Which set of moves is best.
+//
+// The bills are decided one at a time. The most that can be hoped of those that are left is that
+// each waits until its latest date for free. If even that wouldn't beat the best set so far, no way
+// of deciding them would, so none is tried.
 import ./chance { Chance }
 import ./outlook { Outlook }
-import ./plan { Move, Plan }
+import ./plan { Move, Plan, Terms }
 import ./room { Room }
 import ./trials
 
@@ -38,7 +42,8 @@ pub fn best_set(plan: Plan, risk: Chance, unchanged: Outlook, room: Room, cores:
   best
 }
 
-// Tries each set that has just the `decided` moves for the entries before `from`.
+// Looks for a better set among those that have just the `decided` moves for the entries before
+// `from`.
 fn improve(
   edit best: MoveSet,
   plan: Plan,
@@ -52,16 +57,32 @@ fn improve(
 
   bill = next_movable(plan, from) else return
   sets = with_each_choice(plan, decided, bill)
-  if next_movable(plan, bill + 1) is not none {
-    for moves in sets { improve(edit best, plan, moves, bill + 1, risk, room, cores) }
-    return
+  free = free_moves(plan, bill + 1)
+  var left = room, hopes = List<MoveSet>()
+  outlooks = trials.outlooks_after(plan, sets.map(moves => moves + free), risk, edit left, cores)
+  for at, outlook in take outlooks { hopes.push(MoveSet { moves: sets[at], outlook }) }
+
+  // The sooner a good set is found, the more it rules out.
+  hopes.sort_by(hope => hope.burden())
+  for hope in hopes {
+    if not hope.is_better_than(best) { continue }
+    if free.is_empty() {
+      best = hope
+    } else {
+      improve(edit best, plan, hope.moves, bill + 1, risk, left, cores)
+    }
+  }
+}
+
+// Each movable bill from this entry on, moved to its latest date with no fee.
+fn free_moves(plan: Plan, from: Size) -> List<Move> {
+  var moves = List<Move>()
+  for entry in from..plan.entries.size {
+    latest = plan.entries[entry].movable_to.max_by(terms => terms.date.day_number()) else continue
+    moves.push(Move { entry, terms: Terms { date: latest.date, fee: 0 } })
   }
 
-  var left = room
-  for at, outlook in trials.outlooks_after(plan, sets, risk, edit left, cores) {
-    set = MoveSet { moves: sets[at], outlook }
-    if set.is_better_than(best) { best = set }
-  }
+  moves
 }
 
 fn next_movable(plan: Plan, from: Size) -> Size? {

@@ -1,5 +1,6 @@
 """Plans that grow in each of the ways that a plan can. Each function returns a plan's text."""
 import random
+import re
 from datetime import date, timedelta
 
 
@@ -53,6 +54,27 @@ def ordinary_month(seed):
         movable_to = 35 if not is_pay and draw.random() < 0.2 else None
         entries.append(entry(f"{'pay' if is_pay else 'bill'} Entry {i}", amounts, days, movable_to))
     return plan(draw.randint(0, 2000), entries)
+
+
+def six_movable(seed, moves):
+    """An ordinary month, in which six bills have this many moves each. A later one costs more."""
+    draw = random.Random(seed)
+    heading, *bills = re.sub("movable.*\n", "", ordinary_month(seed)).split("bill ")
+    for i in draw.sample(range(len(bills)), 6):
+        bill, pay, rest = bills[i].partition("pay ")
+        to, fee = (date.fromisoformat(bill.split()[-1]) - date(2027, 2, 1)).days, 0
+        for _ in range(moves):
+            to += draw.randint(2, 12)
+            fee += draw.choice([0, draw.randint(100, 3000)])
+            bill += f"movable to {day(to)} fee {dollars(fee)}\n"
+        bills[i] = bill + pay + rest
+    return "bill ".join([heading] + bills)
+
+
+def one_bill(moves):
+    """A bill that's movable to each of this many days, of which only the last is payday."""
+    lines = "".join(f"movable to {day(to)}\n" for to in range(moves))
+    return plan(0, [entry("bill Rent", ["5"], [0]) + lines, entry("pay Wages", ["5"], [moves - 1])])
 
 
 def either_day(bills, others=0):
