@@ -1,5 +1,6 @@
 import ./drawn { LongMonth, SmallMonth, TightMonth }
 import ./model { Choices, Item, Month, Offer, Risk, chance }
+import ./room { TooBig }
 
 fn best_of(month: Month, risk: Chance) -> MoveSet {
   plan = month.plan()
@@ -70,4 +71,25 @@ test "a long month's best set is that of trying every set" (sample: LongMonth, r
 
 test "a tight month's best set is that of trying every set" (sample: TightMonth, risk: Risk) {
   expect_best_set_of_model(sample.month().with_few_sets(128), risk)
+}
+
+fn best_within(plan: Plan, bytes: Size, cores: Int) -> MoveSet? {
+  unchanged = Outlook.of_plan(plan, chance(1, 20), Room.new())
+  best_set(plan, chance(1, 20), unchanged, Room.new(bytes), cores) catch TooBig(_) { none }
+}
+
+test "the search's line is at the same byte on any number of cores" (sample: TightMonth) {
+  month = sample.month().with_few_sets(32)
+  plan = month.plan()
+  var too_few = -1, enough = 1 << 20
+  while enough - too_few > 1 {
+    middle = (too_few + enough) / 2
+    if best_within(plan, middle, 1) is none { too_few = middle } else { enough = middle }
+  }
+
+  expected = best_of(month, chance(1, 20))
+  for cores in [1, 2, 3, 256] {
+    expect best_within(plan, enough, cores) == expected
+    if too_few >= 0 { expect best_within(plan, too_few, cores) is none }
+  }
 }

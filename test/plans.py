@@ -175,6 +175,16 @@ def big_if_moved(bills, amounts):
     return plan(0, [entry("bill Move", sums, [0], 3), wages] + doubling(bills, on=2))
 
 
+def big_if_all_moved(bills):
+    """Pay follows each bill, so their amounts meet only if they're moved together."""
+    entries = []
+    for i in range(bills):
+        sums = [dollars(amount * 8**i) for amount in range(8)]
+        entries.append(entry(f"bill B{i}", sums, [2 * i], 2 * bills))
+        entries.append(entry("pay Wages", [dollars(8**bills)], [2 * i + 1]))
+    return plan(-1, entries)
+
+
 def fine_shares(pairs, plain, adds_up=True):
     """One line of chances whose common denominator is very long."""
     parts = pairs + plain
@@ -198,6 +208,7 @@ GROWING = [
     ("days", lambda size: many_days(size, 20), 50_000, []),
     ("a line's shares", lambda size: fine_shares(150, size), 35_000, []),
     ("one postponement", lambda size: big_if_moved(16, size), 2000, []),
+    ("the search for moves", big_if_all_moved, 12, ["--moves"]),
     ("repeated names", lambda size: named("a" * 300_000, size), 40_000, []),
     ("names that print longer", lambda size: named("\x01" * 100_000, size), 6000, []),
     ("padded names", lambda size: padded_names("a" * 900_000, size), 2500, []),

@@ -24,6 +24,12 @@ expect("too big, with a wrong option", result, result.exit_code == 2)
 # Each of these postponements fits, but not all of them at once.
 expect_report("large postponements on four cores", plans.movable(23, 4), "dd103e037bdd")
 
+# Only the search for moves is too big, and it isn't made unless it's asked for.
+result = run(plans.big_if_all_moved(12))
+expect("too big with --moves, but run without", result, result.exit_code == 0)
+result = run(plans.big_if_all_moved(7), ["--moves"])
+expect("a large search that fits", result, result.exit_code == 0)
+
 fine = plans.fine_shares(150, 35_000)
 for title, plan, complaint in [
     ("too big, with no such date", huge + "bill Water\namount 40\ndate 2027-02-30", "line 125"),
