@@ -4,7 +4,7 @@ part proofs/advice
 import ./chance { Chance }
 import ./meaning { Household, Payment, day_of, total_by, ways_to_dip, ways_to_pick }
 import ./outlook { Outlook }
-import ./plan { Cents, Move, Plan, Terms }
+import ./plan { Cents, Move, Plan, Terms, movable_lines }
 import ./room { Room }
 import ./trials
 
@@ -42,7 +42,15 @@ pub fn postponements(plan: Plan, risk: Chance, edit room: Room, cores: Int) -> L
   require cores > 0
 
   // Every move is tried once, in the plan's order.
-  claim if succeeds { result.map(option => option.move) == plan.moves() }
+  claim if succeeds {
+    result.map(option => (Int(option.move.entry), option.move.terms)) == movable_lines(plan.entries)
+  }
+
+  claim if succeeds {
+    every move: Move {
+      if plan.offers(move) { result.any(option => option.move == move) }
+    }
+  }
 
   claim if succeeds {
     every option in result { option.is_true_of(plan, risk) }
@@ -53,7 +61,6 @@ pub fn postponements(plan: Plan, risk: Chance, edit room: Room, cores: Int) -> L
   }
 
   moves = plan.moves()
-
   outlooks = trials.outlooks_after(plan, moves.map(move => [move]), risk, edit room, cores)
   var options = List<Postponement>()
   for at, outlook in take outlooks { options.push(Postponement { move: moves[at], outlook }) }

@@ -79,6 +79,8 @@ pub fn Findings.of(plan: Plan, risk: Chance, edit room: Room, cores: Int) -> Fin
     every terms in entry.movable_to {
       findings.options.any(option => option.move == Move { entry: index, terms })
     }
+  } by {
+    prove plan.offers(Move { entry: index, terms })
   }
 
   findings
