@@ -2,11 +2,12 @@
 part proofs/advice
 
 import ./chance { Chance }
-import ./meaning { Household, Payment, day_of, total_by, ways_to_dip, ways_to_pick }
+import ./meaning { Household, day_of }
 import ./outlook { Outlook }
 import ./plan { Cents, Move, Plan, Terms, movable_lines }
 import ./room { Room }
 import ./trials
+import ./waiting { later_is_safer }
 
 // What postponements are weighed by. `cost` is the cushion plus the fee. The cushion may have to
 // cover that fee too, so their sum can be more than all of the plan's sums together.
@@ -82,8 +83,11 @@ pub proof fn latest_is_best(
   )
   claim not Score.of(other, option.move.terms.fee).beats(option.score())
 
-  later_is_safer(plan, option.move.entry, day, option.move.terms, 0)
-  later_is_safer(plan, option.move.entry, day, option.move.terms, other.cushion)
+  Move { entry, terms } = option.move
+  prove Household.after(plan, [option.move])
+    == Household.if_moved(plan, entry, day_of(terms.date), terms.fee)
+  later_is_safer(plan, entry, day, day_of(terms.date), terms.fee, 0)
+  later_is_safer(plan, entry, day, day_of(terms.date), terms.fee, other.cushion)
 }
 
 // Whether moving this entry, for this fee and to any day up to this date, does no better than
