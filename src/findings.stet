@@ -97,6 +97,46 @@ pub fn MovedMonth.best(
   edit room: Room,
   cores: Int,
 ) -> MovedMonth? {
+  proved require unchanged.is_true_of(Household.of(plan), risk)
+
+  // No set of moves is better than the one that we're given, even if that's to move nothing.
+  claim if succeeds {
+    if result is some(month) {
+      month.set.is_best_of(plan, risk) and not month.set.moves.is_empty()
+    } else {
+      MoveSet { moves: [], outlook: unchanged }.is_best_of(plan, risk)
+    }
+  }
+
+  // The days are those of the month in which each moved bill is paid once, and so is its fee.
+  claim if succeeds {
+    if result is some(month) {
+      Household.of(month.plan) == Household.after(plan, month.set.moves)
+        and are_days_of(month.days, Household.after(plan, month.set.moves))
+    }
+  }
+
+  // If we make the moves and have the cushion, we meet our risk. That never takes more than the
+  // cushion that we'd need anyway, fees included, unless it spares us any cushion at all.
+  claim if succeeds {
+    if result is some(month) {
+      Household.after(plan, month.set.moves).meets_risk(month.set.outlook.cushion, risk)
+        and unchanged.cushion > 0
+        and (month.set.outlook.cushion == 0 or month.set.cost() < unchanged.cushion)
+    }
+  }
+
+  claim if succeeds {
+    old room.free - room.free
+      == if result is some(month) {
+        month.set.outlook.bytes()
+          + plan.entries.sum(entry => entry.bytes())
+          + month.days.sum(day => day.bytes())
+      } else {
+        0
+      }
+  }
+
   set = search.best_set(plan, risk, unchanged, room, cores)
   if set.moves.is_empty() { return none }
 

@@ -32,11 +32,12 @@ pub data Entry {
   line: Int,  // where it begins in the plan's text
   amounts: List<Choice<Cents>>,
   dates: List<Choice<Date>>,
-  movable_to: List<Terms> = [],  // in the plan's order, which is by date
+  movable_to: List<Terms> = [],
 }
   where amounts.size > 0
     and dates.size > 0
     and (movable_to.is_empty() or (kind is :bill and are_no_earlier(movable_to, dates)))
+    and every at in 1..movable_to.size { movable_to[at - 1].date < movable_to[at].date }
 
 // Its `movable` lines aren't counted, since they can't outgrow their text and are never copied.
 pub fn Entry.bytes(self) -> Size {
