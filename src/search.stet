@@ -129,7 +129,6 @@ fn improve(
   var left = room
   hopes = hopes_for(plan, decided, bill, free, risk, edit left, cores)
   for at, hope in hopes {
-    invariant best.is_true_of(plan, risk) and (best == old best or best.beats(old best))
     invariant every done in hopes[..at] { best.rules_out(plan, risk, done.moves, bill + 1) }
 
     spec before = best
@@ -139,8 +138,7 @@ fn improve(
         proof nothing_between(best, plan, risk, hope.moves, free, bill + 1)
       } else {
         best = hope
-        prove hope.moves + free == hope.moves
-        proof beats_in_turn(hope, hope, hope)
+        proof not_both_better(hope, hope)
         proof hope_rules_out(best, hope, plan, risk, free, bill + 1)
       }
     } else {

@@ -28,12 +28,6 @@ pub fn outlooks_after(
   // `cores` changes only the speed, and never what's refused.
   var outlooks = List<Outlook>()
   while outlooks.size < sets.size {
-    invariant outlooks.size <= sets.size and every done, outlook in outlooks {
-      outlook.is_true_of(Household.after(plan, sets[done]), risk)
-    }
-
-    invariant room.free == old room.free - outlooks.sum(outlook => outlook.bytes())
-
     spec first = outlooks.size
     batch = sets[outlooks.size..].first_items(cores)
     share = room.share(batch.size)

@@ -31,21 +31,12 @@ spec fn have_ways(entries: [List<Payment>]) -> Bool {
   }
 }
 
-proof fn balance_is_no_lower(paid: [Payment], other_paid: [Payment], day: Int) {
-  require are_no_worse(paid, other_paid)
-  claim total_by(paid, day) >= total_by(other_paid, day)
-}
-
 proof fn dips_no_more(cash: Int, paid: [Payment], other_paid: [Payment], entries: [List<Payment>]) {
   require are_no_worse(paid, other_paid) and have_ways(entries)
   claim ways_to_dip(cash, paid, entries, end) <= ways_to_dip(cash, other_paid, entries, end)
   decreases entries.size
 
-  if entries.is_empty() {
-    prove every day in start..=end { total_by(paid, day) >= total_by(other_paid, day) } by {
-      balance_is_no_lower(paid, other_paid, day)
-    }
-  } else {
+  if not entries.is_empty() {
     last = entries.size - 1
     prove every payment in entries[last] {
       ways_to_dip(cash, paid + [payment], entries[..last], end)
@@ -137,7 +128,6 @@ proof fn paired_sum_le(
   if payments.size > 0 {
     last = payments.size - 1
     paired_sum_le(payments[..last], others[..last], scale, dips)
-    prove others[last].ways * dips(payments[last]) <= others[last].ways * dips(others[last])
   }
 }
 
@@ -156,7 +146,6 @@ proof fn dips_in_proportion(gap: Gap, payments: List<Payment>, others: List<Paym
     }
 
     last_is_picked(gap, payments)
-    last_is_picked(gap, others)
     weighted_sum_le(
       gap.entries[last],
       scale,
@@ -173,7 +162,6 @@ proof fn dips_in_proportion(gap: Gap, payments: List<Payment>, others: List<Paym
     }
 
     gap_is_picked(gap, payments)
-    gap_is_picked(gap, others)
     paired_sum_le(
       payments,
       others,
@@ -217,8 +205,6 @@ proof fn each_date_is_no_better(gap: Gap, bill: Entry, dates: [Choice<Date>], da
     on_date = payments_on(bill, day_of(date.value), date.ways.value())
     each_date_is_no_better(gap, bill, earlier, day)
     prove payments_over(bill, dates) == payments_over(bill, earlier) + on_date
-    prove on_date.sum(payment => payment.ways)
-      == date.ways.value() * free.sum(payment => payment.ways)
     dips_add_up(gap, payments_over(bill, earlier), on_date)
     dips_in_proportion(gap, free, on_date, date.ways.value())
   } else {

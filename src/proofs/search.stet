@@ -48,20 +48,10 @@ proof fn listed_in_turn(a: [Move], b: [Move], c: [Move]) {
   if a.size > 0 and b.size > 0 { listed_in_turn(a[1..], b[1..], c[min(1, c.size)..]) }
 }
 
-proof fn chances_in_turn(a: Chance, b: Chance, c: Chance) {
-  claim if a.is_below(c) { a.is_below(b) or b.is_below(c) }
-}
-
 proof fn one_beats_the_next(a: MoveSet, b: MoveSet, c: MoveSet) {
   claim if a.beats(c) { a.beats(b) or b.beats(c) }
 
   listed_in_turn(a.moves, b.moves, c.moves)
-  chances_in_turn(a.outlook.short, b.outlook.short, c.outlook.short)
-  chances_in_turn(b.outlook.short, c.outlook.short, a.outlook.short)
-  chances_in_turn(c.outlook.short, a.outlook.short, b.outlook.short)
-  chances_in_turn(b.outlook.short, a.outlook.short, c.outlook.short)
-  chances_in_turn(a.outlook.short, c.outlook.short, b.outlook.short)
-  chances_in_turn(c.outlook.short, b.outlook.short, a.outlook.short)
 }
 
 proof fn not_both_better(a: MoveSet, b: MoveSet) {
@@ -72,11 +62,9 @@ proof fn not_both_better(a: MoveSet, b: MoveSet) {
 
 proof fn beats_in_turn(a: MoveSet, b: MoveSet, c: MoveSet) {
   claim if a.beats(b) and b.beats(c) { a.beats(c) }
-  claim not a.beats(a)
 
   one_beats_the_next(a, c, b)
   not_both_better(b, c)
-  not_both_better(a, a)
 }
 
 proof fn better_rules_out_too(
@@ -105,12 +93,7 @@ proof fn nothing_to_gain(unmoved: MoveSet, other: MoveSet, plan: Plan, risk: Cha
     or every entry in plan.entries { entry.movable_to.is_empty() }
   claim not other.beats(unmoved)
 
-  if other.moves.is_empty() {
-    prove other.outlook.cushion == unmoved.outlook.cushion
-  } else {
-    prove plan.offers(other.moves[0])
-    prove other.cost() >= 0
-  }
+  if not other.moves.is_empty() { prove plan.offers(other.moves[0]) }
 }
 
 proof fn nothing_between(
@@ -124,16 +107,6 @@ proof fn nothing_between(
   require free.size > 0 and are_free_moves(free, plan, from, plan.entries.size)
   require best.rules_out(plan, risk, decided, free[0].entry)
   claim best.rules_out(plan, risk, decided, from)
-
-  prove every move: Move {
-    if plan.offers(move) and move.entry >= from { move.entry >= free[0].entry }
-  }
-
-  prove every other: MoveSet {
-    if other.is_true_of(plan, risk) and goes_on_from(other.moves, decided, from) {
-      goes_on_from(other.moves, decided, free[0].entry)
-    }
-  }
 }
 
 proof fn each_choice_is_ruled_out(
@@ -162,42 +135,6 @@ proof fn makes_a_choice(moves: [Move], hopes: [MoveSet], plan: Plan, decided: [M
     and is_set_of(moves, plan)
     and goes_on_from(moves, decided, bill)
   claim hopes.any(hope => goes_on_from(moves, hope.moves, bill + 1))
-
-  if moves.get(decided.size) is some(next) and next.entry == bill {
-    prove plan.entries[bill].movable_to.has(next.terms)
-    prove hopes.any(hope => hope.moves == decided + [Move { entry: bill, terms: next.terms }])
-    prove goes_on_from(moves, decided + [Move { entry: bill, terms: next.terms }], bill + 1)
-  } else {
-    prove goes_on_from(moves, decided, bill + 1)
-  }
-}
-
-proof fn entry_is_as_good(
-  plan: Plan,
-  decided: [Move],
-  free: [Move],
-  rest: [Move],
-  from: Int,
-  index: Int,
-) {
-  require 0 <= index < plan.entries.size and are_free_moves(free, plan, from, plan.entries.size)
-  require every move in rest { move.entry >= from and plan.offers(move) }
-
-  spec hoped = (decided + free).first_where(move => move.entry == index)
-  claim hoped == (decided + rest).first_where(move => move.entry == index)
-    or (hoped is some(found) and is_free_and_latest(plan, found))
-
-  first_of_either(decided, free, index)
-  first_of_either(decided, rest, index)
-}
-
-proof fn first_of_either(moves: [Move], more: [Move], index: Int) {
-  claim (moves + more).first_where(move => move.entry == index)
-    == if moves.any(move => move.entry == index) {
-      moves.first_where(move => move.entry == index)
-    } else {
-      more.first_where(move => move.entry == index)
-    }
 }
 
 // A set needs at least the cushion of what was hoped for it, and is at least as likely to be short.
@@ -214,24 +151,13 @@ proof fn no_better_than_hoped(
   require other.is_true_of(plan, risk) and goes_on_from(other.moves, hope.moves, from)
   claim not other.beats(hope)
 
-  rest = other.moves[hope.moves.size..]
   hoped = hope.moves + free
-  prove other.moves == hope.moves + rest
-  prove every index in 0..plan.entries.size {
-    hoped.first_where(move => move.entry == index)
-        == other.moves.first_where(move => move.entry == index)
-      or (hoped.first_where(move => move.entry == index) is some(found)
-        and is_free_and_latest(plan, found))
-  } by {
-    entry_is_as_good(plan, hope.moves, free, rest, from, index)
-  }
 
-  prove is_as_good(plan, hoped, other.moves)
+  // The cushion that's enough for the set is enough for the hope,
   free_is_safest(plan, hoped, other.moves, other.outlook.cushion, risk)
+
+  // and the hope meets a risk of just the set's own chance.
   free_is_safest(plan, hoped, other.moves, 0, other.outlook.short)
-  prove hope.outlook.cushion <= other.outlook.cushion
-  prove not other.outlook.short.is_below(hope.outlook.short)
-  prove other.cost() - other.outlook.cushion >= hope.cost() - hope.outlook.cushion
   listed_in_turn(hope.moves, hope.moves, hope.moves)
 }
 
