@@ -2,16 +2,19 @@
 
 Finds the exact chance that a household's cash dips below zero, given uncertain bills and irregular
 pay. It shows the chance of first running short on each day, the smallest cushion that meets the
-family's risk, and which movable bill is best postponed.
+family's risk, which movable bill is best postponed, and the best set of bills to move, late fees
+included.
 
     stet release -o out/payday
     out/payday examples/january.plan
     out/payday examples/january.plan --risk 1% --exact
+    out/payday examples/january.plan --moves
 
-`--risk` replaces the plan's risk, `--exact` shows chances as fractions, and `-` reads the plan from
-standard input. It exits with 0 after any report, 1 for a mistake in the plan, 2 for a wrong option
-or an unreadable file, 3 if the output couldn't be written (or 141 if a pipe was closed early), and
-4 if the plan is too big to work out exactly.
+`--risk` replaces the plan's risk, `--exact` shows chances as fractions, `--moves` adds the best set
+of moves, and `-` reads the plan from standard input. It exits with 0 after any report, 1 for a
+mistake in the plan, 2 for a wrong option or an unreadable file, 3 if the output couldn't be written
+(or 141 if a pipe was closed early), and 4 if the plan is too big to work out exactly, or has too
+many sets of moves to try.
 
 ## A plan
 
@@ -37,7 +40,8 @@ or an unreadable file, 3 if the output couldn't be written (or 141 if a pipe was
 - Each `bill` or `pay` lands once, for one of its amounts and on one of its dates. List a weekly bill
   once for each week. For one that may not come at all, make 0 one of its amounts.
 - The chances on a line have to add up to exactly 100%. With none, the choices are equally likely.
-- `movable to` gives the latest date to which a bill could be postponed.
+- `movable to` gives a date to which a bill could be postponed. It may end with a fee, as in
+  `movable to 2027-01-12 fee 50`. A bill may have several such lines, each later than the last.
 
 That plan gives:
 
@@ -62,6 +66,40 @@ The balance is counted at the end of each day, and all amounts and dates are tak
 Days on which nothing can land aren't listed, since you can't first run short on one. Movable bills
 that share a name are shown with their line in the plan, as in `Card (line 7)`.
 
+## Moving bills
+
+A move is one `movable` line. The bill lands on that date, with that line's fee alone added, unless
+its amount turns out to be 0. The table of postponements has a row for each move, and a `Fee` column
+if any has a fee. The best one leaves the lowest chance, and then the least cushion plus fee.
+
+`--moves` finds the best set of moves, with at most one for each bill. Moving nothing is a set too.
+In order, it prefers the set that:
+
+1. meets your risk with no cushion;
+2. has the least cushion plus fees, counting each fee as written;
+3. moves the fewest bills;
+4. leaves the lowest chance of running short, without the cushion;
+5. has the earlier `movable` line, at the first place where two sets differ.
+
+After the usual report it prints the moves, and then the day table and the cushion as they'd be with
+those moves made:
+
+    Moves to make:
+    - Power to Fri 2027-02-12, for a fee of $8.50
+    - Phone to Tue 2027-02-09
+    Fees in all: $8.50
+
+    Chance of running short after these moves: 0%
+
+If it's best to move nothing, it says `none needed` if you already meet your risk, and otherwise
+`none worth making`.
+
+`--moves` refuses a plan of more than 4,096 sets at once, with exit code 4. Twelve bills with one move
+each make that many, and so do six with three. Sets that can't win are ruled out without being worked
+out, so an ordinary month with six movable bills usually takes under a second. The slowest of 400
+took 3.5 s. A plan that's slow without `--moves` is slower with it, most of all if a bill has several
+moves with the same fee, since those tie.
+
 ## How far to trust it
 
 src/meaning.stet says what the figures mean. An outcome picks one amount and one date for each bill
@@ -72,10 +110,19 @@ and paycheck, so each lands exactly once. It's short if any day ends below zero,
 - So are each day's chances of first running short, and of being short by then. The days are in
   calendar order, none on which you could first run short is left out, and they add up to the month.
 - The cushion meets your risk, and no smaller one does. The chance with that cushion is exact.
-- Every movable bill is listed once, with the exact chance and smallest cushion for its latest date.
-- The bill that you're told to postpone lowers the chance, or else keeps it and lowers the cushion.
-  No movable bill does better, on any day up to its latest, and a tie goes to the one listed first.
-  If you're told that none would help, none would.
+- Every move is listed once, with its exact chance and smallest cushion, fee included.
+- The bill that you're told to postpone lowers the chance, or else keeps it and saves more cushion
+  than its fee. No move does better, even on an earlier day for the same fee, and a tie goes to the
+  one listed first. If you're told that none would help, none would by that measure.
+
+And with `--moves` (see `MovedMonth.best` there, and `MoveSet.beats` in src/search.stet):
+- The moves are your plan's own, with at most one for each bill. No set is better by the five rules
+  above, including those that were ruled out. If you're told to move nothing, that's the best set.
+- The chance, the days and the cushion after the moves are as exact as those before, for the month in
+  which each moved bill is paid once, on its new date and with its fee.
+- With the moves and that cushion, you meet your risk. Either no cushion is needed, or the cushion
+  and the fees together are less than the cushion that you'd need without moving anything.
+- A plan is counted as having too many sets just when it has more than 4,096.
 
 It's also proved that a percentage is written to the nearest hundredth, and never as 0% if it can
 happen, or as 100% if it might not. Those that would round to either are `<0.01%` and `>99.99%`.
@@ -91,14 +138,15 @@ and end before the report is laid out. They're about runs that finish, and don't
 running out of memory or a needless refusal. They assume the claims of Stet's own libraries, such as
 its big numbers and dates.
 
-**Checked on every run:** the days' chances add up to the month's, and with the outcomes that never
-run short they make exactly 100%. A sum that overflowed would stop the program.
+**Checked on every run:** the days' chances add up to the month's, before the moves and after, and with
+the outcomes that never run short they make exactly 100%.
+A sum that overflowed would stop the program.
 
 **Only tested:**
-- Reading a plan's lines, sums, chances and dates, writing out sums and `--exact` fractions, and
+- Reading a plan's lines, sums, fees, chances and dates, writing out sums and `--exact` fractions, and
   printing each figure, name and date in its place. Generated plans are written out in many spellings,
-  and each whole report is compared with that of a model that lists every outcome. They have up to 16
-  entries, on dates that cross months and years.
+  and each whole report is compared with that of a model that lists every outcome, and for `--moves`,
+  every set. They have up to 16 entries, on dates that cross months and years.
 - That each bill in the advice can be taken for just one in the plan, even if bills share a name.
 - That mistakes are pointed out. Besides examples, four kinds of slip are tried on each line of
   generated plans.
@@ -106,15 +154,17 @@ run short they make exactly 100%. A sum that overflowed would stop the program.
   huge, and generated plans are run under a small limit. The most that's been seen is 2.2 GB.
 - That 100 generated ordinary months aren't refused, that plans of up to 1 GB of each kind get the
   reports they got before there was a limit, and that the number of cores doesn't move the line.
-- By examples alone: `--risk`, the exit codes, a refusal's words, how the columns line up, and that a plan is refused
-  before its sums could overflow.
+- That `--moves` is quick, on 120 generated ordinary months with up to 4,096 sets.
+- By examples alone: `--risk`, the exit codes, a refusal's words, which trouble is reported first, how
+  the columns line up, and that a plan is refused before its sums could overflow.
 
 ## Plans that are too big
 
 No run on a plan file of up to 1 MB holds more than 3 GB. The program counts the bytes that its work
-needs, including the postponements and the report's text, and refuses the plan if that passes 1.4 GB.
-The count doesn't depend on the machine, its free memory or the clock, and nothing is ever estimated.
-A refusal exits with 4, prints nothing on standard output, and says this on standard error:
+needs, including the postponements, the search for moves and the report's text, and refuses the plan
+if that passes 1.4 GB. The count doesn't depend on the machine, its free memory or the clock, and
+nothing is ever estimated. A refusal exits with 4, prints nothing on standard output, and says this
+on standard error:
 
     payday: this plan is too big to work out exactly.
     Narrow Vet (line 9) first, since its dates are the most days apart.
@@ -137,5 +187,5 @@ show roughly where the line is:
 | A paycheck, and fixed bills that may each land the day before or after it | 21 bills (7 s, 1 GB) | 22 bills |
 | Bills of two amounts and one date each | 2,000 whose balances merge (0.2 s, 20 MB) | 24 whose balances never do |
 
-There's no limit on time. A refusal usually comes within 20 seconds, and each movable bill adds to the
+There's no limit on time. A refusal usually comes within 20 seconds, and each move adds to the
 time that a report takes.
