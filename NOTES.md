@@ -18,14 +18,22 @@ None.
 11. If we make the moves and have the cushion shown after them, we meet our risk, with every fee paid.
 12. No set of moves is better than the one that we're given.
 13. Each moved bill is still paid exactly once, and so is its fee.
+14. A range gives exactly the figures that we'd get by writing out its days with their chances.
+15. A bill or paycheck with a range still lands just once.
 
 ## Other rules
 - The balance is counted once, at the end of each day. Pay covers a bill that lands on the same day.
 - Every amount and every date is independent of the others.
+- A range of dates includes both ends, and is one choice on its `date` line. Its days share that
+  choice's chance equally, and a day that's in several choices has its share of each.
+- It's a mistake if a range ends before it begins, even at 0%, if a `to` lacks a date on either side
+  or comes twice in one choice, or if a range is on an `amount` or `movable` line.
+- The best bill to postpone is "from" its possible days in the order written. A day is named only the
+  first time that it comes, and a choice at 0% doesn't count as a time.
 - A move is one `movable` line. The bill lands on that date in every outcome, with that line's fee
   alone added. Where the bill's amount turns out to be 0, there's no fee.
-- A move's date can't be before any of the bill's own dates, and has to be later than that of the
-  bill's `movable` line before it. A fee is one sum, with no choices and no minus sign.
+- A move's date can't be before any of the bill's possible days, and has to be later than that of
+  the bill's `movable` line before it. A fee is one sum, with no choices and no minus sign.
 - The best bill to postpone is the one move that leaves the lowest chance of running short, then the
   least cushion plus fee, and is then listed first. It has to beat moving nothing by that measure.
 - The best set of moves meets our risk with no cushion, then has the least cushion plus fees, then
@@ -50,6 +58,9 @@ None.
 - A report's text counts toward that limit, so a plan may fit as percentages and not with `--exact`.
   A plan is refused whole if just one of its postponements, or one step of the search for moves, is
   too big.
-- A date at 0% and a `movable to` date aren't possible dates, when a refusal picks the entry to narrow.
+- A range may be of any length. It takes as much memory as its days would if they were written out, so
+  a day that's in several ranges counts toward the limit once for each.
+- A date or a range at 0% and a `movable to` date aren't possible dates, when a refusal picks the entry
+  to narrow.
 - A plan is refused if its sums together are more than $92,233,720,368,547,758.07. Each entry counts
   for its largest amount and its largest fee.
