@@ -599,6 +599,40 @@ test "a second movable line with the same date is a mistake" with scenarios {
   })
 }
 
+test "a date that's written twice is named once in the advice" with scenarios {
+  plan = """
+    cash 10
+    risk 5%
+    bill Water
+      amount 50
+      date 2027-02-03 or 2027-02-02 or 2027-02-03
+      movable to 2027-02-06
+    pay Wages
+      amount 200
+      date 2027-02-03
+    """
+
+  report = """
+    Chance of running short: 33.33%
+
+    Day             First short  Short by then  What may land
+    Start                    0%             0%  Opening cash of $10.00
+    Tue 2027-02-02       33.33%         33.33%  Water
+    Wed 2027-02-03           0%         33.33%  Water, Wages
+
+    Cushion for a risk of at most 5.00%: $40.00
+    With that much more at the start, the chance is 0%.
+
+    Best bill to postpone: Water, from Wed 2027-02-03 or Tue 2027-02-02 to Sat 2027-02-06
+
+    Bill   Moved to        Chance short  Cushion
+    Water  Sat 2027-02-06            0%    $0.00
+
+    """
+
+  expect_report(plan, report)
+}
+
 // From the plan as it's written to each figure as it's printed, in both styles.
 fn expect_report_of_model(month: Month, risk: Risk, spelling_seed: u64) {
   var rng = random.new(spelling_seed)

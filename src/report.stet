@@ -161,7 +161,10 @@ fn as_seen(name: Str) -> Text {
   unicode.name_key(unicode.split_where(name, unicode.is_default_ignorable).join(""))
 }
 
-fn due_dates(entry: Entry) -> Text { entry.dates.map(date => show_date(date.value)).join(" or ") }
+// A day is named only the first time that it comes.
+fn due_dates(entry: Entry) -> Text {
+  Set.of(entry.dates.map(date => date.value)).map(date => show_date(date)).join(" or ")
+}
 
 fn day_table(plan: Plan, days: [forecast.Day], style: Style, edit room: Room) -> Text {
   var table = Columns.new([:left, :right, :right])

@@ -233,8 +233,9 @@ fn advice(month: Month, plan: [Text], risk: Risk, is_exact: Bool) -> List<Text> 
     fee = if has_fees { "{money(offer.fee)}  " } else { "" }
     rows.push("{called}  {day_name(month, offer.day)}  {fee}{figures}")
     if best == (index, offer) {
-      due = month.items[index].days.map(((day, _)) => day_name(month, day)).join(" or ")
-      verdict = "{called}, from {due} {where_to(month, offer)}"
+      var due = List<Text>()
+      for (day, _) in month.items[index].days { due.push_unique(day_name(month, day)) }
+      verdict = "{called}, from {due.join(" or ")} {where_to(month, offer)}"
     }
   }
 
