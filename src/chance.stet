@@ -151,7 +151,7 @@ proof fn digits_of_hundredths(n: Int) {
   claim if n >= 1000 { Int(decimal(n)[0]) == 48 + n / 1000 }
 }
 
-fn quotient(dividend: Nat, divisor: Nat) -> Nat {
+pub fn quotient(dividend: Nat, divisor: Nat) -> Nat {
   require not divisor.is_zero()
 
   (dividend.div_rem(divisor) else panic("the divisor isn't zero")).quotient

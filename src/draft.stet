@@ -1,12 +1,14 @@
 // A plan as it was written, with no mistakes in it.
 //
-// A line's shares can be thousands of times as long as the line. They're worked out only once the
-// whole plan has been read, so a mistake is pointed out however big the plan is.
+// A line's shares, and the days of its ranges, can be thousands of times as long as the line.
+// They're worked out only once the whole plan has been read, so a mistake is pointed out however
+// big the plan is.
 import big { Nat }
 import time { Date }
 import ./chance { Chance }
 import ./meaning { day_of }
 import ./plan { Cents, Choice, Entry, Kind, Plan, Terms }
+import ./range { Range, written_out }
 import ./room { Room }
 
 // The values that are possible, and the chance of each. `whole` is their common denominator.
@@ -18,7 +20,7 @@ pub data DraftEntry {
   name: Text,
   line: Int,
   amounts: Odds<Cents>,
-  dates: Odds<Date>,
+  dates: Odds<Range>,
   movable_to: List<Terms>,
 }
 
@@ -30,11 +32,18 @@ pub fn Draft.plan(self, edit room: Room) -> Plan {
     name: entry.name,
     line: entry.line,
     amounts: entry.amounts.choices(edit room),
-    dates: entry.dates.choices(edit room),
+    dates: entry.days(edit room),
     movable_to: entry.movable_to,
   })
 
   Plan { cash: @cash, risk: @risk, entries }
+}
+
+fn DraftEntry.days(self, edit room: Room) -> List<Choice<Date>> {
+  ranges = @dates.choices(edit room)
+  days = written_out(ranges, edit room)
+  room.release(ranges.sum(choice => choice.bytes()))
+  days
 }
 
 fn Odds.choices<T: Copy>(self, edit room: Room) -> List<Choice<T>> {
@@ -51,16 +60,17 @@ fn Odds.choices<T: Copy>(self, edit room: Room) -> List<Choice<T>> {
 // How many days there are from its first possible date to its last.
 pub fn DraftEntry.span(self) -> Int {
   claim every a in @dates.values {
-    every b in @dates.values { day_of(b) - day_of(a) <= result }
+    every b in @dates.values { day_of(b.last) - day_of(a.first) <= result }
   }
 
   claim any a in @dates.values {
-    any b in @dates.values { day_of(b) - day_of(a) == result }
+    any b in @dates.values { day_of(b.last) - day_of(a.first) == result }
   }
 
-  days = @dates.values.map(date => Int(date.day_number()))
-  first = days.min() else panic("an entry has a date")
-  last = days.max() else panic("an entry has a date")
+  first = @dates.values.map(range => Int(range.first.day_number())).min()
+    else panic("an entry has a date")
+  last =
+    @dates.values.map(range => Int(range.last.day_number())).max() else panic("an entry has a date")
   last - first
 }
 

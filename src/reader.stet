@@ -6,6 +6,7 @@ import ./chance { Chance, common_whole }
 import ./draft { Draft, DraftEntry, Odds }
 import ./money
 import ./plan { Cents, Kind, Terms }
+import ./range { Range }
 
 // `line` is none if the mistake is in the plan as a whole.
 pub data Mistake { line: Int?, message: Text }
@@ -93,8 +94,8 @@ fn read_entry(kind: Kind, heading: Line, details: [Line]) -> DraftEntry {
   amount_line =
     find_detail(details, "amount") else fail heading.mistake("'{name}' needs an 'amount' line")
   date_line = find_detail(details, "date") else fail heading.mistake("'{name}' needs a 'date' line")
-  amounts = read_choices(amount_line, word => read_amount(amount_line, word))
-  dates = read_choices(date_line, word => read_date(date_line, word))
+  amounts = read_choices(amount_line, words => read_amount(amount_line, words[0]))
+  dates = read_choices(date_line, words => read_range(date_line, words))
   movable_to = read_movable(details, kind, dates.values)
   DraftEntry { kind, name, line: heading.number, amounts, dates, movable_to }
 }
@@ -108,8 +109,8 @@ fn find_detail(details: [Line], keyword: Str) -> Line? {
   found
 }
 
-fn read_movable(details: [Line], kind: Kind, dates: [Date]) -> List<Terms> {
-  last_due = dates.max() else panic("an entry has a date")
+fn read_movable(details: [Line], kind: Kind, dates: [Range]) -> List<Terms> {
+  last_due = dates.map(range => range.last).max() else panic("an entry has a date")
   var movable_to = List<Terms>()
   for line in details {
     if line.keyword != "movable" { continue }
@@ -148,16 +149,42 @@ fn read_date(line: Line, word: Str) -> Date {
   Date.parse(word) else fail line.mistake("'{word}' isn't a date such as 2027-01-15")
 }
 
+// Reads "A to B", or just "A".
+fn read_range(line: Line, words: [Str]) -> Range {
+  first = read_date(line, words[0])
+  last = read_date(line, words[words.size - 1])
+  if last < first {
+    fail line.mistake("the range {first} to {last} ends before it begins")
+  }
+
+  Range { first, last }
+}
+
+// How many of a choice's words are its value, which is three for a range.
+fn value_size(line: Line, words: [Str]) -> Int {
+  if not words.has("to") { return 1 }
+  if line.keyword != "date" {
+    fail line.mistake("only dates can be a range, so list each {line.keyword}, as in: A or B")
+  }
+
+  if words is not [_, "to", _, ..] or words.count(word => word == "to") > 1 {
+    fail line.mistake("expected one 'to' between two dates, as in: 2027-02-01 to 2027-02-28")
+  }
+
+  3
+}
+
 // Reads "A (70%) or B (30%)", or "A or B" if they're equally likely. A choice at 0% is left out.
-fn read_choices<T: Copy>(line: Line, read_value: fn(Str) -> T fails Mistake) -> Odds<T> {
+fn read_choices<T: Copy>(line: Line, read_value: fn([Str]) -> T fails Mistake) -> Odds<T> {
   var values = List<T>(), chances = List<Chance>()
   for words in line.words.split_where(word => word == "or") {
-    if not (1 <= words.size <= 2) {
+    size = value_size(line, words)
+    if not (size <= words.size <= size + 1) {
       fail line.mistake("expected one {line.keyword}, or several as in: A (70%) or B (30%)")
     }
 
-    values.push(read_value(words[0]))
-    if words.size == 2 { chances.push(read_bracketed_chance(line, words[1])) }
+    values.push(read_value(words[..size]))
+    if words.size > size { chances.push(read_bracketed_chance(line, words[size])) }
   }
 
   if chances.is_empty() {

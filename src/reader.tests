@@ -104,6 +104,52 @@ test "a mistake in a list of choices is pointed out" {
     == "3: the chances don't add up to exactly 100% (for a third, write 1/3)"
 }
 
+// A plan with these dates on its fourth line. "@05" is short for the 5th of January.
+fn with_dates(dates: Str) -> Text {
+  "cash 0\nbill Gas\namount 5\ndate {dates.replace("@", "2027-01-")}"
+}
+
+test "a mistake in a range is pointed out" {
+  expect complaint(with_dates(each("@09 to @08", "@01 (100%) or @09 to @08 (0%)")))
+    == "4: the range 2027-01-09 to 2027-01-08 ends before it begins"
+
+  lacking = each(
+    "to",
+    "@05 to",
+    "to @05",
+    "@05 to or @07",
+    "@05 or to @07",
+    "@05 to to",
+    "to to @07",
+    "@05 to to @07",
+    "@05 to @06 to",
+    "@05 to @06 to @07",
+    "@05 (50%) to @06 (50%)",
+  )
+  expect complaint(with_dates(lacking))
+    == "4: expected one 'to' between two dates, as in: 2027-02-01 to 2027-02-28"
+  expect complaint(with_dates("@05 to (100%)")) == "4: '(100%)' isn't a date such as 2027-01-15"
+  expect complaint(with_dates("@05 to @32")) == "4: '2027-01-32' isn't a date such as 2027-01-15"
+  expect complaint(with_dates("@05 to @06 @07")).starts_with("4: expected 'or', or a chance")
+  expect complaint(with_dates("@05 to @06 (50%) @07")).starts_with("4: expected one date, or")
+  expect complaint(with_dates("@05 to @06 (50%)")).starts_with("4: the chances don't add up")
+}
+
+test "only a date line can have a range" {
+  expect complaint(with_amount(each("5 to 9", "5 to 5", "1 (100%) or 5 to 9 (0%)")))
+    == "3: only dates can be a range, so list each amount, as in: A or B"
+  expect complaint(with_dates("@05\nmovable to {each("@07 to @09", "@07 to @07 fee 5")}"))
+    == "5: expected one date, as in: movable to 2027-01-20"
+  expect complaint(with_dates("@05\nmovable to @07 fee 5 to 9")).starts_with("5: expected one fee")
+}
+
+test "a bill can't be moved to before the end of any range that's possible" {
+  dates = each("@02 to @09 or @03 to @04", "@02 to @09 (100%) or @20 to @25 (0%)")
+  expect complaint(with_dates("{dates}\nmovable to @09")) == "nothing"
+  expect complaint(with_dates("{dates}\nmovable to @08"))
+    == "5: 2027-01-08 is before a date that the bill already has"
+}
+
 type Slip = misspelled | stray_word | repeated | over_100_percent
 
 // The line with this slip in it, or none if that wouldn't be a mistake on such a line.

@@ -24,6 +24,9 @@ test "a refusal names the first of the entries whose dates are the most days apa
 
   new_year = entry("bill Tax", "2028-01-02 or 2028-01-19 or 2027-12-30")
   expect refusal_of([vet, new_year]).contains("Tax (line 5)")
+
+  dentist = entry("bill Dentist", "2027-02-05 to 2027-02-06 or 2027-02-02 to 2027-02-22")
+  expect refusal_of([vet, dentist]).contains("Dentist (line 5)")
 }
 
 test "a refusal names no entry if each has just one possible date" {
@@ -33,6 +36,8 @@ test "a refusal names no entry if each has just one possible date" {
       "2027-02-01",
       "2027-02-01 or 2027-02-01",
       "2027-02-01 (100%) or 2027-03-01 (0%)",
+      "2027-02-01 to 2027-02-01",
+      "2027-02-01 (100%) or 2027-03-01 to 2027-03-09 (0%)",
       "2027-02-01\nmovable to 2027-03-01",
     ),
   )
