@@ -103,6 +103,51 @@ pub fn TightMonth.month(self) -> Month {
   Month { cash: rng.between(-1, 12), items, calendar: calendar(edit rng, 7) }
 }
 
+// A ranged month's days come in runs that can be written as ranges, and that often overlap.
+pub type RangedMonth { seed: u64 }
+
+const ranged_day_count = 12
+
+pub fn RangedMonth.month(self) -> Month {
+  var rng = random.new(@seed), room = 600
+  items = List.filled_by(rng.between(2, 4), _ => {
+    kind: Kind = if rng.below(3) == 0 { :pay } else { :bill }
+    days = runs(edit rng, edit room)
+    last = days.map(((day, _)) => day).max() else panic("an item has a day")
+    offers = List.filled_by(if kind is :bill { rng.between(0, 2) } else { 0 }, _ => {
+      Offer { day: rng.between(last, ranged_day_count), fee: rng.between(0, 1) }
+    })
+
+    amounts = List.filled_by(min(rng.between(1, 2), room), _ => {
+      (rng.between(0, if kind is :pay { 20 } else { 9 }), 1)
+    })
+
+    room /= amounts.size
+    Item { kind, amounts, days, movable_to: in_order(offers) }
+  })
+
+  first = calendar(edit rng, 1)[0]
+  dates =
+    List.filled_by(ranged_day_count, day => first.plus_days(day) else panic("it's before 9999"))
+  Month { cash: rng.between(0, 9), items, calendar: dates }
+}
+
+// Each run's weight is shared equally by its days. Any of the lengths divides 60.
+fn runs(edit rng: Rng, edit room: Int) -> Choices {
+  var days = Choices()
+  heaviest = pick(edit rng, [1, 4])
+  for _ in 0..rng.between(1, 3) {
+    if days.size == room { break }
+    length = rng.between(1, min(6, room - days.size))
+    first = rng.between(1, ranged_day_count - length)
+    weight = 60 * rng.between(1, heaviest)
+    for day in first..first + length { days.push((day, weight / length)) }
+  }
+
+  room /= days.size
+  days
+}
+
 // `room` is how many times over the month's outcomes may still be multiplied.
 fn choices(edit rng: Rng, low: Int, high: Int, edit room: Int) -> Choices {
   count = min(pick(edit rng, [1, 1, 1, 2, 2, 3, 5]), room)

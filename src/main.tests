@@ -2,8 +2,8 @@
 import random
 import tasks
 import server/scenarios { CommandResult, run_command, start_command, write_file }
-import ./drawn { LongMonth, SmallMonth, TightMonth }
-import ./model { Month, Risk }
+import ./drawn { LongMonth, RangedMonth, SmallMonth, TightMonth }
+import ./model { Item, Month, Risk }
 import ./written
 
 // Small enough to work out by hand. The rent is short on the 5th if the pay is late (1/4). If it
@@ -871,6 +871,30 @@ test "a long month's moves are the model's" (sample: LongMonth, risk: Risk, seed
 test "a tight month's moves are the model's" (sample: TightMonth, risk: Risk, seed: u64)
     with scenarios {
   expect_moves_of_model(sample.month().with_few_sets(64), risk, seed)
+}
+
+test "ranges give the model's figures for their days" (sample: RangedMonth, risk: Risk, seed: u64)
+    with scenarios {
+  expect_moves_of_model(sample.month().with_few_sets(8), risk, seed)
+}
+
+// Whichever of its days it lands on, and however many ranges have that day, a bill that came twice
+// would leave us short, and so would pay that never came. With a cent less, we're sure to be short.
+test "a bill or a paycheck with ranges lands just once" (sample: RangedMonth, seed: u64)
+    with scenarios {
+  var rng = random.new(seed)
+  drawn = sample.month()
+  bill = Item { kind: :bill, amounts: [(5, 1)], days: drawn.items[0].days }
+  pay = Item { ..bill, kind: :pay }
+  last_bill = Item { ..bill, days: [(drawn.calendar.size, 1)] }
+  items = each<List<Item>>([bill], [pay, last_bill, last_bill])
+  with_tool(() => {
+    for (cash, chance) in [(5, "0%"), (4, "100%")] {
+      input = written.plan_lines(Month { ..drawn, cash, items }, 1, edit rng).join("\n")
+      expect run_command("-", input: input).stdout
+        .starts_with("Chance of running short: {chance}\n")
+    }
+  })
 }
 
 test "each bill in the advice can be taken for just one in the plan, and the right one" (

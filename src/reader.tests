@@ -150,7 +150,7 @@ test "a bill can't be moved to before the end of any range that's possible" {
     == "5: 2027-01-08 is before a date that the bill already has"
 }
 
-type Slip = misspelled | stray_word | repeated | over_100_percent
+type Slip = misspelled | stray_word | stray_to | repeated | over_100_percent
 
 // The line with this slip in it, or none if that wouldn't be a mistake on such a line.
 fn Slip.made_in(self, line: Str) -> Text? {
@@ -160,6 +160,7 @@ fn Slip.made_in(self, line: Str) -> Text? {
   match self {
     :misspelled => "x{line.trim()}"
     :stray_word if not is_heading => "{line} 5"
+    :stray_to if not is_heading => "{line} to"
     :repeated if not is_heading => "{line}\n{line}"
     :over_100_percent if keyword == "amount" => "{line} or 5 (0.0000000000000000000001%)"
     :over_100_percent if keyword == "date" => "{line} or 0000-01-01 (1/1000000007)"

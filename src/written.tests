@@ -85,10 +85,11 @@ pub fn as_file(lines: [Text], edit rng: Rng) -> Text {
 
 fn entry(month: Month, index: Int, item: Item, edit rng: Rng) -> Text {
   amounts = item.amounts.map(((cents, _)) => any_money(cents, edit rng))
-  dates = item.days.map(((day, _)) => date_digits(month.date(day)))
+  (dates, date_weights) = dates_and_ranges(month, item.days, edit rng)
+  impossible = pick<Str>(edit rng, ["9999-12-31", "0000-01-01 to 9999-12-31"])
   var details: List<Text> = [
-    "amount {choices(amounts, item.amounts, "99,999", edit rng)}",
-    "date {choices(dates, item.days, "9999-12-31", edit rng)}",
+    "amount {choices(amounts, item.amounts.map(((_, weight)) => weight), "99,999", edit rng)}",
+    "date {choices(dates, date_weights, impossible, edit rng)}",
     "# date 2027-01-01",
   ]
 
@@ -104,6 +105,25 @@ fn entry(month: Month, index: Int, item: Item, edit rng: Rng) -> Text {
   "{item.kind.name} {name(index)}\n{indent}{details.join("\n{indent}")}"
 }
 
+// Days that follow each other and are equally likely are usually written as a range, which has all
+// of their weights.
+fn dates_and_ranges(month: Month, days: Choices, edit rng: Rng) -> (List<Text>, List<Int>) {
+  var written = List<Text>(), weights = List<Int>(), start = 0
+  for at, (day, weight) in days {
+    goes_on = days.get(at + 1) is some((next, next_weight))
+      and next_weight == weight
+      and month.date(day).plus_days(1) == month.date(next)
+    if goes_on and rng.below(8) > 0 { continue }
+    first = date_digits(month.date(days[start].0))
+    is_lone = start == at and rng.below(8) > 0
+    written.push(if is_lone { first } else { "{first} to {date_digits(month.date(day))}" })
+    weights.push(weight * (at + 1 - start))
+    start = at + 1
+  }
+
+  (written, weights)
+}
+
 fn movable_line(month: Month, offer: Offer, edit rng: Rng) -> Text {
   line = "movable to {date_digits(month.date(offer.day))}"
   if offer.fee == 0 and rng.below(3) > 0 {
@@ -114,8 +134,7 @@ fn movable_line(month: Month, offer: Offer, edit rng: Rng) -> Text {
 }
 
 // `impossible` is a value that may be listed too, at 0%.
-fn choices(values: [Text], weighted: Choices, impossible: Str, edit rng: Rng) -> Text {
-  weights = weighted.map(((_, weight)) => weight)
+fn choices(values: [Text], weights: [Int], impossible: Str, edit rng: Rng) -> Text {
   if weights.all(weight => weight == weights[0]) and rng.below(3) > 0 { return values.join(" or ") }
 
   var listed = List<Text>()
