@@ -89,9 +89,11 @@ fn lowest_points(timeline: Timeline, room: Room) -> Spread {
     match step {
       :may_land(landing) => {
         branches.land(landing, room)
-        if not timeline.steps[..at].any(earlier => earlier.may_land_entry(landing.entry)) {
-          branches.insist_on(landing.entry)
-        }
+
+        // Looking from the end finds a range's day before at once, however late in the month it is.
+        previous =
+          timeline.steps[..at].find_last_where(earlier => earlier.may_land_entry(landing.entry))
+        if previous is none { branches.insist_on(landing.entry) }
       }
       // The lowest balance from here on is never above the one that's counted here.
       :count(_) => branches.cap_at_zero()

@@ -169,10 +169,11 @@ fn due_dates(entry: Entry) -> Text {
 fn day_table(plan: Plan, days: [forecast.Day], style: Style, edit room: Room) -> Text {
   var table = Columns.new([:left, :right, :right])
   table.add(["Day", "First short", "Short by then", "What may land"], edit room)
+  calendar = calendar_of(plan)
   for day in days {
     chances: List<Text> = [style.show(day.first_short), style.show(day.short_by_then)]
     if day.date is some(date) {
-      table.add([show_date(date)] + chances + [names_on(plan, date)], edit room)
+      table.add([show_date(date)] + chances + [names_on(date, calendar, plan)], edit room)
     } else {
       table.add(["Start"] + chances + ["Opening cash of {money.show(plan.cash)}"], edit room)
     }
@@ -181,13 +182,22 @@ fn day_table(plan: Plan, days: [forecast.Day], style: Style, edit room: Room) ->
   table.text(edit room)
 }
 
-fn names_on(plan: Plan, date: Date) -> Text {
-  var names = List<Str>()
-  for entry in plan.entries {
-    if entry.dates.any(choice => choice.value == date) { names.push(entry.name) }
+// Each date with the position of each entry that may land on it, in order and with no repeats.
+fn calendar_of(plan: Plan) -> List<(Date, Int)> {
+  var calendar = List<(Date, Int)>()
+  for index, entry in plan.entries {
+    for date in entry.dates { calendar.push((date.value, index)) }
   }
 
-  names.join(", ")
+  calendar.sort()
+  calendar.dedup()
+  calendar
+}
+
+fn names_on(date: Date, calendar: [(Date, Int)], plan: Plan) -> Text {
+  start = calendar.partition_point(((due, _)) => due < date)
+  end = calendar.partition_point(((due, _)) => due <= date)
+  calendar[start..end].map(((_, index)) => plan.entries[index].name[..]).join(", ")
 }
 
 fn show_date(date: Date) -> Text { zone.format("%a %F", date.start_of_day()) }
