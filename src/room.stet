@@ -3,6 +3,9 @@
 // Whatever can outgrow the plan's text is counted here as it's made. The bytes are worked out from
 // the sizes of values, and never asked of the machine, so a plan is refused on all machines or
 // none.
+//
+// A day's slots in the timeline, the findings and the report's rows aren't counted. There are too
+// few days in the calendar for them to use up the margin, as slow/near_the_limit.py checks.
 import big { Nat }
 
 // A plan that takes 1 GB mustn't be refused, and none may take 3 GB. This leaves a margin on both

@@ -9,10 +9,12 @@ import ./report { Style }
 
 const small_room = 1 << 19
 
-// Any of a plan's amounts, dates, chances' digits, names and movable bills may be many or long.
+// Any of a plan's amounts, dates, ranges, chances' digits, names and movable bills may be many or
+// long.
 fn plan_that_may_be_huge(edit rng: Rng) -> Text {
   most_amounts = pick(edit rng, [1, 2, 4, 400])
   most_dates = pick(edit rng, [1, 2, 4, 400])
+  longest_range = pick(edit rng, [1, 1, 1, 4, 1000, 700_000])
   most_digits = pick(edit rng, [0, 0, 30, 1000])
   longest_name = pick(edit rng, [1, 1, 100_000])
   var text = "cash {pick(edit rng, [0, 500, 1_000_000])}\n"
@@ -21,7 +23,10 @@ fn plan_that_may_be_huge(edit rng: Rng) -> Text {
     name = "x".repeat(if index == 0 { longest_name } else { 1 })
     amounts = List.filled_by(rng.between(1, most_amounts), _ => "{rng.below(100_000)}")
     dates = List.filled_by(rng.between(1, most_dates), _ => {
-      "{january(1).plus_days(rng.below(5 * most_dates)) else panic("it's before 2033")}"
+      last = january(1).plus_days(rng.below(5 * most_dates)) else panic("it's before 2033")
+      days_before = pick(edit rng, [0, rng.below(longest_range)])
+      first = last.plus_days(-days_before) else panic("it's after the year 100")
+      if days_before == 0 { "{last}" } else { "{first} to {last}" }
     })
 
     text.add("{kind} {name}\namount {with_chances(amounts, rng.between(0, most_digits))}\n")

@@ -197,8 +197,43 @@ def fine_shares(pairs, plain, adds_up=True):
     return plan(0, [entry("bill Fine", [f"0 ({chance})" for chance in chances], [0])])
 
 
+# The number of 0001-01-01, where a range has to begin if it's to be as long as it can be.
+EARLIEST = (date.min - date(2027, 2, 1)).days
+
+
+def days_from(first, days):
+    return f"{day(first)} to {day(first + days - 1)}"
+
+
+def ranged(heading, days, first=EARLIEST):
+    return f"{heading}\namount 1\ndate {days_from(first, days)}\n"
+
+
+def long_range(days):
+    return plan(0, [ranged("bill Vet", days)])
+
+
+def two_ranges(days):
+    """A bill that the cash covers, and then one that's best put off until payday."""
+    payday = 2 * days - 1
+    second = ranged("bill Second", days, days) + f"movable to {day(payday)}\n"
+    return plan(1, [ranged("bill First", days, 0), second, entry("pay Wages", ["1"], [payday])])
+
+
+def range_after_moves(days):
+    """A range whose days are listed both before and after another bill is moved."""
+    rent = entry("bill Rent", ["5"], [EARLIEST], EARLIEST + 1)
+    return plan(1, [ranged("bill Vet", days), rent, entry("pay Wages", ["5"], [EARLIEST + 1])])
+
+
+def overlapping(ranges, longest):
+    """One line of ranges that begin together, each a day shorter than the last."""
+    dates = " or ".join(days_from(EARLIEST, longest - i) for i in range(ranges))
+    return plan(0, [f"bill Vet\namount 1\ndate {dates}\n"])
+
+
 # Each part of the work that a plan can make huge: a title, a function from a size to a plan, a size
-# that would take well over 3 GB, and the options to run it with.
+# that would take well over 3 GB (or as many days as the calendar has), and the options to run it with.
 GROWING = [
     ("balances", balances, 40, []),
     ("balances with long chances", lambda size: balances(size, 30), 40, []),
@@ -213,4 +248,7 @@ GROWING = [
     ("names that print longer", lambda size: named("\x01" * 100_000, size), 6000, []),
     ("padded names", lambda size: padded_names("a" * 900_000, size), 2500, []),
     ("padded fractions", lambda size: padded_fractions(size, 20), 6000, ["--exact"]),
+    ("a range's days", long_range, 3_650_000, []),
+    ("a range's days, after moves too", range_after_moves, 3_650_000, ["--moves"]),
+    ("ranges that overlap", lambda size: overlapping(size, 10_000), 10_000, []),
 ]
