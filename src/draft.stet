@@ -8,7 +8,7 @@ import time { Date }
 import ./chance { Chance }
 import ./meaning { day_of }
 import ./plan { Cents, Choice, Entry, Kind, Plan, Terms }
-import ./range { Range, written_out }
+import ./range { Range, Stretch, are_written_out, stretches_of, written_out }
 import ./room { Room }
 
 // The values that are possible, and the chance of each. `whole` is their common denominator.
@@ -27,6 +27,13 @@ pub data DraftEntry {
 pub data Draft { cash: Int, risk: Chance?, entries: List<DraftEntry> }
 
 pub fn Draft.plan(self, edit room: Room) -> Plan {
+  // A bill or a paycheck stays one entry, so it lands once, on one of its ranges' days.
+  claim if succeeds {
+    result.entries.size == @entries.size and every at, entry in result.entries {
+      are_written_out(entry.dates, @entries[at].stretches())
+    }
+  }
+
   entries = @entries.map(entry => Entry {
     kind: entry.kind,
     name: entry.name,
@@ -39,8 +46,21 @@ pub fn Draft.plan(self, edit room: Room) -> Plan {
   Plan { cash: @cash, risk: @risk, entries }
 }
 
+// Each of its ranges, with that range's share of the line's whole.
+pub spec fn DraftEntry.stretches(self) -> List<Stretch> {
+  range_list(0, @dates.values.size).map(at => Stretch.of(@dates.values[at], @dates.share(at)))
+}
+
+spec fn Odds.share<T>(self, at: Int) -> Int {
+  chance = @chances.get(at) else return 0
+  chance.ways.value() * @whole.value() / chance.out_of.value()
+}
+
 fn DraftEntry.days(self, edit room: Room) -> List<Choice<Date>> {
+  claim if succeeds { are_written_out(result, @stretches()) }
+
   ranges = @dates.choices(edit room)
+  prove stretches_of(ranges) == @stretches()
   days = written_out(ranges, edit room)
   room.release(ranges.sum(choice => choice.bytes()))
   days
