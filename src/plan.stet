@@ -46,7 +46,12 @@ pub fn Entry.bytes(self) -> Size {
 }
 
 fn are_no_earlier(movable_to: [Terms], dates: [Choice<Date>]) -> Bool {
-  movable_to.all(terms => dates.all(date => date.value <= terms.date))
+  claim result == every terms in movable_to {
+    every date in dates { date.value <= terms.date }
+  }
+
+  earliest = movable_to.min_by(terms => terms.date.day_number()) else return true
+  dates.all(date => date.value <= earliest.date)
 }
 
 pub fn Entry.is_movable(self) -> Bool { not @movable_to.is_empty() }

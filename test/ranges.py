@@ -42,6 +42,11 @@ expect("a megabyte of huge ranges", result, is_refusal(result) and "Vet (line 3)
 expect_refusal("a megabyte of ranges of every length", plans.overlapping(37_000, 37_000))
 expect_refusal("huge ranges on many lines", plans.plan(0, [plans.ranged("bill V", 3_600_000)] * 20_000))
 
+last_day = plans.EARLIEST + 3_600_000
+moves = "".join(f"movable to {plans.day(last_day + later)}\n" for later in range(40_000))
+result = run(plans.long_range(3_600_000) + moves)
+expect("a huge range with many moves", result, is_refusal(result) and result.seconds < MAX_SECONDS)
+
 for title, plan, complaint in [
     ("huge, and then a mistake", huge + "cash 1", "line 6: this is a second 'cash' line"),
     ("huge, and movable too early", huge + "movable to 9000-01-01", "line 6: 9000-01-01 is before"),
