@@ -40,8 +40,12 @@ many sets of moves to try.
 - Each `bill` or `pay` lands once, for one of its amounts and on one of its dates. List a weekly bill
   once for each week. For one that may not come at all, make 0 one of its amounts.
 - The chances on a line have to add up to exactly 100%. With none, the choices are equally likely.
-- `movable to` gives a date to which a bill could be postponed. It may end with a fee, as in
-  `movable to 2027-01-12 fee 50`. A bill may have several such lines, each later than the last.
+- `date 2027-02-01 to 2027-02-28` is a range. It includes both ends, and its days are equally likely.
+  It's one choice, so in `date 2027-02-05 (85%) or 2027-02-08 to 2027-02-10 (15%)` each of the three
+  days has 5%. Choices may overlap, and a day then has its share of each. Only dates can be a range.
+- `movable to` gives a date to which a bill could be postponed, which can't be before any of its
+  possible days. It may end with a fee, as in `movable to 2027-01-12 fee 50`. A bill may have several
+  such lines, each later than the last.
 
 That plan gives:
 
@@ -124,14 +128,19 @@ And with `--moves` (see `MovedMonth.best` there, and `MoveSet.beats` in src/sear
   and the fees together are less than the cushion that you'd need without moving anything.
 - A plan is counted as having too many sets just when it has more than 4,096.
 
+A range is proved to become just its days, in order, as dates of the one bill or paycheck, which so
+still lands once. Each day gets exactly an equal part of the range's share of its line, with nothing
+rounded (see `Draft.plan` in src/draft.stet, and src/range.stet). The figures above are then those of
+these days. Reading a range's ends and its chance is only tested.
+
 It's also proved that a percentage is written to the nearest hundredth, and never as 0% if it can
 happen, or as 100% if it might not. Those that would round to either are `<0.01%` and `>99.99%`.
 
 Of the limit, it's proved that the balances fit the room that they're given each time that an entry
-has landed, and that the chances that are kept for the report are all counted. That's by the program's
-own count of bytes. How much room each part is given is only tested. The entry that's picked for a
-refusal is proved to be the first of those whose dates are the most days apart, and to be none just
-when each entry has one possible date.
+has landed, and that a range's days and the chances that are kept for the report are all counted.
+That's by the program's own count of bytes. How much room each part is given is only tested. The entry
+that's picked for a refusal is proved to be the first of those whose dates are the most days apart,
+and to be none just when each entry has one possible date.
 
 **Where the proofs stop.** They begin after the plan is read and its chances are made whole shares,
 and end before the report is laid out. They're about runs that finish, and don't rule out a crash,
@@ -143,18 +152,20 @@ the outcomes that never run short they make exactly 100%.
 A sum that overflowed would stop the program.
 
 **Only tested:**
-- Reading a plan's lines, sums, fees, chances and dates, writing out sums and `--exact` fractions, and
-  printing each figure, name and date in its place. Generated plans are written out in many spellings,
-  and each whole report is compared with that of a model that lists every outcome, and for `--moves`,
-  every set. They have up to 16 entries, on dates that cross months and years.
+- Reading a plan's lines, sums, fees, chances, dates and ranges, writing out sums and `--exact`
+  fractions, and printing each figure, name and date in its place. Generated plans are written out in
+  many spellings, and each whole report is compared with that of a model that lists every outcome, and
+  for `--moves`, every set. They have up to 16 entries, on dates and ranges that cross months and years.
 - That each bill in the advice can be taken for just one in the plan, even if bills share a name.
-- That mistakes are pointed out. Besides examples, four kinds of slip are tried on each line of
+- That mistakes are pointed out. Besides examples, five kinds of slip are tried on each line of
   generated plans.
 - That no run holds 3 GB. Scripts measure the built program on plans that make each part of the work
   huge, and generated plans are run under a small limit. The most that's been seen is 2.2 GB.
 - That 100 generated ordinary months aren't refused, that plans of up to 1 GB of each kind get the
   reports they got before there was a limit, and that the number of cores doesn't move the line.
 - That `--moves` is quick, on 120 generated ordinary months with up to 4,096 sets.
+- That 30 ordinary months with a bill on any day of February get the report that they get with its 28
+  dates written out, and that a range of thousands of years takes only seconds.
 - By examples alone: `--risk`, the exit codes, a refusal's words, which trouble is reported first, how
   the columns line up, and that a plan is refused before its sums could overflow.
 
@@ -186,6 +197,10 @@ show roughly where the line is:
 | The same, in whole dollars | on two dates a week apart (5 s, 500 MB) | on two dates nine days apart |
 | A paycheck, and fixed bills that may each land the day before or after it | 21 bills (7 s, 1 GB) | 22 bills |
 | Bills of two amounts and one date each | 2,000 whose balances merge (0.2 s, 20 MB) | 24 whose balances never do |
+| One bill with one long range | 9,000 years (7 s, 1.9 GB) | 9,500 years |
+
+A range takes what its days would if they were written out, even where ranges overlap.
 
 There's no limit on time. A refusal usually comes within 20 seconds, and each move adds to the
-time that a report takes.
+time that a report takes. So does each day that many entries share: ten fixed bills that may each come
+on any day of February take 0.1 s, 16 take 30 s, and 22 take many minutes.
