@@ -160,7 +160,7 @@ A sum that overflowed would stop the program.
 - That mistakes are pointed out. Besides examples, five kinds of slip are tried on each line of
   generated plans.
 - That no run holds 3 GB. Scripts measure the built program on plans that make each part of the work
-  huge, and generated plans are run under a small limit. The most that's been seen is 2.2 GB.
+  huge, and generated plans are run under a small limit. The most that's been seen is 2.3 GB.
 - That 100 generated ordinary months aren't refused, that plans of up to 1 GB of each kind get the
   reports they got before there was a limit, and that the number of cores doesn't move the line.
 - That `--moves` is quick, on 120 generated ordinary months with up to 4,096 sets.
