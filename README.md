@@ -115,9 +115,10 @@ and paycheck, so each lands exactly once. It's short if any day ends below zero,
   calendar order, none on which you could first run short is left out, and they add up to the month.
 - The cushion meets your risk, and no smaller one does. The chance with that cushion is exact.
 - Every move is listed once, with its exact chance and smallest cushion, fee included.
-- The bill that you're told to postpone lowers the chance, or else keeps it and saves more cushion
-  than its fee. No move does better, even on an earlier day for the same fee, and a tie goes to the
-  one listed first. If you're told that none would help, none would by that measure.
+- The bill that you're told to postpone lowers the chance, or else keeps it and costs less than moving
+  nothing. No move does better, even on an earlier day for the same fee, and a tie goes to the one
+  listed first. If you're told that none would help, none would by that measure. That this cost is the
+  cushion plus the fee is only tested.
 
 And with `--moves` (see `MovedMonth.best` there, and `MoveSet.beats` in src/search.stet):
 - The moves are your plan's own, with at most one for each bill. No set is better by the five rules
@@ -126,26 +127,25 @@ And with `--moves` (see `MovedMonth.best` there, and `MoveSet.beats` in src/sear
   which each moved bill is paid once, on its new date and with its fee.
 - With the moves and that cushion, you meet your risk. Either no cushion is needed, or the cushion
   and the fees together are less than the cushion that you'd need without moving anything.
-- A plan is counted as having too many sets just when it has more than 4,096.
+- A plan is refused for too many sets just when it has more than the limit. That the limit is 4,096
+  is only tested.
 
-A range is proved to become just its days, in order, as dates of the one bill or paycheck, which so
-still lands once. Each day gets exactly an equal part of the range's share of its line, with nothing
-rounded (see `Draft.plan` in src/draft.stet, and src/range.stet). The figures above are then those of
-these days. Reading a range's ends and its chance is only tested.
+Also proved:
+- A range stands for just its days, and its bill or paycheck still lands once. The days share the
+  range's chance equally, with nothing rounded (see `Draft.plan` in src/draft.stet).
+- A percentage is written to the nearest hundredth, and never as 0% if it can happen, or as 100% if it
+  might not. Those that would round to either are `<0.01%` and `>99.99%`.
+- When a plan is too big, the entry that's picked for you to narrow is the first of those whose dates
+  are the most days apart. None is picked just when each entry has one possible date.
 
-It's also proved that a percentage is written to the nearest hundredth, and never as 0% if it can
-happen, or as 100% if it might not. Those that would round to either are `<0.01%` and `>99.99%`.
+The 3 GB limit isn't proved. The program keeps its own count of bytes, and it's proved that this takes
+in the balances after each entry lands, and the chances that are kept for the report. The rest of the
+count is only tested.
 
-Of the limit, it's proved that the balances fit the room that they're given each time that an entry
-has landed, and that a range's days and the chances that are kept for the report are all counted.
-That's by the program's own count of bytes. How much room each part is given is only tested. The entry
-that's picked for a refusal is proved to be the first of those whose dates are the most days apart,
-and to be none just when each entry has one possible date.
-
-**Where the proofs stop.** They begin after the plan is read and its chances are made whole shares,
-and end before the report is laid out. They're about runs that finish, and don't rule out a crash,
-running out of memory or a needless refusal. They assume the claims of Stet's own libraries, such as
-its big numbers and dates.
+**Where the proofs stop.** They begin with the plan as the program holds it. That it has the cash,
+amounts, fees, dates and chances that you wrote is only tested, and so is laying out the report. The
+proofs are about runs that finish, and don't rule out a crash, running out of memory, a long wait or a
+needless refusal. They assume the claims of Stet's own libraries, such as its big numbers and dates.
 
 **Checked on every run:** the days' chances add up to the month's, before the moves and after, and with
 the outcomes that never run short they make exactly 100%.
@@ -163,7 +163,7 @@ A sum that overflowed would stop the program.
   huge, and generated plans are run under a small limit. The most that's been seen is 2.3 GB.
 - That 100 generated ordinary months aren't refused, that plans of up to 1 GB of each kind get the
   reports they got before there was a limit, and that the number of cores doesn't move the line.
-- That `--moves` is quick, on 120 generated ordinary months with up to 4,096 sets.
+- That `--moves` is quick, on 120 generated ordinary months with up to 4,096 sets and no ranges.
 - That 30 ordinary months with a bill on any day of February get the report that they get with its 28
   dates written out, and that a range of thousands of years takes only seconds.
 - By examples alone: `--risk`, the exit codes, a refusal's words, which trouble is reported first, how
@@ -203,4 +203,5 @@ A range takes what its days would if they were written out, even where ranges ov
 
 There's no limit on time. A refusal usually comes within 20 seconds, and each move adds to the
 time that a report takes. So does each day that many entries share: ten fixed bills that may each come
-on any day of February take 0.1 s, 16 take 30 s, and 22 take many minutes.
+on any day of February take 0.1 s, 16 take 30 s, and 22 take many minutes. With three amounts each,
+eleven can take minutes, and so can three in an ordinary month with `--moves`.
