@@ -127,8 +127,8 @@ And with `--moves` (see `MovedMonth.best` there, and `MoveSet.beats` in src/sear
   which each moved bill is paid once, on its new date and with its fee.
 - With the moves and that cushion, you meet your risk. Either no cushion is needed, or the cushion
   and the fees together are less than the cushion that you'd need without moving anything.
-- A plan is refused for too many sets just when it has more than the limit. That the limit is 4,096
-  is only tested.
+- A plan is counted as having too many sets just when it has more than the limit. That the limit is
+  4,096 is only tested.
 
 Also proved:
 - A range stands for just its days, and its bill or paycheck still lands once. The days share the
