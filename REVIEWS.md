@@ -69,3 +69,77 @@ README.md warns of slow plans, but its figures are for fixed bills, and put "man
 - Plans that make two parts of the work huge at once. None held more than 2 GB, though five were
   stopped at 70 s.
 - 150 of the tests' ordinary months with six bills of three free moves each. The slowest took 1.2 s.
+
+## 2027-01-07, a second review, of f69671c
+The program is the same as above, and that review's bug and questions still stand. This one looked
+elsewhere, mostly with `stet release`'s program, on four cores. It found no wrong figure, panic or run
+over 3 GB. There's one new bug, which is only cosmetic.
+
+### Bug: the advice garbles a name that has an invisible direction mark
+U+200E and U+200F can come along unseen with a pasted name, and are common in Hebrew and Arabic text.
+Here U+200E follows `Rent`:
+
+    printf 'cash 0\nrisk 5%%\npay Wages\namount 900\ndate 2027-02-05\nbill Rent\342\200\216\namount 500\ndate 2027-02-01\nmovable to 2027-02-05\n' | tmp/main - --moves
+
+The advice should say `Rent`, as the family sees it in their plan, and as the day tables, the table of
+postponements and the list of moves all do. The program adds a replacement character, U+FFFD:
+
+    Best bill to postpone: Rent�, from Mon 2027-02-01 to Fri 2027-02-05
+
+A refusal does the same, in `Narrow Vet� (line 3) first`. The figures are right.
+
+### For the owner to decide
+**Is 10 to 22 seconds too long for `--moves` on an ordinary month with no ranges?** The ticket for
+`--moves` asked for "a few seconds at most" with six movable bills, and README.md's slowest is 3.5 s.
+The tests' months draw pay and bills separately, so I drew 120 in which the pay about covers the bills,
+with three moves for each of six bills. Half took about a second or less, but two took over 8 s.
+
+This is one of those two. It takes 0.4 s without `--moves`. With it, it takes 10 s on four cores, 16 s
+on two and 22 s on one. It has `cash 201` and `risk 5%`, the dates are in 2027, and no move has a fee.
+
+| Entry | Amount | Date | Movable to |
+|-|-|-|-|
+| bill Groceries | 149.61 or 158.43 or 159.36 | 02-06 | |
+| bill Fuel | 45.42 or 50.82 | 02-03 or 02-04 | |
+| bill Groceries | 120.47 or 138.56 or 156.59 | 02-13 or 02-14 | |
+| bill Fuel | 44.35 or 50.52 | 02-10 | |
+| bill Groceries | 138.22 or 139.48 or 172.01 | 02-20 | |
+| bill Fuel | 34.16 or 45.89 | 02-17 | |
+| bill Groceries | 144.74 or 147.44 or 186.75 | 02-27 | |
+| bill Fuel | 39.56 or 46.45 | 02-24 | |
+| bill Rent | 877.03 | 02-26 | |
+| bill Power | 108.05 or 110.76 or 139.38 | 02-01 or 02-02 | 02-11, 02-13, 02-22 |
+| bill Gas | 58.80 or 77.32 or 85.58 | 02-22 | |
+| bill Water | 34.87 or 52.78 | 02-15 | |
+| bill Phone | 73.27 | 02-21 | 03-02, 03-04, 03-13 |
+| bill Internet | 53.38 | 02-08 or 02-09 or 02-10 | 02-13, 02-22, 02-25 |
+| bill Car loan | 326.97 | 02-10 | |
+| bill Insurance | 112.13 | 02-09 | 02-18, 02-20, 02-24 |
+| bill Card | 74.54 or 101.92 | 02-12 | 02-17, 02-25, 03-04 |
+| bill Daycare | 461.96 | 02-14 | 02-16, 02-18, 02-26 |
+| bill Streaming | 16.54 | 02-21 or 02-22 or 02-23 | |
+| bill Gym | 26.02 | 02-19 or 02-20 or 02-21 | |
+| pay Shifts | 391.06 or 442.86 or 453.89 | 02-05 | |
+| pay Shifts | 309.64 or 361.05 or 391.26 | 02-12 or 02-15 | |
+| pay Shifts | 316.92 or 319.47 or 463.92 | 02-19 | |
+| pay Shifts | 289.40 or 326.22 or 366.07 | 02-26 or 03-01 | |
+| pay Alex | 763.77 | 02-01 | |
+| pay Alex | 763.77 | 02-15 | |
+
+### Also tried
+- 60 such months of 26 entries, against a new model in exact fractions. Half had chances of up to 90
+  digits. The month's chance, each day's and the cushion all matched, before the advised moves and
+  after. This model didn't check which moves are best. The release on four cores and `stet build`'s
+  program on one printed the same reports.
+- Both sides of the memory limit, for 15 kinds of plan, mostly long ranges with long names, many amounts
+  or moves. The most held was 2.3 GB. In a scratch copy with a higher limit, a plan of each kind that's
+  just refused took at least 1.3 GB, so none broke the promise about 1 GB. Two large plans got a report
+  within 1.7 GB on each of 1, 4, 16 and 256 threads.
+- Twelve movable bills, in 300 of the tests' ordinary months and six tight ones. The slowest took 2.2 s.
+- Plans of several months. Three months take 2 s, six take 10 s, and a year of 312 entries with 24
+  moves takes 73 s and 1.1 GB.
+- About 25 odd command lines, other time zones, a closed standard input, and the year 0.
+- Files as editors save them: CR, CR LF, byte order marks, UTF-16, Windows-1252, and trailing NULs.
+  Each was read rightly or refused.
+- Comments. One at the end of a `bill` line becomes part of the name. If a bill is commented out but its
+  `movable` line is left, that line goes to the bill above. Both follow from README.md's rules.
