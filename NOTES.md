@@ -14,12 +14,14 @@ None.
 7. A mistake in our plan is pointed out, and never guessed at.
 8. We get the whole exact report or a plain refusal, never a guess or half a report.
 9. A plan (of up to 1 MB) never takes more than 3 GB of our computer's memory.
-10. An ordinary month is never refused.
+10. An ordinary month is never refused, even with two bills that may come on any day.
 11. If we make the moves and have the cushion shown after them, we meet our risk, with every fee paid.
 12. No set of moves is better than the one that we're given.
 13. Each moved bill is still paid exactly once, and so is its fee.
 14. A range gives exactly the figures that we'd get by writing out its days with their chances.
 15. A bill or paycheck with a range still lands just once.
+16. Every chance, cushion and choice of moves is the same, however quickly it comes.
+17. A name reads the same everywhere in a report or a refusal.
 
 ## Other rules
 - The balance is counted once, at the end of each day. Pay covers a bill that lands on the same day.
@@ -54,6 +56,9 @@ None.
 - A sum may have a `$` and commas between thousands. A fraction of a cent is refused.
 - Two entries may have the same name. A choice at 0% is ignored. An amount or a date that's listed
   twice on a line has both of its chances.
+- An ordinary month may have up to two bills that can come on any day of it. With more, a plan may be
+  slow, or be refused as too big.
+- There's no limit on time, and no warning while a plan runs.
 - A plan that takes up to 1 GB is never refused as too big.
 - A report's text counts toward that limit, so a plan may fit as percentages and not with `--exact`.
   A plan is refused whole if just one of its postponements, or one step of the search for moves, is
