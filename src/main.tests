@@ -1001,6 +1001,92 @@ test "a name can't send codes to the terminal" with scenarios {
   })
 }
 
+test "the advice leaves out a name's direction mark, as the tables do" with scenarios {
+  plan = """
+    cash 0
+    risk 5%
+    pay Wages
+      amount 900
+      date 2027-02-05
+    bill Rent\u{200E}
+      amount 500
+      date 2027-02-01
+      movable to 2027-02-05
+    """
+
+  expect_report(
+    plan,
+    report: """
+      Chance of running short: 100%
+
+      Day             First short  Short by then  What may land
+      Start                    0%             0%  Opening cash of $0.00
+      Mon 2027-02-01         100%           100%  Rent
+      Fri 2027-02-05           0%           100%  Wages
+
+      Cushion for a risk of at most 5.00%: $500.00
+      With that much more at the start, the chance is 0%.
+
+      Best bill to postpone: Rent, from Mon 2027-02-01 to Fri 2027-02-05
+
+      Bill  Moved to        Chance short  Cushion
+      Rent  Fri 2027-02-05            0%    $0.00
+
+      Moves to make:
+      - Rent to Fri 2027-02-05
+      Fees in all: $0.00
+
+      Chance of running short after these moves: 0%
+
+      Day             First short  Short by then  What may land
+      Start                    0%             0%  Opening cash of $0.00
+      Fri 2027-02-05           0%             0%  Wages, Rent
+
+      Cushion for a risk of at most 5.00%: none needed
+
+      """,
+    options: "--moves",
+  )
+}
+
+test "names that differ only by direction marks are told apart by their lines" with scenarios {
+  plan = """
+    cash 50
+    risk 5%
+    bill Card
+      amount 40
+      date 2027-02-01
+      movable to 2027-02-05
+    bill \u{200F}Card\u{61C}
+      amount 70
+      date 2027-02-02
+      movable to 2027-02-05
+    pay Wages
+      amount 900
+      date 2027-02-05
+    """
+
+  expect_report(plan, """
+    Chance of running short: 100%
+
+    Day             First short  Short by then  What may land
+    Start                    0%             0%  Opening cash of $50.00
+    Mon 2027-02-01           0%             0%  Card
+    Tue 2027-02-02         100%           100%  Card
+    Fri 2027-02-05           0%           100%  Wages
+
+    Cushion for a risk of at most 5.00%: $60.00
+    With that much more at the start, the chance is 0%.
+
+    Best bill to postpone: Card (line 7), from Tue 2027-02-02 to Fri 2027-02-05
+
+    Bill           Moved to        Chance short  Cushion
+    Card (line 3)  Fri 2027-02-05          100%   $20.00
+    Card (line 7)  Fri 2027-02-05            0%    $0.00
+
+    """)
+}
+
 test "each trouble has its message and exit code" with scenarios {
   with_tool(() => {
     expect run_command("-", input: "cash 1\ncash 2")

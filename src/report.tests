@@ -48,3 +48,8 @@ test "a refusal can't send a name's codes to the terminal" {
   expect not refusal_of([entry("bill Vet\u{1B}[31m", "2027-02-01 or 2027-02-02")])
     .contains("\u{1B}")
 }
+
+test "a refusal leaves out a name's direction mark, as the tables do" {
+  expect refusal_of([entry("bill Vet\u{200E}", "2027-02-01 to 2027-02-20")])
+    .contains("Narrow Vet (line 2) first")
+}

@@ -18,6 +18,10 @@ spread_out = [
 result = run(plans.plan(500, spread_out + plans.doubling(40)))
 expect("an entry to narrow", result, is_refusal(result) and "Vet (line 6)" in result.errors)
 
+pasted = "bill Vet\u200e\namount 90\ndate 2027-02-01 to 2027-02-20\n"
+result = run(plans.plan(500, [pasted] + plans.doubling(40)))
+expect("a pasted name", result, is_refusal(result) and "Narrow Vet (line 3) first" in result.errors)
+
 result = run(huge, ["--risk", "5"])
 expect("too big, with a wrong option", result, result.exit_code == 2)
 
