@@ -1,4 +1,6 @@
+import ./model
 import ./reader
+import ./written
 
 const ways_to_shrink = """
   These make a plan smaller, and can only overstate the risk:
@@ -52,4 +54,28 @@ test "a refusal can't send a name's codes to the terminal" {
 test "a refusal leaves out a name's direction mark, as the tables do" {
   expect refusal_of([entry("bill Vet\u{200E}", "2027-02-01 to 2027-02-20")])
     .contains("Narrow Vet (line 2) first")
+}
+
+// Each part of a report, and a refusal, with the movable bill under this name.
+fn all_that_is_said_of(name: Str) -> Text {
+  bill = entry("bill {name}", "2027-02-01 or 2027-02-02\nmovable to 2027-02-05")
+  draft = reader.read("cash 0\n{bill}{entry("pay Wages", "2027-02-05")}")
+  write(draft, model.chance(1, 20), :percentages, Room.new(), 1, with_moves: true) + refusal(draft)
+}
+
+// Direction marks, an override, an escape, a joiner and an accent.
+const unseen: [Char; 7] = [
+  '\u{200E}', '\u{200F}', '\u{61C}', '\u{202E}', '\u{1B}', '\u{200D}', '\u{301}',
+]
+
+test "any name reads the same everywhere as it does in a table" (letters: List<(Char, u8)>) {
+  var name = "x"
+  for (letter, pick) in letters {
+    if not letter.is_space() { name.push_char(letter) }
+    if unseen.get(pick % 16) is some(mark) { name.push_char(mark) }
+  }
+
+  in_a_table = unicode.format_table([[name]], []).trim_suffix("\n")
+  expect written.without_padding(all_that_is_said_of(name))
+    == written.without_padding(all_that_is_said_of("NAME").replace("NAME", in_a_table))
 }
