@@ -54,6 +54,8 @@ None.
 - A line ends at any of Unicode's line breaks, such as a lone carriage return, and each counts in a
   line's number. Any kind of space separates words, even a no-break space.
 - A sum may have a `$` and commas between thousands. A fraction of a cent is refused.
+- A report or a refusal leaves out a name's invisible direction marks (U+200E, U+200F and U+061C), and
+  shows a control character or a direction override as U+FFFD.
 - Two entries may have the same name. A choice at 0% is ignored. An amount or a date that's listed
   twice on a line has both of its chances.
 - An ordinary month may have up to two bills that can come on any day of it. With more, a plan may be

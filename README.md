@@ -157,6 +157,7 @@ A sum that overflowed would stop the program.
   many spellings, and each whole report is compared with that of a model that lists every outcome, and
   for `--moves`, every set. They have up to 16 entries, on dates and ranges that cross months and years.
 - That each bill in the advice can be taken for just one in the plan, even if bills share a name.
+- That a name of any characters reads the same everywhere in a report or a refusal.
 - That mistakes are pointed out. Besides examples, five kinds of slip are tried on each line of
   generated plans.
 - That no run holds 3 GB. Scripts measure the built program on plans that make each part of the work

@@ -43,5 +43,6 @@ fn Columns.printed_bytes(self) -> Size {
   bytes + @rows.size * widest.sum()
 }
 
-// A table leaves some characters out, and replaces others with longer ones.
-fn as_printed(cell: Str) -> Text { unicode.format_table([[cell]], []).trim_suffix("\n") }
+// A table leaves some characters out, and replaces others with longer ones. A name that's outside
+// any table goes through this, so that it reads the same everywhere.
+pub fn as_printed(cell: Str) -> Text { unicode.format_table([[cell]], []).trim_suffix("\n") }

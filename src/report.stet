@@ -1,10 +1,9 @@
 // Words the findings for the family.
-import printf
 import time { Date }
 import unicode
 import zone
 import ./chance { Chance }
-import ./columns { Columns }
+import ./columns { Columns, as_printed }
 import ./draft { Draft, max_sets }
 import ./findings { Findings, MovedMonth }
 import ./forecast
@@ -69,7 +68,7 @@ pub fn refusal(draft: Draft) -> Text {
   var text = "this plan is too big to work out exactly.\n"
   if draft.first_to_narrow() is some(at) {
     entry = draft.entries[at]
-    name = printf.replace_control_chars(entry.name)
+    name = as_printed(entry.name)
     text.add("Narrow {name} (line {entry.line}) first, since its dates are the most days apart.\n")
   }
 
@@ -103,7 +102,7 @@ fn postponement_advice(plan: Plan, findings: Findings, style: Style, edit room: 
   labels = told_apart(plan)
   verdict = if findings.best is some(best) {
     move = options[best].move
-    "{printf.replace_control_chars(labels[move.entry])}, from {due_dates(plan.entries[move.entry])} {destination(move.terms)}"
+    "{as_printed(labels[move.entry])}, from {due_dates(plan.entries[move.entry])} {destination(move.terms)}"
   } else {
     "none would help"
   }
