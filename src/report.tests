@@ -79,3 +79,11 @@ test "any name reads the same everywhere as it does in a table" (letters: List<(
   expect written.without_padding(all_that_is_said_of(name))
     == written.without_padding(all_that_is_said_of("NAME").replace("NAME", in_a_table))
 }
+
+test "the refusal of a plan with a movable line ends by saying so" {
+  expect refusal_of([entry("bill Rent", "2027-02-01\nmovable to 2027-02-04")]) == """
+    this plan is too big to work out exactly.
+    {ways_to_shrink}
+    Taking out 'movable' lines can also make a plan smaller.
+    """
+}

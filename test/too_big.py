@@ -22,6 +22,15 @@ pasted = "bill Vet\u200e\namount 90\ndate 2027-02-01 to 2027-02-20\n"
 result = run(plans.plan(500, [pasted] + plans.doubling(40)))
 expect("a pasted name", result, is_refusal(result) and "Narrow Vet (line 3) first" in result.errors)
 
+MOVABLE_ADVICE = "\nTaking out 'movable' lines can also make a plan smaller.\n"
+rent = plans.entry("bill Rent", ["400"], [0], 3)
+for title, plan in [
+    ("too big only if a bill is moved", plans.big_if_moved(16, 2000)),
+    ("too big whether or not a bill is moved", plans.plan(500, [rent] + plans.doubling(40))),
+]:
+    result = run(plan)
+    expect(title, result, is_refusal(result) and result.errors.endswith(MOVABLE_ADVICE))
+
 result = run(huge, ["--risk", "5"])
 expect("too big, with a wrong option", result, result.exit_code == 2)
 
