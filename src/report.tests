@@ -1,3 +1,5 @@
+import random
+import ./drawn { SmallMonth }
 import ./model
 import ./reader
 import ./written
@@ -80,10 +82,23 @@ test "any name reads the same everywhere as it does in a table" (letters: List<(
     == written.without_padding(all_that_is_said_of("NAME").replace("NAME", in_a_table))
 }
 
+const movable_advice = "Taking out 'movable' lines can also make a plan smaller."
+
 test "the refusal of a plan with a movable line ends by saying so" {
   expect refusal_of([entry("bill Rent", "2027-02-01\nmovable to 2027-02-04")]) == """
     this plan is too big to work out exactly.
     {ways_to_shrink}
-    Taking out 'movable' lines can also make a plan smaller.
+    {movable_advice}
     """
+}
+
+test "a refusal mentions movable lines just when the plan has any" (sample: SmallMonth, seed: u64) {
+  var rng = random.new(seed)
+  month = sample.month()
+  said = refusal(reader.read(written.plan_lines(month, 1, edit rng).join("\n")))
+  if month.moves().is_empty() {
+    expect not said.contains("movable")
+  } else {
+    expect said.ends_with("{ways_to_shrink}\n{movable_advice}")
+  }
 }
