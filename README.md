@@ -185,8 +185,12 @@ on standard error:
     - give pay just its latest date
     - round bills up and pay down to whole dollars
 
-If every entry has just one possible date, none is named. A mistake in the plan or a wrong option is
-pointed out in place of a refusal.
+If every entry has just one possible date, none is named. If the plan has any `movable` line, one more
+line follows, since a plan is refused whole if just one postponement is too big:
+
+    Taking out 'movable' lines can also make a plan smaller.
+
+A mistake in the plan or a wrong option is pointed out in place of a refusal.
 
 Time and memory double with each further entry whose range of dates covers the same day. Amounts in
 whole dollars merge far more often than odd cents do. The example takes a few milliseconds, and these

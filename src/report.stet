@@ -72,12 +72,17 @@ pub fn refusal(draft: Draft) -> Text {
     text.add("Narrow {name} (line {entry.line}) first, since its dates are the most days apart.\n")
   }
 
-  text + """
+  text.add("""
     These make a plan smaller, and can only overstate the risk:
     - give a bill just its earliest date
     - give pay just its latest date
     - round bills up and pay down to whole dollars
-    """
+    """)
+  if draft.entries.any(entry => not entry.movable_to.is_empty()) {
+    text.add("\nTaking out 'movable' lines can also make a plan smaller.")
+  }
+
+  text
 }
 
 pub fn too_many_sets() -> Text {

@@ -42,7 +42,6 @@ test "a refusal names no entry if each has just one possible date" {
       "2027-02-01 (100%) or 2027-03-01 (0%)",
       "2027-02-01 to 2027-02-01",
       "2027-02-01 (100%) or 2027-03-01 to 2027-03-09 (0%)",
-      "2027-02-01\nmovable to 2027-03-01",
     ),
   )
   expect refusal_of([rent]) == "this plan is too big to work out exactly.\n{ways_to_shrink}"
@@ -84,8 +83,8 @@ test "any name reads the same everywhere as it does in a table" (letters: List<(
 
 const movable_advice = "Taking out 'movable' lines can also make a plan smaller."
 
-test "the refusal of a plan with a movable line ends by saying so" {
-  expect refusal_of([entry("bill Rent", "2027-02-01\nmovable to 2027-02-04")]) == """
+test "a movable line is mentioned last, and isn't a date to narrow" {
+  expect refusal_of([entry("bill Rent", "2027-02-01\nmovable to 2027-03-01")]) == """
     this plan is too big to work out exactly.
     {ways_to_shrink}
     {movable_advice}
