@@ -209,6 +209,10 @@ def ranged(heading, days, first=EARLIEST):
     return f"{heading}\namount 1\ndate {days_from(first, days)}\n"
 
 
+def on_any_day(name, amounts):
+    return f"bill {name}\namount {' or '.join(amounts)}\ndate {days_from(0, 28)}\n"
+
+
 def long_range(days):
     return plan(0, [ranged("bill Vet", days)])
 

@@ -22,8 +22,8 @@ def resident_bytes(pid):
         return 0  # Without /proc, the peak is only known once the run has ended.
 
 
-def run(plan, options=(), cores=4):
-    """Stops the program if it goes over the limit, so that a failing test spares the machine."""
+def run(plan, options=(), cores=4, max_seconds=float("inf")):
+    """Stops the program if it goes over a limit, so that a failing test spares the machine."""
     assert len(plan.encode()) <= MAX_PLAN_BYTES
     with open("plan", "wb") as file:
         file.write(plan.encode())
@@ -41,7 +41,7 @@ def run(plan, options=(), cores=4):
         ended, status, usage = os.wait4(child.pid, os.WNOHANG)
         if ended:
             break
-        if resident_bytes(child.pid) > MAX_BYTES:
+        if resident_bytes(child.pid) > MAX_BYTES or time.monotonic() - started > max_seconds:
             os.kill(child.pid, signal.SIGKILL)
         time.sleep(0.01)
 
@@ -81,9 +81,9 @@ def expect_refusal(title, plan, options=(), cores=4):
     expect(title, result, is_refusal(result))
 
 
-def expect_report(title, plan, checksum, options=(), cores=4):
+def expect_report(title, plan, checksum, options=(), cores=4, max_seconds=float("inf")):
     """`checksum` is how the SHA-256 of the right report begins."""
-    result = run(plan, options, cores)
+    result = run(plan, options, cores, max_seconds)
     printed = hashlib.sha256()
     with open("out", "rb") as out:
         while piece := out.read(1 << 20):
