@@ -11,7 +11,7 @@ MAX_BYTES = 3_000_000_000
 MAX_PLAN_BYTES = 1 << 20
 
 # What the program printed is left in the file `out`, since it can be very long.
-Run = namedtuple("Run", "exit_code printed_bytes errors peak_bytes seconds")
+Run = namedtuple("Run", "exit_code printed_bytes errors peak_bytes seconds cpu_seconds")
 
 
 def resident_bytes(pid):
@@ -50,7 +50,7 @@ def run(plan, options=(), cores=4, max_seconds=float("inf")):
         errors = err.read()
     peak_bytes = usage.ru_maxrss * (1 if sys.platform == "darwin" else 1024)
     seconds = time.monotonic() - started
-    return Run(child.returncode, os.path.getsize("out"), errors, peak_bytes, seconds)
+    return Run(child.returncode, os.path.getsize("out"), errors, peak_bytes, seconds, usage.ru_utime)
 
 
 def is_refusal(result):

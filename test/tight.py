@@ -1,0 +1,32 @@
+#!/usr/bin/env python3
+"""--moves is quick on a month whose pay about covers its bills, where many sets of moves tie."""
+import hashlib
+import os
+
+import plans
+from runs import expect, finish, run
+
+# Work is measured against this plan's, so that the limits hold on a slow or busy machine too.
+yardstick = run(plans.plan(300, [plans.entry("bill B", ["0", "10"], [0])] * 4000)).cpu_seconds
+
+
+def expect_moves(title, months, checksum, most_work):
+    """The checksum is of the reports that came from a search that took no shortcuts with dates."""
+    reports, work = hashlib.sha256(), 0
+    for month in months:
+        result = run(month, ["--moves"])
+        work += result.cpu_seconds / yardstick
+        with open("out", "rb") as out:
+            reports.update(out.read())
+    is_right = reports.hexdigest().startswith(checksum) and work <= most_work
+    expect(f"{title}, with work of {work:.1f}", result, is_right)
+
+
+with open(os.path.join(os.path.dirname(__file__), "tight.plan"), encoding="utf-8") as file:
+    month = file.read()
+
+# The owner asked for a third of what these took, which was 18 and 99.
+vet = plans.on_any_day("Vet", ["0", "85.50", "320.25"])
+expect_moves("the owner's month", [month], "487da170b923", 6)
+expect_moves("the same, with a bill on any day", [month + vet], "fedcc85274b8", 33)
+finish()
