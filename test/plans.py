@@ -71,6 +71,44 @@ def six_movable(seed, moves):
     return "bill ".join([heading] + bills)
 
 
+def tight_month(seed):
+    """26 entries, whose pay about covers the bills. Six bills have three free moves each."""
+    draw = random.Random(seed)
+
+    def around(usual, count):
+        return [draw.randint(usual * 8 // 10, usual * 12 // 10) for _ in range(count)]
+
+    def near(first, most_days):
+        return range(first, first + draw.randint(1, most_days))
+
+    bills = []
+    for week in range(4):
+        bills.append(("Groceries", around(15000, 3), near(7 * week + 5, 2)))
+        bills.append(("Fuel", around(4500, 2), near(7 * week + 2, 2)))
+    for name, usual, count, most_days in [
+        ("Rent", 90000, 1, 1), ("Power", 12000, 3, 2), ("Gas", 7000, 3, 1), ("Water", 4500, 2, 1),
+        ("Phone", 7000, 1, 1), ("Internet", 5500, 1, 3), ("Car loan", 30000, 1, 1),
+        ("Insurance", 11000, 1, 1), ("Card", 9000, 2, 1), ("Daycare", 45000, 1, 1),
+        ("Streaming", 1500, 1, 3), ("Gym", 2500, 1, 3),
+    ]:
+        bills.append((name, around(usual, count), near(draw.randrange(26), most_days)))
+
+    entries, movable = [], draw.sample(range(9, len(bills)), 6)
+    for i, (name, amounts, days) in enumerate(bills):
+        text, to = entry(f"bill {name}", map(dollars, amounts), days), days[-1]
+        for _ in range(3 if i in movable else 0):
+            to += draw.randint(2, 10)
+            text += f"movable to {day(to)}\n"
+        entries.append(text)
+
+    owed = sum(sum(amounts) // len(amounts) for _, amounts, _ in bills)
+    for week in range(4):
+        days = [7 * week + 4, 7 * week + 7] if week % 2 else [7 * week + 4]
+        entries.append(entry("pay Shifts", map(dollars, around(owed // 8, 3)), days))
+    entries += [entry("pay Alex", [dollars(owed // 4)], [on]) for on in (0, 14)]
+    return plan(draw.randint(0, 400), entries)
+
+
 def one_bill(moves):
     """A bill that's movable to each of this many days, of which only the last is payday."""
     lines = "".join(f"movable to {day(to)}\n" for to in range(moves))

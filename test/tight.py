@@ -29,4 +29,7 @@ with open(os.path.join(os.path.dirname(__file__), "tight.plan"), encoding="utf-8
 vet = plans.on_any_day("Vet", ["0", "85.50", "320.25"])
 expect_moves("the owner's month", [month], "487da170b923", 6)
 expect_moves("the same, with a bill on any day", [month + vet], "fedcc85274b8", 33)
+
+# These took 99 between them, and now take about 30.
+expect_moves("30 drawn months", map(plans.tight_month, range(30)), "95ed4f23f675", 50)
 finish()
