@@ -1,16 +1,23 @@
 // How a month looks as a whole: its chance of running short, and the cushion that it needs.
 //
 // Both follow from how far the balance dips below the opening cash. Working from the last day back
-// to the first finds every possible dip in one pass, whatever the cash is.
+// to the first finds every possible dip in one pass, whatever the cash is. The balance is only
+// counted before pay and at the end, and an entry lands just once between two counts.
+part proofs/outlook
+
 import big { Nat }
+import ./backlog {
+  Backlog, adding_is_alike, alike_after, are_alike, count_is_needless, in_front, may_come_after,
+  only_falls_until_counted,
+}
 import ./branches { Branches }
 import ./chance { Chance }
-import ./meaning { Household }
+import ./meaning { Household, end }
 import ./plan { Plan }
-import ./reckoning
+import ./reckoning { Progress }
 import ./room { Room }
 import ./spread { Point, Purse, Spread, all_ways, total_ways, ways_short }
-import ./timeline { Step, Timeline, ways_to_end_short }
+import ./timeline { Landing, Step, Timeline, ways_to_end_short }
 
 // `cushion` is the extra opening cash that's needed, in cents.
 pub data Outlook { short: Chance, cushion: Int, short_with_cushion: Chance }
@@ -82,24 +89,74 @@ fn lowest_points(timeline: Timeline, room: Room) -> Spread {
     every purse: Purse { ways_short(result.points, purse) == timeline.ways_for(purse) }
   }
 
-  var branches = Branches.new(timeline.entry_count, 0)
+  var branches = Branches.new(timeline.entry_count, 0), backlog = Backlog.empty()
+  var may_be_lowest = true  // whether pay or the month's end comes before the next count
+  spec var made: List<Step> = []
   for at, step in reverse timeline.steps {
-    invariant agrees_from(at, timeline, branches)
+    invariant agrees_from(at, timeline, branches, made)
+    invariant are_alike(timeline.steps[at..], in_front(backlog.landings, made), end)
+    invariant every landing in backlog.landings { may_land_in(timeline.steps[..at], landing.entry) }
+    invariant may_be_lowest or only_falls_until_counted(timeline.steps[at..], end)
+    invariant ends_with_count(made)
+      or (at == timeline.steps.size
+        and made.is_empty()
+        and may_be_lowest
+        and backlog.landings.is_empty())
 
+    spec later = timeline.steps[at + 1..]
+    prove timeline.steps[at..] == [step] + later
+    proof alike_after(step, later, in_front(backlog.landings, made), end)
     match step {
       :may_land(landing) => {
-        branches.land(landing, room)
+        spec before = backlog
+        backlog.add(landing)
+        proof adding_is_alike(landing, before.landings, backlog.landings, made, end)
+        if landing.may_raise() { may_be_lowest = true }
 
         // Looking from the end finds a range's day before at once, however late in the month it is.
         previous =
           timeline.steps[..at].find_last_where(earlier => earlier.may_land_entry(landing.entry))
-        if previous is none { branches.insist_on(landing.entry) }
+        if previous is none {
+          beside_backlog = room.without(backlog.bytes())
+          joined = backlog.remove(backlog.landings.size - 1)
+          branches.land(joined, beside_backlog)
+          branches.insist_on(landing.entry)
+          proof may_come_after(joined, backlog.landings, made, end)
+          spec made = [:may_land(joined)] + made
+        }
       }
-      // The lowest balance from here on is never above the one that's counted here.
-      :count(_) => branches.cap_at_zero()
+      :count(_) if may_be_lowest => {
+        beside_backlog = room.without(backlog.bytes())
+        for done, landing in backlog.landings {
+          invariant agrees_from(at, timeline, branches, in_front(backlog.landings[..done], made))
+
+          spec before = branches
+          branches.land(landing, beside_backlog)
+          proof agrees_after(
+            landing,
+            at,
+            timeline,
+            before,
+            branches,
+            in_front(backlog.landings[..done], made),
+          )
+          prove in_front(backlog.landings[..done + 1], made)
+            == [:may_land(landing)] + in_front(backlog.landings[..done], made)
+        }
+
+        // The lowest balance from here on is never above the one that's counted here.
+        branches.cap_at_zero()
+        spec made = [step] + in_front(backlog.landings, made)
+        backlog = Backlog.empty()
+        may_be_lowest = false
+      }
+      :count(_) => {
+        proof count_is_needless(step, later, end)
+      }
     }
   }
 
+  proof alike_end_short(timeline, made)
   branches.spreads.swap_remove(List.filled(timeline.entry_count, true))
     else panic("every entry has a date")
 }
@@ -154,24 +211,5 @@ proof fn split_at(dips: [Point], at: Int, cash: Int) {
     ways_short(dips, Purse { cash, has_dipped: false }) <= all_ways(dips[..at])
   } else {
     ways_short(dips, Purse { cash, has_dipped: false }) >= all_ways(dips[..at + 1])
-  }
-}
-
-// Whether every entry that doesn't land in the later steps has a date in the earlier ones.
-spec fn is_possible(earlier: [Step], landed: [Bool]) -> Bool {
-  every entry, has_landed in landed {
-    has_landed or earlier.any(step => step is :may_land(landing) and landing.entry == entry)
-  }
-}
-
-// Going backward, the entries that have landed are those that would be to come going forward.
-spec fn agrees_from(at: Int, timeline: Timeline, branches: Branches) -> Bool {
-  0 <= at <= timeline.steps.size and every landed: List<Bool> {
-    if landed.size == timeline.entry_count and is_possible(timeline.steps[..at], landed) {
-      every purse: Purse {
-        ways_short(branches.points(landed), purse)
-          == ways_to_end_short(timeline.steps[at..], landed, purse)
-      }
-    }
   }
 }

@@ -1,4 +1,4 @@
-import ./drawn { LongMonth, SmallMonth }
+import ./drawn { LongMonth, RangedMonth, SmallMonth }
 import ./model { Item, Month, Risk, chance }
 
 fn outlook(month: Month, risk: Chance) -> Outlook {
@@ -29,6 +29,12 @@ test "a cushion has to clear an opening overdraft" {
   expect outlook(Month { cash: -2, items: [] }, chance(1, 2)).cushion == 2
 }
 
+test "a bill's days on either side of payday aren't taken as one" {
+  bill = Item { kind: :bill, amounts: [(5, 1)], days: [(1, 1), (2, 2), (3, 4), (4, 8)] }
+  pay = Item { kind: :pay, amounts: [(0, 1), (5, 1)], days: [(3, 1)] }
+  expect outlook(Month { cash: 0, items: [bill, pay] }, chance(0, 1)).short == chance(18, 30)
+}
+
 fn expect_outlook_of_model(month: Month, risk: Risk) {
   found = outlook(month, chance(risk, 12))
   outcomes = month.outcomes()
@@ -42,5 +48,9 @@ test "a small month's outlook is that of listing every outcome" (sample: SmallMo
 }
 
 test "a long month's outlook is that of listing every outcome" (sample: LongMonth, risk: Risk) {
+  expect_outlook_of_model(sample.month(), risk)
+}
+
+test "a ranged month's outlook is that of listing every outcome" (sample: RangedMonth, risk: Risk) {
   expect_outlook_of_model(sample.month(), risk)
 }

@@ -12,6 +12,8 @@ import ./spread { Point, Purse }
 // has what it may do to the balance, with the ways to have both that amount and this date.
 pub data Landing { entry: Size, date: Date, changes: List<Point> }
 
+pub fn Landing.may_raise(self) -> Bool { @changes.any(change => change.cents > 0) }
+
 // What a Landing takes up in a list, apart from its changes.
 const slot_bytes = 48
 

@@ -288,7 +288,7 @@ proof fn finish_each(steps: [Step], count: Int, now: Progress) {
 spec fn Progress.purse(self) -> Purse { Purse { cash: @cash, has_dipped: @has_dipped } }
 
 // Steps that end with a count leave no dip unseen.
-proof fn dips_by_the_end(steps: [Step], to_come: [Bool], now: Progress) {
+pub proof fn dips_by_the_end(steps: [Step], to_come: [Bool], now: Progress) {
   require now.picked.is_empty() and now.last_day == end and to_come.size == now.landed.size
   require every entry, has_landed in now.landed { to_come[entry] != has_landed }
   require if steps.last() is some(last) {

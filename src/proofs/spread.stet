@@ -84,3 +84,29 @@ proof fn same_futures(all: [Point], kept: [Point], source: [Point], change: Poin
   same_below(all, kept, source, change, bound(), future)
   all_below(all, 0, bound(), future)
 }
+
+// The total of `f` over the ways to have each point, once `shift` is added to it.
+pub spec fn weighed(points: [Point], shift: Int, f: fn(Int) -> Int) -> Int {
+  points.sum(point => point.ways.value() * f(shift + point.cents))
+}
+
+proof fn one_more_of_the_first(a: [Point], b: [Point], f: fn(Int) -> Int) {
+  require a.size > 0
+
+  spec last = a[a.size - 1]
+  claim b.sum(point => point.ways.value() * weighed(a, point.cents, f))
+    == b.sum(point => point.ways.value() * weighed(a[..a.size - 1], point.cents, f))
+      + last.ways.value() * weighed(b, last.cents, f)
+}
+
+// It doesn't matter which of two changes is made first.
+pub proof fn either_first(a: [Point], b: [Point], f: fn(Int) -> Int) {
+  claim a.sum(point => point.ways.value() * weighed(b, point.cents, f))
+    == b.sum(point => point.ways.value() * weighed(a, point.cents, f))
+  decreases a.size
+
+  if a.size > 0 {
+    either_first(a[..a.size - 1], b, f)
+    one_more_of_the_first(a, b, f)
+  }
+}
