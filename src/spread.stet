@@ -28,6 +28,8 @@ pub spec fn is_rising(points: [Point]) -> Bool {
 // saying how often it leaves each possible purse short.
 pub spec data Purse { cash: Int, has_dipped: Bool }
 
+pub spec fn Purse.empty() -> Purse { Purse { cash: 0, has_dipped: false } }
+
 pub spec fn Purse.plus(self, cents: Int) -> Purse {
   Purse { cash: @cash + cents, has_dipped: @has_dipped }
 }
