@@ -7,7 +7,7 @@ import ./branches { Branches, Rest, ways_if_landed }
 import ./chance { Chance }
 import ./meaning { Household, day_of, end, start }
 import ./plan { Plan }
-import ./reckoning { Progress, ways_ahead, ways_to_finish, ways_to_land }
+import ./reckoning { Progress, ways_ahead, ways_in_step, ways_to_finish, ways_to_land }
 import ./room { Room }
 import ./spread { Point, Purse, total_ways, ways_from, ways_short }
 import ./timeline { Landing, Step, Timeline, is_in_order }

@@ -71,6 +71,20 @@ pub spec fn ways_to_land(steps: [Step], entry: Int) -> Int {
   payments_in(steps, entry).sum(payment => payment.ways)
 }
 
+pub spec fn ways_in_step(step: Step, entry: Int) -> Int {
+  if step is :may_land(landing) and landing.entry == entry {
+    spread.all_ways(landing.changes)
+  } else {
+    0
+  }
+}
+
+pub proof fn ways_to_land_past(steps: [Step], entry: Int) {
+  require steps.size > 0
+  claim ways_to_land(steps, entry)
+    == ways_in_step(steps[0], entry) + ways_to_land(steps[1..], entry)
+}
+
 // The ways for all the entries that haven't landed to do so.
 pub spec fn ways_to_finish(steps: [Step], landed: [Bool]) -> Int {
   has_landed = landed.last() else return 1
@@ -80,10 +94,33 @@ pub spec fn ways_to_finish(steps: [Step], landed: [Bool]) -> Int {
 
 // An outcome that has dipped stays short, however the month goes on.
 pub proof fn a_dip_is_final(steps: [Step], now: Progress) {
-  require is_in_order(steps) and now.has_dipped
+  require now.has_dipped
   claim ways_ahead(steps, now) == ways_to_finish(steps, now.landed)
 
-  finish_each(steps, now.landed.size, now)
+  if steps.first() is some(step) {
+    finishing_past(steps, now.landed)
+    a_dip_is_final(steps[1..], now)
+    if step is :may_land(landing) and now.awaits(landing.entry) {
+      after = now.with_landed(landing.entry)
+      others = ways_to_finish(steps[1..], after.landed)
+      prove every change in landing.changes {
+        ways_ahead(steps[1..], after.plus(change.cents)) == others
+      } by {
+        a_dip_is_final(steps[1..], after.plus(change.cents))
+      }
+
+      sum_scaled(
+        landing.changes,
+        others,
+        change => change.ways.value(),
+        change => {
+          change.ways.value() * ways_ahead(steps[1..], after.plus(change.cents))
+        },
+      )
+    }
+  } else {
+    nothing_to_finish(now.landed)
+  }
 }
 
 pub proof fn same_ways_to_dip(timeline: Timeline, entries: [List<Payment>], cash: Int, day: Int) {

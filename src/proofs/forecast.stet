@@ -11,14 +11,6 @@ spec fn are_ways_left(ways_left: [Nat], steps: [Step]) -> Bool {
   }
 }
 
-spec fn ways_in_step(step: Step, entry: Int) -> Int {
-  if step is :may_land(landing) and landing.entry == entry {
-    spread.all_ways(landing.changes)
-  } else {
-    0
-  }
-}
-
 proof fn ways_left_after(steps: [Step]) {
   require steps.size > 0
   claim every entry: Size {
@@ -208,10 +200,7 @@ spec fn keeps_the_rest(before: Branches, after: Branches) -> Bool {
 }
 
 proof fn points_past_count(points: [Point], landed: [Bool], steps: [Step], last_day: Int) {
-  require is_in_order(steps)
-    and steps.size > 0
-    and steps[0] is :count(_)
-    and steps[0].day() <= last_day
+  require steps.size > 0 and steps[0] is :count(_) and steps[0].day() <= last_day
 
   spec after = Rest { steps: steps[1..], last_day }.future(landed)
   claim ways_from(points, Rest { steps, last_day }.future(landed))

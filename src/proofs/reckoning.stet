@@ -255,34 +255,37 @@ proof fn pick_each(timeline: Timeline, entries: [List<Payment>], count: Int, now
   }
 }
 
-proof fn finish_each(steps: [Step], count: Int, now: Progress) {
-  require is_in_order(steps) and now.has_dipped and 0 <= count <= now.landed.size
-  require every entry in count..now.landed.size { now.landed[entry] }
-  claim ways_ahead(steps, now) == ways_to_finish(steps, now.landed[..count])
-  decreases count
-
-  if count > 0 {
-    entry = count - 1
-    if now.awaits(entry) {
-      after = now.with_landed(entry)
-      others = ways_to_finish(steps, now.landed[..entry])
-      pick_first(steps, entry, now)
-      prove every payment in payments_in(steps, entry) {
-        ways_ahead(steps, after.picking(payment)) == others
-      } by {
-        finish_each(steps, entry, after.picking(payment))
+// A step adds to the ways to finish just if its entry is awaited.
+proof fn finishing_past(steps: [Step], landed: [Bool]) {
+  require steps.size > 0
+  claim ways_to_finish(steps, landed)
+    == ways_to_finish(steps[1..], landed)
+      + if steps[0] is :may_land(landing) and landed.get(landing.entry) == false {
+        spread.all_ways(landing.changes)
+          * ways_to_finish(steps[1..], landed.with_item_at(landing.entry, true))
+      } else {
+        0
       }
 
-      sum_scaled(
-        payments_in(steps, entry),
-        others,
-        payment => payment.ways,
-        payment => { payment.ways * ways_ahead(steps, after.picking(payment)) },
-      )
-    } else {
-      finish_each(steps, entry, now)
+  decreases landed.size
+
+  if landed.size > 0 {
+    last = landed.size - 1
+    finishing_past(steps, landed[..last])
+    ways_to_land_past(steps, last)
+    if steps[0] is :may_land(landing) and landing.entry <= last {
+      prove landed.with_item_at(landing.entry, true)[..last]
+        == if landing.entry == last {
+          landed[..last]
+        } else {
+          landed[..last].with_item_at(landing.entry, true)
+        }
     }
   }
+}
+
+proof fn nothing_to_finish(landed: [Bool]) {
+  claim ways_to_finish([], landed) == if landed.has(false) { 0 } else { 1 }
 }
 
 spec fn Progress.purse(self) -> Purse { Purse { cash: @cash, has_dipped: @has_dipped } }
