@@ -52,7 +52,11 @@ pub spec fn is_in_order(steps: [Step]) -> Bool {
 
 // The balance is counted at the start, and again before any later day begins or the month ends.
 pub spec fn is_fully_counted(steps: [Step]) -> Bool {
-  steps.first() == some(:count(none)) and every at, step in steps {
+  steps.first() == some(:count(none)) and ends_each_day(steps)
+}
+
+pub spec fn ends_each_day(steps: [Step]) -> Bool {
+  every at, step in steps {
     step is :count(_) or (at + 1 < steps.size and steps[at + 1].day() == step.day())
   }
 }
