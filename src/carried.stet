@@ -1,10 +1,15 @@
 // Every balance that's possible part of the way through a month, and the ways that have run short.
-part proofs/carried
+//
+// A bill that may land on each of several days in a row waits in a backlog, and lands just once for
+// all of them. On the days between, it's enough to count the balances that it would leave short.
+part proofs/carried, proofs/put_off, proofs/by_now
 
 import big { Nat }
+import ./backlog { Backlog, alike_behind, are_alike, in_front, only_falls_until_counted }
 import ./branches { Branches, Rest, ways_if_landed }
+import ./halves { count_short, ways_short_after_each }
 import ./meaning { end }
-import ./reckoning { Progress, ways_ahead, ways_in_step, ways_to_finish, ways_to_land }
+import ./reckoning { Future, Progress, ways_ahead, ways_in_step, ways_to_finish, ways_to_land }
 import ./room { Room }
 import ./spread { Point, Purse, total_ways, ways_from, ways_short }
 import ./timeline { Landing, Step, Timeline, ends_each_day, is_in_order }
@@ -12,15 +17,19 @@ import ./timeline { Landing, Step, Timeline, ends_each_day, is_in_order }
 pub type Carried {
   pub readonly all_ways: Nat,
   branches: Branches,
-  ways_left: List<Nat>,  // for each entry to land
+  backlog: Backlog,
+  ways_left: List<Nat>,  // for each entry to land, in the backlog or later
   short_ways: Nat,       // of the whole month, that have been taken out of the branches
 }
 
-pub spec fn Carried.is_before(self, steps: [Step]) -> Bool { are_ways_left(@ways_left, steps) }
+pub spec fn Carried.is_before(self, steps: [Step]) -> Bool {
+  are_ways_left(@ways_left, in_front(@backlog.landings, steps))
+}
 
 // Each way to dip has either been found, or lies ahead of a balance that's being carried.
 pub spec fn Carried.ways_to_dip(self, steps: [Step], last_day: Int) -> Int {
-  @short_ways.value() + @branches.ways_to_dip_in(Rest { steps, last_day })
+  @short_ways.value()
+    + @branches.ways_to_dip_in(Rest { steps: in_front(@backlog.landings, steps), last_day })
 }
 
 pub spec fn begin_by(steps: [Step], last_day: Int) -> Bool {
@@ -41,11 +50,13 @@ pub fn Carried.at_start(timeline: Timeline, cash: Int) -> Carried {
   Carried {
     all_ways: product(ways_left),
     branches: Branches.new(timeline.entry_count, cash),
+    backlog: Backlog.empty(),
     ways_left,
     short_ways: Nat.zero(),
   }
 }
 
+// The landing is put off, unless it's the last that its entry has.
 pub fn Carried.pass(edit self, landing: Landing, later: ProofOnly<[Step]>, room: Room) {
   spec steps = [:may_land(landing)] + later
   proved require @is_before(steps)
@@ -56,65 +67,189 @@ pub fn Carried.pass(edit self, landing: Landing, later: ProofOnly<[Step]>, room:
     }
   }
 
+  spec before = @backlog.landings
+  @backlog.add(landing)
+  proof past_adding(@branches, landing, before, @backlog.landings, later)
+  last = @backlog.landings.size - 1
+  if total_ways(@backlog.landings[last].changes) == @ways_left[landing.entry] {
+    @land(last, later, room)
+  }
+}
+
+// Makes one of the backlog's landings.
+fn Carried.land(edit self, at: Size, later: ProofOnly<[Step]>, room: Room) {
+  require at < @backlog.landings.size
+  proved require @is_before(later)
+  claim if succeeds {
+    @is_before(later) and @backlog.landings == (old @backlog.landings).without(at)
+  }
+
+  claim if succeeds {
+    every last_day: Int {
+      @ways_to_dip(later, last_day) == (old self).ways_to_dip(later, last_day)
+    }
+  }
+
   spec before = @branches
-  @branches.land(landing, room)
+  spec put_off = @backlog.landings
+  beside_backlog = room.without(@backlog.bytes())
+  landing = @backlog.remove(at)
+  @branches.land(landing, beside_backlog)
   spec after_landing = @branches
   edit left = @ways_left[landing.entry]
   left = left.checked_sub(total_ways(landing.changes)) else panic("these are among its ways")
   if left.is_zero() { @branches.insist_on(landing.entry) }
-  prove steps[1..] == later
-  proof ways_left_after(steps)
+
+  spec rest = in_front(@backlog.landings, later)
+  proof past_removing(before, put_off, at, later)
   prove every last_day: Int {
-    @branches.ways_to_dip_in(Rest { steps: later, last_day })
-      == before.ways_to_dip_in(Rest { steps, last_day })
+    @branches.ways_to_dip_in(Rest { steps: rest, last_day })
+      == before.ways_to_dip_in(Rest { steps: [:may_land(landing)] + rest, last_day })
   } by {
-    past_landing(before, steps, landing, last_day)
-    if ways_to_land(later, landing.entry) == 0 {
-      waiting_is_hopeless(after_landing, Rest { steps: later, last_day }, landing.entry)
+    prove ([:may_land(landing)] + rest)[1..] == rest
+    past_landing(before, [:may_land(landing)] + rest, landing, last_day)
+    if ways_to_land(rest, landing.entry) == 0 {
+      waiting_is_hopeless(after_landing, Rest { steps: rest, last_day }, landing.entry)
     }
   }
 }
 
 // The first of the steps is a count. Returns the month's ways to have been short by then.
-pub fn Carried.count(edit self, steps: [Step]) -> Nat {
+pub fn Carried.count(edit self, steps: [Step], room: Room) -> Nat {
   proved require steps.first() is some(:count(_)) and is_in_order(steps) and ends_each_day(steps)
   proved require @is_before(steps)
-  claim @is_before(steps[1..])
-  claim every last_day: Int {
-    if begin_by(steps, last_day) {
-      (old self).ways_to_dip(steps, last_day)
-        == if begin_by(steps[1..], last_day) {
-          @ways_to_dip(steps[1..], last_day)
-        } else {
-          result.value()
-        }
+  claim if succeeds { @is_before(steps[1..]) }
+  claim if succeeds {
+    every last_day: Int {
+      if begin_by(steps, last_day) {
+        (old self).ways_to_dip(steps, last_day)
+          == if begin_by(steps[1..], last_day) {
+            @ways_to_dip(steps[1..], last_day)
+          } else {
+            result.value()
+          }
+      }
     }
   }
 
+  @catch_up(steps, room)
   spec before = @branches
-  proof ways_left_after(steps)
   bytes_before = @branches.bytes()
   ways = remove_short(edit @branches, @ways_left)
   @branches.repack(bytes_before)
   @short_ways = @short_ways.add(ways)
+  proof past_skipping(@backlog.landings, steps)
   prove every last_day: Int {
     if begin_by(steps, last_day) {
-      before.ways_to_dip_in(Rest { steps, last_day })
+      before.ways_to_dip_in(Rest { steps: in_front(@backlog.landings, steps), last_day })
         == ways.value()
           + if begin_by(steps[1..], last_day) {
-            @branches.ways_to_dip_in(Rest { steps: steps[1..], last_day })
-          } else {
+            @branches.ways_to_dip_in(Rest {
+              steps: in_front(@backlog.landings, steps[1..]),
+              last_day,
+            })
+          } else if @backlog.landings.is_empty() {
             0
+          } else {
+            @branches.ways_to_dip_in(Rest { steps: in_front(@backlog.landings, steps), last_day })
           }
     }
   } by {
-    past_count(before, @branches, steps, @ways_left, last_day)
-    if not begin_by(steps[1..], last_day) {
-      no_dips_after(@branches, Rest { steps: steps[1..], last_day })
+    past_count_with_backlog(before, @branches, @backlog.landings, steps, @ways_left, last_day)
+  }
+
+  if @backlog.landings.is_empty() { return @short_ways }
+  @short_ways.add(@short_with_backlog(proof_only(steps), room))
+}
+
+// Leaves in the backlog just the bills that may land on the next day too, and none if pay may.
+fn Carried.catch_up(edit self, steps: [Step], room: Room) {
+  require steps.size > 0
+  proved require @is_before(steps)
+  claim if succeeds {
+    @is_before(steps) and may_wait(@backlog.landings, steps[1..])
+  }
+
+  claim if succeeds {
+    every last_day: Int {
+      @ways_to_dip(steps, last_day) == (old self).ways_to_dip(steps, last_day)
     }
   }
 
-  @short_ways
+  if @backlog.landings.is_empty() { return }
+  next_day = until_count(steps[1..])
+  has_pay = next_day.any(step => step is :may_land(landing) and landing.may_raise())
+  var at = 0
+  while at < @backlog.landings.size {
+    invariant 0 <= at <= @backlog.landings.size and @is_before(steps)
+    invariant may_wait(@backlog.landings[..at], steps[1..])
+    invariant every last_day: Int {
+      @ways_to_dip(steps, last_day) == (old self).ways_to_dip(steps, last_day)
+    }
+
+    entry = @backlog.landings[at].entry
+    if has_pay
+        or @backlog.landings[at].may_raise()
+        or not next_day.any(step => step.may_land_entry(entry)) {
+      @land(at, proof_only(steps), room)
+    } else {
+      at += 1
+    }
+  }
+}
+
+fn until_count(steps: [Step]) -> [Step] {
+  claim only_falls_next(steps)
+    == not result.any(step => step is :may_land(landing) and landing.may_raise())
+
+  steps[..steps.find_where(step => step is :count(_)) else steps.size]
+}
+
+// The ways for a balance to be short at this count, if the backlog's bills were added to it.
+fn Carried.short_with_backlog(self, steps: ProofOnly<[Step]>, room: Room) -> Nat {
+  proved require @is_before(steps)
+  claim if succeeds {
+    every last_day: Int {
+      if is_last_count(steps, last_day) {
+        result.value()
+          == @branches.ways_to_dip_in(Rest { steps: in_front(@backlog.landings, steps), last_day })
+      }
+    }
+  }
+
+  by_now = @backlog.landings.map(landing => or_later(landing, @ways_left[landing.entry]))
+  left = room.without(@branches.bytes() + 2 * @backlog.bytes())
+  var ways = Nat.zero()
+  for landed, spread in @branches.spreads {
+    short = count_short(spread, by_now, landed, left)
+    ways = ways.add(in_whole_month(short, with_landed(landed, by_now), @ways_left))
+  }
+
+  prove ways.value() == ways_short_in(@branches, by_now, @ways_left)
+  prove every last_day: Int {
+    if is_last_count(steps, last_day) {
+      ways.value()
+        == @branches.ways_to_dip_in(Rest { steps: in_front(@backlog.landings, steps), last_day })
+    }
+  } by {
+    backlog_is_counted(@branches, @backlog.landings, by_now, steps, @ways_left, last_day)
+  }
+
+  ways
+}
+
+// A bill that lands later has changed nothing yet.
+fn or_later(landing: Landing, ways_left: Nat) -> Landing {
+  later = ways_left.checked_sub(total_ways(landing.changes)) else panic("these are among its ways")
+  Landing { ..landing, changes: landing.changes + [Point { cents: 0, ways: later }] }
+}
+
+fn with_landed(landed: [Bool], landings: [Landing]) -> List<Bool> {
+  claim result == after_all(landed, landings)
+
+  var after = copy landed
+  for landing in landings { after[landing.entry] = true }
+  after
 }
 
 // Call this at the end of the month, when every entry has landed.

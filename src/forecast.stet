@@ -101,7 +101,7 @@ fn days(timeline: Timeline, cash: Int, room: Room) -> List<Day> {
     match step {
       :may_land(landing) => carried.pass(landing, proof_only(later), beside_days)
       :count(date) => {
-        by_then = carried.count(timeline.steps[at..])
+        by_then = carried.count(timeline.steps[at..], beside_days)
         ways = by_then.checked_sub(short_ways) else panic("a dip is never undone")
         prove every last_day: Int {
           if day_of(date) <= last_day { first_short_by(found, last_day) == short_ways.value() }

@@ -1,4 +1,4 @@
-import ./drawn { LongMonth, SmallMonth }
+import ./drawn { LongMonth, RangedMonth, SmallMonth }
 import ./model { Choices, Item, Month }
 
 // Each day's chance of first running short, as in "3: 1/2". Day 0 is the start.
@@ -28,6 +28,16 @@ test "a bill with several dates is paid once: never twice, and never skipped" {
 
 test "pay covers a bill on the same day, but not on the day before" {
   expect first_short(0, [bill(5, [(2, 1)]), pay(5, [(2, 3), (3, 1)])]) == ["2: 1/4"]
+}
+
+test "bills that may come on any day are short on the day that the second of them does" {
+  any_day: Choices = [(1, 1), (2, 1), (3, 1)]
+  expect first_short(5, [bill(3, any_day), bill(3, any_day)]) == ["1: 1/9", "2: 1/3", "3: 5/9"]
+}
+
+test "pay in the middle of a bill's days covers just those from then on" {
+  any_day: Choices = [(1, 1), (2, 1), (3, 1), (4, 1)]
+  expect first_short(0, [bill(5, any_day), pay(5, [(3, 1)])]) == ["1: 1/4", "2: 1/4"]
 }
 
 test "an account that opens overdrawn is short from the start" {
@@ -64,5 +74,9 @@ test "a small month's days are those of listing every outcome" (sample: SmallMon
 }
 
 test "a long month's days are those of listing every outcome" (sample: LongMonth) {
+  expect_days_of_model(sample.month())
+}
+
+test "a ranged month's days are those of listing every outcome" (sample: RangedMonth) {
   expect_days_of_model(sample.month())
 }

@@ -39,7 +39,10 @@ spec fn product_left(ways_left: [Nat], landed: [Bool]) -> Int {
 }
 
 proof fn same_product(ways_left: [Nat], steps: [Step], landed: [Bool]) {
-  require are_ways_left(ways_left, steps) and landed.size <= Size.max_items()
+  require every entry, has_landed in landed {
+    has_landed or ways_left_for(ways_left, entry) == ways_to_land(steps, entry)
+  }
+
   claim product_left(ways_left, landed) == ways_to_finish(steps, landed)
 }
 
@@ -52,33 +55,34 @@ proof fn product_of_all(ways_left: [Nat], steps: [Step], landed: [Bool]) {
   if not landed.is_empty() { product_of_all(ways_left, steps, landed[..landed.size - 1]) }
 }
 
-proof fn points_past_landing(
-  points: [Point],
-  landed: [Bool],
-  steps: [Step],
-  landing: Landing,
-  last_day: Int,
-) {
-  require steps.size > 0 and steps[0] == :may_land(landing)
-
-  spec rest = Rest { steps: steps[1..], last_day }
-  claim ways_from(points, Rest { steps, last_day }.future(landed))
-    == ways_from(points, rest.future(landed)) + ways_if_landed(landed, points, landing, rest)
+proof fn points_past_landing(points: [Point], landing: Landing, rest: Future) {
+  spec first = Future { ..rest, steps: [:may_land(landing)] + rest.steps }
+  spec after = Future { ..rest, now: rest.now.with_landed(landing.entry) }
+  claim ways_from(points, first)
+    == ways_from(points, rest)
+      + if rest.now.awaits(landing.entry) {
+        spread.ways_from_after(points, landing.changes, after)
+      } else {
+        0
+      }
 
   if points.last() is some(point) {
-    points_past_landing(points[..points.size - 1], landed, steps, landing, last_day)
-    if landed.get(landing.entry) == false {
-      after = rest.future(landed.with_item_at(landing.entry, true))
-      one_more_point(landing.changes, points, after)
-      prove Rest { steps, last_day }.future(landed).ways_with(point.cents)
-        == rest.future(landed).ways_with(point.cents) + landing.changes.sum(
-          change => change.ways.value() * after.plus(change.cents).ways_with(point.cents)
-        )
-    }
+    points_past_landing(points[..points.size - 1], landing, rest)
+    one_more_point(landing.changes, points, after)
+    prove first.steps[1..] == rest.steps
+    prove first.ways_with(point.cents)
+      == rest.ways_with(point.cents)
+        + if rest.now.awaits(landing.entry) {
+          landing.changes.sum(
+            change => change.ways.value() * after.plus(change.cents).ways_with(point.cents)
+          )
+        } else {
+          0
+        }
   }
 }
 
-proof fn one_more_point(changes: [Point], points: [Point], future: reckoning.Future) {
+proof fn one_more_point(changes: [Point], points: [Point], future: Future) {
   require points.size > 0
 
   spec last = points[points.size - 1]
@@ -102,7 +106,8 @@ proof fn past_landing(branches: Branches, steps: [Step], landing: Landing, last_
       == ways_from(branch.value.points, rest.future(branch.key))
         + ways_if_landed(branch.key, branch.value.points, landing, rest)
   } by {
-    points_past_landing(branch.value.points, branch.key, steps, landing, last_day)
+    prove steps == [:may_land(landing)] + steps[1..]
+    points_past_landing(branch.value.points, landing, rest.future(branch.key))
   }
 }
 
@@ -227,28 +232,23 @@ proof fn past_count(
   ways_left: [Nat],
   last_day: Int,
 ) {
-  require is_in_order(steps) and steps.size > 0 and steps[0] is :count(_)
+  require steps.size > 0 and steps[0] is :count(_) and steps[0].day() <= last_day
   require keeps_the_rest(before, after) and are_ways_left(ways_left, steps[1..])
 
   spec rest = Rest { steps: steps[1..], last_day }
   claim before.ways_to_dip_in(Rest { steps, last_day })
-    == after.ways_to_dip_in(rest)
-      + if steps[0].day() <= last_day { ways_below_zero(before, ways_left) } else { 0 }
+    == after.ways_to_dip_in(rest) + ways_below_zero(before, ways_left)
 
-  if steps[0].day() <= last_day {
-    prove every branch in before.spreads.entry_list() {
-      ways_from(branch.value.points, Rest { steps, last_day }.future(branch.key))
-        == ways_from(branch.value.points.filter(point => point.cents >= 0), rest.future(branch.key))
-          + negative_ways(branch.value.points) * product_left(ways_left, branch.key)
-    } by {
-      points_past_count(branch.value.points, branch.key, steps, last_day)
-      same_product(ways_left, steps[1..], branch.key)
-    }
-
-    prove after.ways_to_dip_in(rest) == before.spreads.entry_list().sum(branch => {
-      ways_from(branch.value.points.filter(point => point.cents >= 0), rest.future(branch.key))
-    })
-  } else {
-    no_dips_after(before, Rest { steps, last_day })
+  prove every branch in before.spreads.entry_list() {
+    ways_from(branch.value.points, Rest { steps, last_day }.future(branch.key))
+      == ways_from(branch.value.points.filter(point => point.cents >= 0), rest.future(branch.key))
+        + negative_ways(branch.value.points) * product_left(ways_left, branch.key)
+  } by {
+    points_past_count(branch.value.points, branch.key, steps, last_day)
+    same_product(ways_left, steps[1..], branch.key)
   }
+
+  prove after.ways_to_dip_in(rest) == before.spreads.entry_list().sum(branch => {
+    ways_from(branch.value.points.filter(point => point.cents >= 0), rest.future(branch.key))
+  })
 }
