@@ -810,6 +810,119 @@ test "a bill whose ranges overlap and cross a year is moved" with scenarios {
   expect_report(plan, report, "--moves")
 }
 
+test "ranges that overlap each other and two paydays have each day's chance" with scenarios {
+  plan = """
+    cash 150
+    risk 10%
+    bill Vet
+      amount 0 or 85.50 or 320.25
+      date 2027-02-01 to 2027-02-10
+    bill Repair
+      amount 0 or 180.35
+      date 2027-02-03 to 2027-02-08
+    pay Shifts
+      amount 200 or 600
+      date 2027-02-05 or 2027-02-08
+    bill Phone
+      amount 64.50
+      date 2027-02-05
+    """
+
+  report = """
+    Chance of running short: 679/1440
+
+    Day             First short  Short by then  What may land
+    Start                   0/1            0/1  Opening cash of $150.00
+    Mon 2027-02-01         1/30           1/30  Vet
+    Tue 2027-02-02         1/30           1/15  Vet
+    Wed 2027-02-03       13/120           7/40  Vet, Repair
+    Thu 2027-02-04       37/360           5/18  Vet, Repair
+    Fri 2027-02-05         1/18            1/3  Vet, Repair, Shifts, Phone
+    Sat 2027-02-06       19/360        139/360  Vet, Repair
+    Sun 2027-02-07         1/20        157/360  Vet, Repair
+    Mon 2027-02-08      17/1440          43/96  Vet, Repair, Shifts
+    Tue 2027-02-09      17/1440        331/720  Vet
+    Wed 2027-02-10      17/1440       679/1440  Vet
+
+    Cushion for a risk of at most 1/10: $234.75
+    With that much more at the start, the chance is 43/720.
+
+    Best bill to postpone: none is marked as movable
+
+    """
+
+  expect_report(plan, report, "--exact")
+}
+
+test "of moves that wait for the same pay, the cheapest and then the earliest is made"
+    with scenarios {
+  plan = """
+    cash 100
+    risk 5%
+    bill Power
+      amount 90 or 130
+      date 2027-02-02
+      movable to 2027-02-04
+      movable to 2027-02-05
+      movable to 2027-02-11
+    bill Card
+      amount 120
+      date 2027-02-01 to 2027-02-03
+      movable to 2027-02-06 fee 10
+      movable to 2027-02-08 fee 4
+      movable to 2027-02-10 fee 4
+    pay Shifts
+      amount 400 or 450
+      date 2027-02-05
+    pay Shifts
+      amount 400
+      date 2027-02-12
+    """
+
+  report = """
+    Chance of running short: 100%
+
+    Day             First short  Short by then  What may land
+    Start                    0%             0%  Opening cash of $100.00
+    Mon 2027-02-01       33.33%         33.33%  Card
+    Tue 2027-02-02       50.00%         83.33%  Power, Card
+    Wed 2027-02-03       16.67%           100%  Card
+    Fri 2027-02-05           0%           100%  Shifts
+    Fri 2027-02-12           0%           100%  Shifts
+
+    Cushion for a risk of at most 5.00%: $150.00
+    With that much more at the start, the chance is 0%.
+
+    Best bill to postpone: Card, from Mon 2027-02-01 or Tue 2027-02-02 or Wed 2027-02-03 to Mon 2027-02-08, for a fee of $4.00
+
+    Bill   Moved to           Fee  Chance short  Cushion
+    Power  Thu 2027-02-04   $0.00          100%  $150.00
+    Power  Fri 2027-02-05   $0.00          100%   $20.00
+    Power  Thu 2027-02-11   $0.00          100%   $20.00
+    Card   Sat 2027-02-06  $10.00        50.00%   $30.00
+    Card   Mon 2027-02-08   $4.00        50.00%   $30.00
+    Card   Wed 2027-02-10   $4.00        50.00%   $30.00
+
+    Moves to make:
+    - Power to Fri 2027-02-05
+    - Card to Mon 2027-02-08, for a fee of $4.00
+    Fees in all: $4.00
+
+    Chance of running short after these moves: 0%
+
+    Day             First short  Short by then  What may land
+    Start                    0%             0%  Opening cash of $100.00
+    Fri 2027-02-05           0%             0%  Power, Shifts
+    Mon 2027-02-08           0%             0%  Card
+    Fri 2027-02-12           0%             0%  Shifts
+
+    Cushion for a risk of at most 5.00%: none needed
+
+    """
+
+  expect_report(plan, report, "--moves")
+}
+
 test "a mistake with a range is pointed out on its line" with scenarios {
   vet = "cash 100\nrisk 5%\nbill Vet\n  amount 180\n  date"
   wages = "pay Wages\n  amount 500\n  date"

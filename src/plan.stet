@@ -75,6 +75,11 @@ pub data Plan { cash: Int, risk: Chance? = none, entries: List<Entry> }
 
 pub fn Plan.bytes(self) -> Size { @entries.sum(entry => entry.bytes()) }
 
+// Whether any pay may land after the first of these dates, and by the second.
+pub fn Plan.has_pay_between(self, early: Date, late: Date) -> Bool {
+  @entries.any(entry => entry.kind is :pay and entry.dates.any(date => early < date.value <= late))
+}
+
 // One `movable` line. `entry` is its bill's position in the plan.
 pub data Move { entry: Size, terms: Terms }
 

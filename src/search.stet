@@ -2,7 +2,7 @@
 //
 // The bills are decided one at a time. The most that can be hoped of those that are left is that
 // each waits until its latest date for free. If even that wouldn't beat the best set so far, no way
-// of deciding them would, so none is tried.
+// of deciding them would, so none is tried. Nor is a move that just repeats an earlier one.
 part proofs/search
 
 import ./chance { Chance }
@@ -11,7 +11,7 @@ import ./outlook { Outlook }
 import ./plan { Move, Plan, Terms }
 import ./room { Room }
 import ./trials
-import ./waiting { free_is_safest, is_as_good, is_free_and_latest }
+import ./waiting { free_is_safest, is_as_good, is_free_and_latest, same_until_pay, ties_with }
 
 // Some moves, in the plan's order, and how the month looks after them.
 pub data MoveSet { moves: List<Move>, outlook: Outlook }
@@ -185,18 +185,45 @@ fn hopes_for(
   hopes
 }
 
-// The bill may be left where it is, or moved by any one of its lines.
+// The bill may be left where it is, or moved by any one of its lines that's worth trying.
 fn with_each_choice(plan: Plan, decided: [Move], bill: Size) -> List<List<Move>> {
   require bill < plan.entries.size
   proved require is_decided(decided, plan, bill)
   claim every moves in result { is_decided(moves, plan, bill + 1) }
   claim result.has(decided) and every terms in plan.entries[bill].movable_to {
-    result.has(decided + [Move { entry: bill, terms }])
+    any tried in plan.entries[bill].movable_to {
+      ties_with(plan, tried, terms) and result.has(decided + [Move { entry: bill, terms: tried }])
+    }
   }
 
   var sets: List<List<Move>> = [copy decided]
-  for terms in plan.entries[bill].movable_to { sets.push(decided + [Move { entry: bill, terms }]) }
+  for terms in without_ties(plan, plan.entries[bill].movable_to) {
+    sets.push(decided + [Move { entry: bill, terms }])
+  }
+
   sets
+}
+
+// Until pay comes, the balance only falls. So waiting longer for the same fee changes neither the
+// chance nor the cushion, and the tie would go to the earlier line.
+fn without_ties(plan: Plan, lines: [Terms]) -> List<Terms> {
+  proved require every at in 1..lines.size { lines[at - 1].date < lines[at].date }
+  claim every tried in result { lines.has(tried) }
+  claim every terms in lines { result.any(tried => ties_with(plan, tried, terms)) }
+
+  var kept = List<Terms>()
+  for at, terms in lines {
+    invariant every tried in kept { lines[..at].has(tried) }
+    invariant every done in lines[..at] { kept.any(tried => ties_with(plan, tried, done)) }
+    invariant every tried in kept { at == lines.size or tried.date < lines[at].date }
+
+    is_tie = kept.last() is some(tried)
+      and tried.fee == terms.fee
+      and not plan.has_pay_between(tried.date, terms.date)
+    if not is_tie { kept.push(terms) }
+  }
+
+  kept
 }
 
 // Each movable bill from this entry on, moved to its latest date with no fee.

@@ -45,6 +45,13 @@ test "a tie goes to the earlier line, where the sets first differ" {
   expect advised(5, [either, either, either]) == ["0 to 4", "1 to 4"]
 }
 
+test "a move is passed over just if it has the last one's fee, and waits for no pay" {
+  offers = [(1, 0), (2, 0), (3, 0), (4, 0), (5, 1)].map(((day, fee)) => Offer { day, fee })
+  maybe_pay = Item { kind: :pay, amounts: [(0, 9), (5, 1)], days: [(1, 9), (3, 1)] }
+  plan = Month { cash: 0, items: [bill([(5, 1)], offers), maybe_pay] }.plan()
+  expect without_ties(plan, plan.entries[0].movable_to).map(terms => terms.date.day) == [1, 3, 5]
+}
+
 test "two moves are found that meet the risk only together" {
   maybe = bill([(0, 1), (5, 1)], [Offer { day: 3 }])
   expect advised(0, [maybe, maybe], chance(1, 4)) == ["0 to 3", "1 to 3"]

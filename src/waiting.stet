@@ -1,12 +1,14 @@
 // Proves that a bill is never riskier for being paid later, or with a smaller fee. None of this
 // runs.
+part proofs/waiting
+
 import time { Date }
 import ./chance { Chance }
 import ./meaning {
   Household, Payment, day_of, end, late_payments, payments_after, payments_on, start, total_by,
   ways_to_dip, ways_to_pick,
 }
-import ./plan { Choice, Entry, Move, Plan }
+import ./plan { Choice, Entry, Move, Plan, Terms }
 
 spec fn is_no_worse(payment: Payment, other: Payment) -> Bool {
   payment.cents >= other.cents

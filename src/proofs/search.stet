@@ -33,7 +33,10 @@ spec fn has_each_choice(hopes: [MoveSet], plan: Plan, decided: [Move], bill: Siz
   bill < plan.entries.size
     and hopes.any(hope => hope.moves == decided)
     and every terms in plan.entries[bill].movable_to {
-      hopes.any(hope => hope.moves == decided + [Move { entry: bill, terms }])
+      any tried in plan.entries[bill].movable_to {
+        ties_with(plan, tried, terms)
+          and hopes.any(hope => hope.moves == decided + [Move { entry: bill, terms: tried }])
+      }
     }
 }
 
@@ -123,18 +126,86 @@ proof fn each_choice_is_ruled_out(
 
   prove every other: MoveSet {
     if other.is_true_of(plan, risk) and goes_on_from(other.moves, decided, bill) {
-      hopes.any(hope => goes_on_from(other.moves, hope.moves, bill + 1))
+      not other.beats(best)
     }
   } by {
-    makes_a_choice(other.moves, hopes, plan, decided, bill)
+    its_choice_is_ruled_out(other, best, hopes, plan, risk, decided, bill)
   }
 }
 
-proof fn makes_a_choice(moves: [Move], hopes: [MoveSet], plan: Plan, decided: [Move], bill: Size) {
+proof fn its_choice_is_ruled_out(
+  other: MoveSet,
+  best: MoveSet,
+  hopes: [MoveSet],
+  plan: Plan,
+  risk: Chance,
+  decided: [Move],
+  bill: Size,
+) {
   require has_each_choice(hopes, plan, decided, bill)
-    and is_set_of(moves, plan)
-    and goes_on_from(moves, decided, bill)
-  claim hopes.any(hope => goes_on_from(moves, hope.moves, bill + 1))
+  require every hope in hopes { best.rules_out(plan, risk, hope.moves, bill + 1) }
+  require other.is_true_of(plan, risk) and goes_on_from(other.moves, decided, bill)
+  claim not other.beats(best)
+
+  at = decided.size
+  if other.moves.get(at) is some(move) and move.entry == bill {
+    prove plan.offers(move)
+    if plan.entries[bill].movable_to.first_where(
+      terms => ties_with(plan, terms, move.terms)
+        and hopes.any(hope => hope.moves == decided + [Move { entry: bill, terms }])
+    ) is some(tried) {
+      twin = MoveSet { ..other, moves: other.moves.with_item_at(at, Move { ..move, terms: tried }) }
+      sooner_wins_a_tie(other, twin, plan, risk, at, tried)
+      prove goes_on_from(twin.moves, decided + [Move { entry: bill, terms: tried }], bill + 1)
+      prove not twin.beats(best)
+      one_beats_the_next(other, twin, best)
+    } else {
+      prove false
+    }
+  } else {
+    prove goes_on_from(other.moves, decided, bill + 1)
+  }
+}
+
+proof fn later_is_not_listed_first(moves: [Move], at: Int, sooner: Terms) {
+  require 0 <= at < moves.size and day_of(sooner.date) <= day_of(moves[at].terms.date)
+  claim not is_listed_first(moves, moves.with_item_at(at, Move { ..moves[at], terms: sooner }))
+  decreases at
+
+  changed = moves.with_item_at(at, Move { ..moves[at], terms: sooner })
+  if at > 0 {
+    later_is_not_listed_first(moves[1..], at - 1, sooner)
+    prove changed[1..] == moves[1..].with_item_at(at - 1, Move { ..moves[at], terms: sooner })
+  } else {
+    prove changed[1..] == moves[1..]
+    listed_in_turn(moves[1..], moves[1..], moves[1..])
+  }
+}
+
+proof fn sooner_wins_a_tie(
+  set: MoveSet,
+  twin: MoveSet,
+  plan: Plan,
+  risk: Chance,
+  at: Int,
+  sooner: Terms,
+) {
+  require set.is_true_of(plan, risk) and 0 <= at < set.moves.size
+  require ties_with(plan, sooner, set.moves[at].terms)
+    and plan.offers(Move { ..set.moves[at], terms: sooner })
+  require twin.outlook == set.outlook
+    and twin.moves == set.moves.with_item_at(at, Move { ..set.moves[at], terms: sooner })
+  claim twin.is_true_of(plan, risk) and not set.beats(twin)
+
+  same_until_pay(plan, set.moves, at, sooner, 0)
+  prove every extra in 0..=set.outlook.cushion {
+    Household.after(plan, twin.moves).ways_short_with(extra)
+      == Household.after(plan, set.moves).ways_short_with(extra)
+  } by {
+    same_until_pay(plan, set.moves, at, sooner, extra)
+  }
+
+  later_is_not_listed_first(set.moves, at, sooner)
 }
 
 // A set needs at least the cushion of what was hoped for it, and is at least as likely to be short.
