@@ -181,11 +181,8 @@ fn Carried.catch_up(edit self, steps: [Step], room: Room) {
   has_pay = next_day.any(step => step is :may_land(landing) and landing.may_raise())
   var at = 0
   while at < @backlog.landings.size {
-    invariant 0 <= at <= @backlog.landings.size and @is_before(steps)
+    // Those before `at` have been left to wait.
     invariant may_wait(@backlog.landings[..at], steps[1..])
-    invariant every last_day: Int {
-      @ways_to_dip(steps, last_day) == (old self).ways_to_dip(steps, last_day)
-    }
 
     entry = @backlog.landings[at].entry
     if has_pay

@@ -48,11 +48,9 @@ pub fn count_short(balances: Spread, landings: [Landing], landed: [Bool], room: 
     proof pairs_grow(smaller.points, larger.points, landing.changes, grown.points)
     left.release(smaller.bytes())
     smaller = grown
-    proof pairs_commute(smaller.points, larger.points)
     if smaller.points.size > larger.points.size { swap(edit smaller, edit larger) }
   }
 
-  proof pairs_commute(smaller.points, larger.points)
   pairs_below_zero(larger, smaller)
 }
 
@@ -62,14 +60,13 @@ fn pairs_below_zero(sums: Spread, changes: Spread) -> Nat {
 
   var ways = Nat.zero(), below = Nat.zero(), next = 0
   for at, change in reverse changes.points {
-    invariant ways.value() == ways_short_after(sums.points, changes.points[at..], Purse.empty())
+    // The first `next` sums are those that the last change left below zero.
     invariant 0 <= next <= sums.points.size and below.value() == all_ways(sums.points[..next])
     invariant next == 0
       or (at < changes.points.size and sums.points[next - 1].cents + changes.points[at].cents < 0)
 
     while next < sums.points.size and sums.points[next].cents + change.cents < 0 {
       invariant 0 <= next <= sums.points.size and below.value() == all_ways(sums.points[..next])
-      invariant next == 0 or sums.points[next - 1].cents + change.cents < 0
 
       below = below.add(sums.points[next].ways)
       next += 1

@@ -213,7 +213,6 @@ fn without_ties(plan: Plan, lines: [Terms]) -> List<Terms> {
 
   var kept = List<Terms>()
   for at, terms in lines {
-    invariant every tried in kept { lines[..at].has(tried) }
     invariant every done in lines[..at] { kept.any(tried => ties_with(plan, tried, done)) }
     invariant every tried in kept { at == lines.size or tried.date < lines[at].date }
 

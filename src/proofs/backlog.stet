@@ -13,7 +13,6 @@ pub proof fn alike_behind(landings: [Landing], steps: [Step], others: [Step], la
   if landings.last() is some(last) {
     earlier = landings[..landings.size - 1]
     alike_behind(earlier, steps, others, last_day)
-    alike_after(:may_land(last), in_front(earlier, steps), in_front(earlier, others), last_day)
   }
 }
 
@@ -66,7 +65,6 @@ proof fn two_commute(a: Landing, b: Landing, steps: [Step], now: Progress) {
   past_landing(a, [:may_land(b)] + steps, now)
   past_landing(b, [:may_land(a)] + steps, now)
   past_landing(a, steps, now)
-  past_landing(b, steps, now)
   changes_past_landing(a.changes, b, steps, now.with_landed(a.entry))
   changes_past_landing(b.changes, a, steps, now.with_landed(b.entry))
   prove now.with_landed(a.entry).with_landed(b.entry)
@@ -133,10 +131,6 @@ pub proof fn may_come_first(landings: [Landing], at: Int, steps: [Step], last_da
       last_day,
     )
     swapping_is_alike(last, earlier[at], others, last_day)
-    prove landings.without(at) == earlier.without(at) + [last]
-    prove in_front(landings.without(at), steps) == [:may_land(last)] + others
-  } else {
-    prove landings.without(at) == earlier
   }
 }
 
@@ -158,7 +152,6 @@ proof fn two_join(a: Landing, b: Landing, both: Landing, steps: [Step], now: Pro
 
   past_landing(both, steps, now)
   past_landing(a, [:may_land(b)] + steps, now)
-  past_landing(b, steps, now)
   changes_past_landing(a.changes, b, steps, now.with_landed(a.entry))
   ways_add_up(both.changes, a.changes, b.changes, steps, now.with_landed(a.entry))
 }
@@ -183,7 +176,6 @@ pub proof fn adding_is_alike(
       [:may_land(before[at])] + others,
       last_day,
     )
-    prove in_front(after, steps) == [:may_land(both)] + others
     prove every now: Progress {
       ways_ahead([:may_land(both)] + others, now)
         == ways_ahead([:may_land(landing)] + ([:may_land(before[at])] + others), now)

@@ -57,12 +57,7 @@ proof fn one_more_to_finish(steps: [Step], landed: [Bool], entry: Int) {
   decreases landed.size
 
   last = landed.size - 1
-  if entry < last {
-    one_more_to_finish(steps, landed[..last], entry)
-    prove landed.with_item_at(entry, true)[..last] == landed[..last].with_item_at(entry, true)
-  } else {
-    prove landed.with_item_at(entry, true)[..last] == landed[..last]
-  }
+  if entry < last { one_more_to_finish(steps, landed[..last], entry) }
 }
 
 // `skipped` has the backlog's entries that had landed before any of it was reached.

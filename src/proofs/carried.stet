@@ -106,7 +106,6 @@ proof fn past_landing(branches: Branches, steps: [Step], landing: Landing, last_
       == ways_from(branch.value.points, rest.future(branch.key))
         + ways_if_landed(branch.key, branch.value.points, landing, rest)
   } by {
-    prove steps == [:may_land(landing)] + steps[1..]
     points_past_landing(branch.value.points, landing, rest.future(branch.key))
   }
 }

@@ -9,11 +9,6 @@ proof fn alike_dips(branches: Branches, steps: [Step], others: [Step], last_day:
   prove every branch in branches.spreads.entry_list() {
     ways_from(branch.value.points, Rest { steps, last_day }.future(branch.key))
       == ways_from(branch.value.points, Rest { steps: others, last_day }.future(branch.key))
-  } by {
-    prove every point in branch.value.points {
-      Rest { steps, last_day }.future(branch.key).ways_with(point.cents)
-        == Rest { steps: others, last_day }.future(branch.key).ways_with(point.cents)
-    }
   }
 }
 
@@ -31,7 +26,6 @@ proof fn ways_left_in_front(landings: [Landing], steps: [Step]) {
     earlier = landings[..landings.size - 1]
     ways_left_in_front(earlier, steps)
     ways_left_after(in_front(landings, steps))
-    prove in_front(landings, steps)[1..] == in_front(earlier, steps)
   }
 }
 
@@ -119,8 +113,6 @@ proof fn past_skipping(landings: [Landing], steps: [Step]) {
       == ways_to_land(in_front(landings, steps[1..]), entry)
   }
 
-  ways_left_in_front(landings, steps)
-  ways_left_in_front(landings, steps[1..])
   ways_left_after(steps)
 }
 
@@ -152,7 +144,6 @@ proof fn falls_in_front(landings: [Landing], steps: [Step], last_day: Int) {
   if landings.size > 0 {
     earlier = landings[..landings.size - 1]
     falls_in_front(earlier, steps, last_day)
-    prove in_front(landings, steps)[1..] == in_front(earlier, steps)
   }
 }
 
@@ -181,7 +172,6 @@ proof fn past_count_with_backlog(
 
   later = steps[1..]
   if landings.is_empty() {
-    ways_left_after(steps)
     past_count(before, after, steps, ways_left, last_day)
     if not begin_by(later, last_day) { no_dips_after(after, Rest { steps: later, last_day }) }
   } else {
@@ -190,7 +180,6 @@ proof fn past_count_with_backlog(
     falls_in_front(landings, steps, last_day)
     backlog.count_is_needless(steps[0], all, last_day)
     alike_dips(before, counted_first, all, last_day)
-    prove counted_first[1..] == all
     past_count(before, after, counted_first, ways_left, last_day)
 
     // The next day's count sees each dip that this one would.

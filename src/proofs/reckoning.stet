@@ -273,14 +273,6 @@ proof fn finishing_past(steps: [Step], landed: [Bool]) {
     last = landed.size - 1
     finishing_past(steps, landed[..last])
     ways_to_land_past(steps, last)
-    if steps[0] is :may_land(landing) and landing.entry <= last {
-      prove landed.with_item_at(landing.entry, true)[..last]
-        == if landing.entry == last {
-          landed[..last]
-        } else {
-          landed[..last].with_item_at(landing.entry, true)
-        }
-    }
   }
 }
 

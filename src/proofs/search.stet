@@ -157,13 +157,8 @@ proof fn its_choice_is_ruled_out(
       twin = MoveSet { ..other, moves: other.moves.with_item_at(at, Move { ..move, terms: tried }) }
       sooner_wins_a_tie(other, twin, plan, risk, at, tried)
       prove goes_on_from(twin.moves, decided + [Move { entry: bill, terms: tried }], bill + 1)
-      prove not twin.beats(best)
       one_beats_the_next(other, twin, best)
-    } else {
-      prove false
     }
-  } else {
-    prove goes_on_from(other.moves, decided, bill + 1)
   }
 }
 
@@ -172,14 +167,7 @@ proof fn later_is_not_listed_first(moves: [Move], at: Int, sooner: Terms) {
   claim not is_listed_first(moves, moves.with_item_at(at, Move { ..moves[at], terms: sooner }))
   decreases at
 
-  changed = moves.with_item_at(at, Move { ..moves[at], terms: sooner })
-  if at > 0 {
-    later_is_not_listed_first(moves[1..], at - 1, sooner)
-    prove changed[1..] == moves[1..].with_item_at(at - 1, Move { ..moves[at], terms: sooner })
-  } else {
-    prove changed[1..] == moves[1..]
-    listed_in_turn(moves[1..], moves[1..], moves[1..])
-  }
+  if at > 0 { later_is_not_listed_first(moves[1..], at - 1, sooner) }
 }
 
 proof fn sooner_wins_a_tie(

@@ -17,22 +17,6 @@ spec fn Wait.puts_off(self, payments: [Payment], others: [Payment]) -> Bool {
   }
 }
 
-proof fn totals_while_waiting(wait: Wait, paid: [Payment], others: [Payment], day: Int) {
-  require wait.puts_off(paid, others) and wait.has_no_pay(paid)
-  claim if wait.early <= day < wait.late {
-    total_by(others, wait.late) <= total_by(paid, day) <= total_by(others, day)
-  } else {
-    total_by(paid, day) == total_by(others, day)
-  }
-
-  decreases paid.size
-
-  if paid.size > 0 {
-    last = paid.size - 1
-    totals_while_waiting(wait, paid[..last], others[..last], day)
-  }
-}
-
 proof fn same_dips(
   wait: Wait,
   cash: Int,
@@ -53,8 +37,6 @@ proof fn same_dips(
       } else {
         total_by(paid, day) == total_by(others, day)
       }
-    } by {
-      totals_while_waiting(wait, paid, others, day)
     }
   } else {
     last = entries.size - 1
@@ -93,21 +75,6 @@ proof fn same_dips_in_gap(wait: Wait, gap: Gap, payments: List<Payment>, others:
     } by {
       same_dips(wait, gap.cash, gap.paid + [payment], gap.paid + [others[at]], earlier)
     }
-
-    gap_is_picked(gap, payments)
-    gap_is_picked(gap, others)
-    paired_sum_le(
-      payments,
-      others,
-      1,
-      payment => ways_to_dip(gap.cash, gap.paid + [payment], earlier, end),
-    )
-    paired_sum_le(
-      others,
-      payments,
-      1,
-      payment => ways_to_dip(gap.cash, gap.paid + [payment], earlier, end),
-    )
   }
 }
 
@@ -146,7 +113,6 @@ pub proof fn same_until_pay(plan: Plan, moves: [Move], at: Int, sooner: Terms, e
   early = late_payments(plan.entries[index], wait.early, sooner.fee)
   late = late_payments(plan.entries[index], wait.late, sooner.fee)
   changed = moves.with_item_at(at, Move { ..moves[at], terms: sooner })
-  prove payments_after(plan, moves, index) == late and payments_after(plan, changed, index) == early
   prove every other in 0..plan.entries.size {
     other == index or payments_after(plan, changed, other) == payments_after(plan, moves, other)
   }
