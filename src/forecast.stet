@@ -102,7 +102,8 @@ fn days(timeline: Timeline, cash: Int, room: Room) -> List<Day> {
       :may_land(landing) => carried.pass(landing, proof_only(later), beside_days)
       :count(date) => {
         by_then = carried.count(timeline.steps[at..], beside_days)
-        ways = by_then.checked_sub(short_ways) else panic("a dip is never undone")
+        gained = by_then.checked_sub(short_ways) else panic("a dip is never undone")
+        ways = copy gained  // A difference keeps space for digits that `bytes` doesn't count.
         prove every last_day: Int {
           if day_of(date) <= last_day { first_short_by(found, last_day) == short_ways.value() }
         }

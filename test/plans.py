@@ -125,6 +125,11 @@ def either_day(bills, others=0):
     )
 
 
+def today_or_tomorrow(bills):
+    """Fixed bills with no pay between their two days. Each set of them has its own total."""
+    return plan(0, [entry(f"bill B{i}", [dollars(1 << i)], [0, 1]) for i in range(bills)])
+
+
 def odds(values, digits):
     """Two values, whose chances are fractions of about this many digits."""
     whole = 10**digits + 1
@@ -182,6 +187,12 @@ def grid(amounts, dates):
 
 def many_days(dates, long_bills):
     return plan(0, long_chances(long_bills) + [entry("bill Daily", ["1"], range(1, dates))])
+
+
+def quiet_days(dates, long_bills):
+    """Days on which no one is first short, after one whose chance is very long."""
+    first = [entry("bill Long", odds(["0", "0.01"], 4000), [0])] * long_bills
+    return plan(0, first + [entry("bill Daily", ["0"], range(1, dates))])
 
 
 def padded_fractions(dates, long_bills):
@@ -281,6 +292,7 @@ GROWING = [
     ("balances with long chances", lambda size: balances(size, 30), 40, []),
     ("one very long chance", lambda size: plan(0, doubling(size) + long_chances(1)), 22, []),
     ("branches of a long plan", lambda size: either_day(size, 10_000), 40, []),
+    ("the bills that may have come by a day", today_or_tomorrow, 60, []),
     ("amounts by dates", lambda size: grid(size, 5000), 100_000, []),
     ("days", lambda size: many_days(size, 20), 50_000, []),
     ("a line's shares", lambda size: fine_shares(150, size), 35_000, []),
