@@ -100,9 +100,8 @@ If it's best to move nothing, it says `none needed` if you already meet your ris
 
 `--moves` refuses a plan of more than 4,096 sets at once, with exit code 4. Twelve bills with one move
 each make that many, and so do six with three. Sets that can't win are ruled out without being worked
-out, so an ordinary month with six movable bills usually takes under a second. The slowest of 400
-took 3.5 s. A plan that's slow without `--moves` is slower with it, most of all if a bill has several
-moves with the same fee, since those tie.
+out, and so is a move that waits longer for the same fee when no pay could come in the meantime.
+"How long it takes", below, has the times.
 
 ## How far to trust it
 
@@ -140,7 +139,7 @@ Also proved:
 
 The 3 GB limit isn't proved. The program keeps its own count of bytes, and it's proved that this takes
 in the balances after each entry lands, and the chances that are kept for the report. The rest of the
-count is only tested.
+count is only tested, including the sums of the bills that may or may not have come by a day.
 
 **Where the proofs stop.** They begin with the plan as the program holds it. That it has the cash,
 amounts, fees, dates and chances that you wrote is only tested, and so is laying out the report. The
@@ -164,7 +163,11 @@ A sum that overflowed would stop the program.
   huge, and generated plans are run under a small limit. The most that's been seen is 2.3 GB.
 - That 100 generated ordinary months aren't refused, that plans of up to 1 GB of each kind get the
   reports they got before there was a limit, and that the number of cores doesn't move the line.
-- That `--moves` is quick, on 120 generated ordinary months with up to 4,096 sets and no ranges.
+- That `--moves` is quick, on 120 generated ordinary months with up to 4,096 sets, on 31 tight ones,
+  and on one of those with a bill on any day.
+- That 25 months with pay on the 1st and eleven bills on any day each take under 5 s, whether their
+  amounts are small or huge.
+- That 22 ordinary months with two bills on any day aren't refused, two of them with `--moves`.
 - That 30 ordinary months with a bill on any day of February get the report that they get with its 28
   dates written out, and that a range of thousands of years takes only seconds.
 - By examples alone: `--risk`, the exit codes, a refusal's words, which trouble is reported first, how
@@ -192,21 +195,43 @@ line follows, since a plan is refused whole if just one postponement is too big:
 
 A mistake in the plan or a wrong option is pointed out in place of a refusal.
 
-Time and memory double with each further entry whose range of dates covers the same day. Amounts in
-whole dollars merge far more often than odd cents do. The example takes a few milliseconds, and these
-show roughly where the line is:
+Time and memory double with each further entry that may land either before or after the same payday.
+Amounts in whole dollars merge far more often than odd cents do. These show roughly where the line is:
 
 | Plan | Gets its report | Is refused |
 |-|-|-|
-| 30 entries with three amounts each, in odd cents | on three neighboring dates each (2 s, 130 MB), or five (30 s, 1.4 GB) | on two dates a week apart |
-| The same, in whole dollars | on two dates a week apart (5 s, 500 MB) | on two dates nine days apart |
-| A paycheck, and fixed bills that may each land the day before or after it | 21 bills (7 s, 1 GB) | 22 bills |
+| 30 entries with three amounts each, in odd cents | on three neighboring dates each (1.5 s, 130 MB), or five (30 s, 1.4 GB) | on two dates a week apart |
+| The same, in whole dollars | on two dates a week apart (3 s, 500 MB) | on two dates nine days apart |
+| A paycheck, and fixed bills that may each land the day before or after it | 22 bills (13 s, 1.2 GB) | 23 bills |
 | Bills of two amounts and one date each | 2,000 whose balances merge (0.2 s, 20 MB) | 24 whose balances never do |
-| One bill with one long range | 9,000 years (7 s, 1.9 GB) | 9,500 years |
+| One bill with one long range | 9,000 years (4 s, 1.8 GB) | 9,500 years |
 
 A range takes what its days would if they were written out, even where ranges overlap.
 
-There's no limit on time. A refusal usually comes within 20 seconds, and each move adds to the
-time that a report takes. So does each day that many entries share: ten fixed bills that may each come
-on any day of February take 0.1 s, 16 take 30 s, and 22 take many minutes. With three amounts each,
-eleven can take minutes, and so can three in an ordinary month with `--moves`.
+## How long it takes
+
+There's no limit on time, and no warning while a plan runs. The example takes a few milliseconds, a
+refusal usually comes within 20 seconds, and each move adds to the time that a report takes.
+
+These times are on four cores. A tight month has 26 entries, pay in most weeks that about covers the
+bills, and six bills with three free moves each. A bill on any day has three amounts and 28 dates.
+
+| Plan | Report | With `--moves` |
+|-|-|-|
+| 400 ordinary months, with three moves for each of six bills | | 1 s at most |
+| 120 tight months | | usually 0.5 s, and 3 s at most |
+| The tight month in test/tight.plan | 0.2 s | 2 s |
+| The same, with a bill on any day | 0.6 s | 6 s |
+| The same, with two | 2 s | 20 s |
+| Pay and rent on the 1st, and eleven bills on any day, whatever their amounts | 0.05 s | |
+
+A bill's days cost little until pay may come among them. So these plans are still slow:
+- **A tight month with `--moves` and bills on any day.** Each such bill takes it about three times as
+  long. With two, the slowest of 30 took 34 s, and the month above takes 47 s with three.
+- **Many bills whose dates are on both sides of a payday.** With pay on the 15th, 16 fixed bills on any
+  day take 1.5 s, 20 take 34 s, and 22 take minutes. An ordinary month may have two bills on any day.
+  With six, it can take a minute, or be refused.
+- **Pay that may come on any day,** among bills that may too. With nine such bills, it takes 16 s.
+- **Many entries that are each uncertain in both amount and date,** as in the first row of the table
+  of big plans.
+- **Thousands of bills that share their days.** 3,000 on any day take 11 s, and 15,000 take minutes.
