@@ -200,11 +200,11 @@ Amounts in whole dollars merge far more often than odd cents do. These show roug
 
 | Plan | Gets its report | Is refused |
 |-|-|-|
-| 30 entries with three amounts each, in odd cents | on three neighboring dates each (1.5 s, 130 MB), or five (30 s, 1.4 GB) | on two dates a week apart |
+| 30 entries with three amounts each, in odd cents | on three neighboring dates each (1.5 s, 150 MB), or five (30 s, 1.4 GB) | on two dates a week apart |
 | The same, in whole dollars | on two dates a week apart (3 s, 500 MB) | on two dates nine days apart |
 | A paycheck, and fixed bills that may each land the day before or after it | 22 bills (13 s, 1.2 GB) | 23 bills |
 | Bills of two amounts and one date each | 2,000 whose balances merge (0.2 s, 20 MB) | 24 whose balances never do |
-| One bill with one long range | 9,000 years (4 s, 1.8 GB) | 9,500 years |
+| One bill with two amounts and one long range | 9,000 years (5 s, 1.7 GB) | 9,500 years |
 
 A range takes what its days would if they were written out, even where ranges overlap.
 
@@ -234,4 +234,5 @@ A bill's days cost little until pay may come among them. So these plans are stil
 - **Pay that may come on any day,** among bills that may too. With nine such bills, it takes 16 s.
 - **Many entries that are each uncertain in both amount and date,** as in the first row of the table
   of big plans.
-- **Thousands of bills that share their days.** 3,000 on any day take 11 s, and 15,000 take minutes.
+- **Dozens of bills on any day,** even if pay comes first. 20 take 1.5 s, and 40 take 17 s. With just
+  one amount between them, 3,000 take 11 s, and 15,000 take many minutes.

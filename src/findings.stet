@@ -60,10 +60,11 @@ pub fn Findings.of(plan: Plan, risk: Chance, edit room: Room, cores: Int) -> Fin
         + result.options.sum(option => option.outlook.bytes())
   }
 
-  days = forecast.days_of_plan(plan, room)
-  room.hold(days.sum(day => day.bytes()))
+  // The outlook takes less time than the days to show that a plan is too big.
   outlook = Outlook.of_plan(plan, risk, room)
   room.hold(outlook.bytes())
+  days = forecast.days_of_plan(plan, room)
+  room.hold(days.sum(day => day.bytes()))
   check_days_add_up(days, outlook)
 
   options = advice.postponements(plan, risk, edit room, cores)

@@ -27,11 +27,12 @@ pub fn outlooks_after(
   // is tried again by itself, as is one whose share has since been used up by the results. So
   // `cores` changes only the speed, and never what's refused.
   var outlooks = List<Outlook>()
+  copy_bytes = plan.bytes()
   while outlooks.size < sets.size {
     spec first = outlooks.size
     batch = sets[outlooks.size..].first_items(cores)
     share = room.share(batch.size)
-    tried = parallel.map(batch, moves => if_it_fits(plan, moves, risk, share))
+    tried = parallel.map(batch, moves => if_it_fits(plan, copy_bytes, moves, risk, share))
     for at, moves in batch {
       invariant outlooks.size == first + at and every done, outlook in outlooks {
         outlook.is_true_of(Household.after(plan, sets[done]), risk)
@@ -41,7 +42,7 @@ pub fn outlooks_after(
 
       outlook = match tried[at] {
         some(found) if share.free <= room.free => found
-        else => outlook_after(plan, moves, risk, room)
+        else => outlook_after(plan, copy_bytes, moves, risk, room)
       }
 
       room.hold(outlook.bytes())
@@ -52,15 +53,15 @@ pub fn outlooks_after(
   outlooks
 }
 
-fn outlook_after(plan: Plan, moves: [Move], risk: Chance, room: Room) -> Outlook {
+fn outlook_after(plan: Plan, copy_bytes: Size, moves: [Move], risk: Chance, room: Room) -> Outlook {
   claim if succeeds { result.is_true_of(Household.after(plan, moves), risk) }
 
-  beside_copy = room.without(plan.bytes())
+  beside_copy = room.without(copy_bytes)
   Outlook.of_plan(plan.after(moves), risk, beside_copy)
 }
 
-fn if_it_fits(plan: Plan, moves: [Move], risk: Chance, room: Room) -> Outlook? {
+fn if_it_fits(plan: Plan, copy_bytes: Size, moves: [Move], risk: Chance, room: Room) -> Outlook? {
   claim if result is some(outlook) { outlook.is_true_of(Household.after(plan, moves), risk) }
 
-  outlook_after(plan, moves, risk, room) catch TooBig(_) { none }
+  outlook_after(plan, copy_bytes, moves, risk, room) catch TooBig(_) { none }
 }

@@ -254,16 +254,16 @@ def days_from(first, days):
     return f"{day(first)} to {day(first + days - 1)}"
 
 
-def ranged(heading, days, first=EARLIEST):
-    return f"{heading}\namount 1\ndate {days_from(first, days)}\n"
+def ranged(heading, days, first=EARLIEST, amount="1"):
+    return f"{heading}\namount {amount}\ndate {days_from(first, days)}\n"
 
 
 def on_any_day(name, amounts):
     return f"bill {name}\namount {' or '.join(amounts)}\ndate {days_from(0, 28)}\n"
 
 
-def long_range(days):
-    return plan(0, [ranged("bill Vet", days)])
+def long_range(days, amount="1"):
+    return plan(0, [ranged("bill Vet", days, amount=amount)])
 
 
 def two_ranges(days):
@@ -302,7 +302,7 @@ GROWING = [
     ("names that print longer", lambda size: named("\x01" * 100_000, size), 6000, []),
     ("padded names", lambda size: padded_names("a" * 900_000, size), 2500, []),
     ("padded fractions", lambda size: padded_fractions(size, 20), 6000, ["--exact"]),
-    ("a range's days", long_range, 3_650_000, []),
+    ("a range's days", lambda size: long_range(size, "1 or 2"), 3_650_000, []),
     ("a range's days, after moves too", range_after_moves, 3_650_000, ["--moves"]),
     ("ranges that overlap", lambda size: overlapping(size, 10_000), 10_000, []),
 ]

@@ -45,6 +45,8 @@ expect_refusal("huge ranges on many lines", plans.plan(0, [plans.ranged("bill V"
 last_day = plans.EARLIEST + 3_600_000
 moves = "".join(f"movable to {plans.day(last_day + later)}\n" for later in range(40_000))
 result = run(plans.long_range(3_600_000) + moves)
+expect("a long range with many moves", result, result.exit_code == 0 and result.seconds < MAX_SECONDS)
+result = run(plans.long_range(3_600_000, "1 or 2") + moves)
 expect("a huge range with many moves", result, is_refusal(result) and result.seconds < MAX_SECONDS)
 
 for title, plan, complaint in [

@@ -4,7 +4,15 @@ import plans
 from runs import expect, expect_refusal, expect_report, finish, is_refusal, run
 
 expect_refusal("30 entries in odd cents, on dates nine days apart", plans.month(30, [0, 9]))
-expect_refusal("40 fixed bills, on either of two days", plans.either_day(40))
+either_day = run(plans.either_day(40))
+expect("40 fixed bills, on either of two days", either_day, is_refusal(either_day))
+
+# Working out its days up to payday would take ten times as long as the refusal above.
+amounts = [[plans.dollars(i * step % 30_000) for step in (7919, 12553, 20011)] for i in range(40)]
+bills = [plans.on_any_day("B", choices) for choices in amounts]
+result = run(plans.plan(2000, [plans.entry("pay Wages", ["900"], [27])] + bills))
+is_quick = result.cpu_seconds < 3 * either_day.cpu_seconds
+expect("40 bills on any day, without a long wait", result, is_refusal(result) and is_quick)
 
 huge = plans.balances(40)
 result = run(huge)
