@@ -234,5 +234,5 @@ A bill's days cost little until pay may come among them. So these plans are stil
 - **Pay that may come on any day,** among bills that may too. With nine such bills, it takes 16 s.
 - **Many entries that are each uncertain in both amount and date,** as in the first row of the table
   of big plans.
-- **Dozens of bills on any day,** even if pay comes first. 20 take 1.5 s, and 40 take 17 s. With just
-  one amount between them, 3,000 take 11 s, and 15,000 take many minutes.
+- **Dozens of bills on any day,** even if pay comes first. 20 take 1.5 s, and 40 take 17 s. If all
+  are for the same fixed sum, 3,000 take 11 s, and 15,000 take many minutes.

@@ -125,5 +125,4 @@ pub proof fn same_until_pay(plan: Plan, moves: [Move], at: Int, sooner: Terms, e
 
   gap = Gap { cash: plan.cash + extra, paid: [], entries: paid_late.entries, index }
   same_dips_in_gap(wait, gap, early, late)
-  ways_in_proportion(gap, early, late, 1)
 }
