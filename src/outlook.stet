@@ -14,10 +14,10 @@ import ./branches { Branches }
 import ./chance { Chance }
 import ./meaning { Household, end }
 import ./plan { Plan }
-import ./reckoning { Progress }
+import ./reckoning { Progress, ways_ahead }
 import ./room { Room }
 import ./spread { Point, Purse, Spread, all_ways, total_ways, ways_short }
-import ./timeline { Landing, Step, Timeline, ways_to_end_short }
+import ./timeline { Landing, Step, Timeline }
 
 // `cushion` is the extra opening cash that's needed, in cents.
 pub data Outlook { short: Chance, cushion: Int, short_with_cushion: Chance }
@@ -36,72 +36,35 @@ pub spec fn Outlook.is_true_of(self, household: Household, risk: Chance) -> Bool
 pub fn Outlook.of_plan(plan: Plan, risk: Chance, room: Room) -> Outlook {
   claim if succeeds { result.is_true_of(Household.of(plan), risk) }
 
-  var left = room
-  timeline = Timeline.of(plan, edit left)
-  outlook = Outlook.of(timeline, plan.cash, risk, left)
-  spec household = Household.of(plan)
-  proof reckoning.same_all_ways(timeline, household.entries)
-  prove every extra in 0..=outlook.cushion {
-    timeline.short_ways(plan.cash + extra) == household.ways_short_with(extra)
-  } by {
-    reckoning.same_short_ways(timeline, household.entries, plan.cash + extra)
-  }
-
-  outlook
-}
-
-pub fn Outlook.of(timeline: Timeline, cash: Int, risk: Chance, room: Room) -> Outlook {
-  // The chances are exact.
-  claim if succeeds { result.short.ways.value() == timeline.short_ways(cash) }
-  claim if succeeds { result.short.out_of.value() == timeline.all_ways() }
-  claim if succeeds {
-    result.short_with_cushion.ways.value() == timeline.short_ways(cash + result.cushion)
-  }
-
-  claim if succeeds {
-    result.short_with_cushion.out_of.value() == timeline.all_ways()
-  }
-
-  // The cushion is enough, and nothing less would be.
-  claim if succeeds {
-    result.cushion >= 0 and timeline.meets_risk(cash + result.cushion, risk)
-  }
-
-  claim if succeeds {
-    every less in 0..result.cushion { not timeline.meets_risk(cash + less, risk) }
-  }
-
   // A family that's told that it needs nothing isn't running more risk than it chose.
   claim if succeeds { (result.cushion == 0) == not risk.is_below(result.short) }
 
-  dips = lowest_points(timeline, room)
-  cushion = smallest_cushion(dips, cash, risk)
+  var left = room
+  timeline = Timeline.of(plan, edit left)
+  dips = lowest_points(timeline, left)
+  proof dips_are_true(dips.points, timeline, Household.of(plan))
+  cushion = smallest_cushion(dips, plan.cash, risk)
   Outlook {
-    short: chance_short(dips, cash),
+    short: chance_short(dips, plan.cash),
     cushion,
-    short_with_cushion: chance_short(dips, cash + cushion),
+    short_with_cushion: chance_short(dips, plan.cash + cushion),
   }
 }
 
 // The lowest balance that the month reaches, if it starts from zero.
 fn lowest_points(timeline: Timeline, room: Room) -> Spread {
-  claim if succeeds {
-    every purse: Purse { ways_short(result.points, purse) == timeline.ways_for(purse) }
-  }
+  claim if succeeds { are_dips_of(result.points, timeline) }
 
+  // The month ends with a count, which sees the balance as it is.
+  last = timeline.steps.size - 1
   var branches = Branches.new(timeline.entry_count, 0), backlog = Backlog.empty()
-  var may_be_lowest = true  // whether pay or the month's end comes before the next count
-  spec var made: List<Step> = []
-  for at, step in reverse timeline.steps {
+  var may_be_lowest = false  // whether pay may come before the next count
+  spec var made: List<Step> = timeline.steps[last..]
+  for at, step in reverse timeline.steps[..last] {
     invariant agrees_from(at, timeline, branches, made)
     invariant are_alike(timeline.steps[at..], in_front(backlog.landings, made), end)
     invariant every landing in backlog.landings { may_land_in(timeline.steps[..at], landing.entry) }
     invariant may_be_lowest or only_falls_until_counted(timeline.steps[at..], end)
-    invariant ends_with_count(made)
-      or (at == timeline.steps.size
-        and made.is_empty()
-        and may_be_lowest
-        and backlog.landings.is_empty())
 
     spec later = timeline.steps[at + 1..]
     prove timeline.steps[at..] == [step] + later
@@ -119,7 +82,9 @@ fn lowest_points(timeline: Timeline, room: Room) -> Spread {
         if previous is none {
           beside_backlog = room.without(backlog.bytes())
           joined = backlog.remove(backlog.landings.size - 1)
+          spec unlanded = branches
           branches.land(joined, beside_backlog)
+          proof agrees_after(joined, at + 1, timeline, unlanded, branches, made)
           branches.insist_on(landing.entry)
           proof may_come_after(joined, backlog.landings, made, end)
           spec made = [:may_land(joined)] + made
@@ -145,7 +110,16 @@ fn lowest_points(timeline: Timeline, room: Room) -> Spread {
         }
 
         // The lowest balance from here on is never above the one that's counted here.
+        spec uncapped = branches
         branches.cap_at_zero()
+        proof agrees_at_count(
+          step,
+          at,
+          timeline,
+          uncapped,
+          branches,
+          in_front(backlog.landings, made),
+        )
         spec made = [step] + in_front(backlog.landings, made)
         backlog = Backlog.empty()
         may_be_lowest = false
@@ -156,7 +130,6 @@ fn lowest_points(timeline: Timeline, room: Room) -> Spread {
     }
   }
 
-  proof alike_end_short(timeline, made)
   branches.spreads.swap_remove(List.filled(timeline.entry_count, true))
     else panic("every entry has a date")
 }

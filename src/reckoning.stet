@@ -3,7 +3,7 @@
 part proofs/reckoning
 
 import ./meaning { Payment, day_of, dips_by, end, start, total_by, ways_to_dip, ways_to_pick }
-import ./spread { Point, Purse }
+import ./spread { Point }
 import ./timeline { Landing, Step, Timeline, is_fully_counted, is_in_order, payments_in }
 
 // How far one outcome has got. Only a dip by `last_day` counts. The payments in `picked` were
@@ -131,23 +131,16 @@ pub proof fn same_ways_to_dip(timeline: Timeline, entries: [List<Payment>], cash
   pick_each(timeline, entries, entries.size, Progress.at_start(timeline, cash, day))
 }
 
-pub proof fn same_short_ways(timeline: Timeline, entries: [List<Payment>], cash: Int) {
-  require timeline.lays_out(entries)
-  claim timeline.short_ways(cash) == ways_to_dip(cash, [], entries, end)
-
-  same_ways_to_dip(timeline, entries, cash, end)
-  to_come = range_list(0, timeline.entry_count).map(_ => true)
-  dips_by_the_end(timeline.steps, to_come, Progress.at_start(timeline, cash, end))
-}
-
+// An outcome that has already dipped is short in every way that it can go on, so this counts them
+// all.
 pub proof fn same_all_ways(timeline: Timeline, entries: [List<Payment>]) {
   require timeline.lays_out(entries)
-  claim timeline.all_ways() == ways_to_pick(entries)
+
+  spec dipped = Progress { ..Progress.at_start(timeline, 0, end), has_dipped: true }
+  claim ways_ahead(timeline.steps, dipped) == ways_to_pick(entries)
   claim ways_to_finish(timeline.steps, Progress.at_start(timeline, 0, end).landed)
     == ways_to_pick(entries)
 
-  dipped = Progress { ..Progress.at_start(timeline, 0, end), has_dipped: true }
   pick_each(timeline, entries, entries.size, dipped)
   a_dip_is_final(timeline.steps, dipped)
-  dips_by_the_end(timeline.steps, range_list(0, timeline.entry_count).map(_ => true), dipped)
 }

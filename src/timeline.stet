@@ -2,11 +2,10 @@
 part proofs/timeline
 
 import time { Date }
-import ./chance { Chance }
 import ./meaning { Household, Payment, day_of, payments_on, possible_payments }
 import ./plan { Choice, Entry, Plan }
 import ./room { Room }
-import ./spread { Point, Purse }
+import ./spread { Point }
 
 // One of the dates on which an entry may land. `entry` is its position in the plan, and `changes`
 // has what it may do to the balance, with the ways to have both that amount and this date.
@@ -81,39 +80,6 @@ pub spec fn payments_in(steps: [Step], entry: Int) -> List<Payment> {
 pub spec fn Timeline.lays_out(self, entries: [List<Payment>]) -> Bool {
   @entry_count == entries.size
     and every entry, payments in entries { is_permutation(payments_in(@steps, entry), payments) }
-}
-
-// What the chances mean. This lives through the steps in every possible way, with no merging, and
-// counts the ways that end short. An entry can land only while it's `to_come`, and an outcome
-// counts only if nothing is left to come, so each entry lands exactly once.
-pub spec fn ways_to_end_short(steps: [Step], to_come: [Bool], purse: Purse) -> Int {
-  step = steps.first() else return if purse.is_short() and not to_come.has(true) { 1 } else { 0 }
-  match step {
-    :count(_) => ways_to_end_short(steps[1..], to_come, purse.counted())
-    :may_land(landing) => {
-      if_not_now = ways_to_end_short(steps[1..], to_come, purse)
-      if to_come.get(landing.entry) != true { return if_not_now }
-      others = to_come.with_item_at(landing.entry, false)
-      if_not_now + landing.changes.sum(change => {
-        change.ways.value() * ways_to_end_short(steps[1..], others, purse.plus(change.cents))
-      })
-    }
-  }
-}
-
-pub spec fn Timeline.ways_for(self, purse: Purse) -> Int {
-  ways_to_end_short(@steps, range_list(0, @entry_count).map(_ => true), purse)
-}
-
-pub spec fn Timeline.short_ways(self, cash: Int) -> Int {
-  @ways_for(Purse { cash, has_dipped: false })
-}
-
-// A purse that has already dipped ends short in every outcome, so this counts them all.
-pub spec fn Timeline.all_ways(self) -> Int { @ways_for(Purse { cash: 0, has_dipped: true }) }
-
-pub spec fn Timeline.meets_risk(self, cash: Int, risk: Chance) -> Bool {
-  @short_ways(cash) * risk.out_of.value() <= risk.ways.value() * @all_ways()
 }
 
 // Days on which nothing can land are left out, since the balance stays as it was.

@@ -279,38 +279,3 @@ proof fn finishing_past(steps: [Step], landed: [Bool]) {
 proof fn nothing_to_finish(landed: [Bool]) {
   claim ways_to_finish([], landed) == if landed.has(false) { 0 } else { 1 }
 }
-
-spec fn Progress.purse(self) -> Purse { Purse { cash: @cash, has_dipped: @has_dipped } }
-
-// Steps that end with a count leave no dip unseen.
-pub proof fn dips_by_the_end(steps: [Step], to_come: [Bool], now: Progress) {
-  require now.picked.is_empty() and now.last_day == end and to_come.size == now.landed.size
-  require every entry, has_landed in now.landed { to_come[entry] != has_landed }
-  require if steps.last() is some(last) {
-    last is :count(_)
-  } else {
-    now.has_dipped or now.cash >= 0
-  }
-
-  claim timeline.ways_to_end_short(steps, to_come, now.purse()) == ways_ahead(steps, now)
-
-  if steps.first() is some(step) {
-    rest = steps[1..]
-    match step {
-      :count(_) => dips_by_the_end(rest, to_come, now.counted_on(step.day()))
-      :may_land(landing) => {
-        dips_by_the_end(rest, to_come, now)
-        if now.awaits(landing.entry) {
-          others = to_come.with_item_at(landing.entry, false)
-          after = now.with_landed(landing.entry)
-          prove every change in landing.changes {
-            timeline.ways_to_end_short(rest, others, now.purse().plus(change.cents))
-              == ways_ahead(rest, after.plus(change.cents))
-          } by {
-            dips_by_the_end(rest, others, after.plus(change.cents))
-          }
-        }
-      }
-    }
-  }
-}
