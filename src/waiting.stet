@@ -1,5 +1,9 @@
-// Proves that a bill is never riskier for being paid later, or with a smaller fee. None of this
-// runs.
+// Proves what a bill's waiting does to the risk, so that moves can be ruled out without being
+// tried. None of this runs.
+//
+// A bill is never riskier for being paid later, or with a smaller fee. Nor is it any safer, unless
+// pay may come while it waits, so two moves with the same fee and no pay between them tie. That
+// half is in proofs/waiting.stet.
 part proofs/waiting
 
 import time { Date }
