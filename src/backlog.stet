@@ -66,7 +66,7 @@ pub spec fn is_added(landing: Landing, before: [Landing], after: [Landing]) -> B
   after.last() is some(both)
     and after == before.without(at) + [both]
     and both.entry == landing.entry
-    and is_sum_of(both.changes, landing.changes, before[at].changes)
+    and is_joined_from(both.changes, landing.changes, before[at].changes)
 }
 
 pub fn Backlog.remove(edit self, at: Size) -> Landing {
@@ -76,7 +76,7 @@ pub fn Backlog.remove(edit self, at: Size) -> Landing {
   @landings.remove(at)
 }
 
-pub spec fn is_sum_of(changes: [Point], some_changes: [Point], others: [Point]) -> Bool {
+pub spec fn is_joined_from(changes: [Point], some_changes: [Point], others: [Point]) -> Bool {
   changes.size == some_changes.size == others.size and every at, change in changes {
     change.cents == some_changes[at].cents == others[at].cents
       and change.ways.value() == some_changes[at].ways.value() + others[at].ways.value()
@@ -87,7 +87,8 @@ pub spec fn is_sum_of(changes: [Point], some_changes: [Point], others: [Point]) 
 fn joined(landing: Landing, other: Landing) -> Landing {
   require landing.changes.size == other.changes.size
   require every at, change in landing.changes { change.cents == other.changes[at].cents }
-  claim result.entry == landing.entry and is_sum_of(result.changes, landing.changes, other.changes)
+  claim result.entry == landing.entry
+    and is_joined_from(result.changes, landing.changes, other.changes)
 
   changes = List.filled_by(landing.changes.size, at => Point {
     cents: landing.changes[at].cents,

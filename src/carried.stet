@@ -2,7 +2,7 @@
 //
 // A bill that may land on each of several days in a row waits in a backlog, and lands just once for
 // all of them. On the days between, it's enough to count the balances that it would leave short.
-part proofs/carried, proofs/put_off, proofs/by_now
+part proofs/carried, proofs/carried_put_off, proofs/carried_by_now
 
 import big { Nat }
 import ./backlog { Backlog, alike_behind, are_alike, in_front, only_falls_until_counted }
@@ -107,7 +107,7 @@ fn Carried.land(edit self, at: Size, later: ProofOnly<[Step]>, room: Room) {
       == before.ways_to_dip_in(Rest { steps: [:may_land(landing)] + rest, last_day })
   } by {
     prove ([:may_land(landing)] + rest)[1..] == rest
-    past_landing(before, [:may_land(landing)] + rest, landing, last_day)
+    branches_past_landing(before, [:may_land(landing)] + rest, landing, last_day)
     if ways_to_land(rest, landing.entry) == 0 {
       waiting_is_hopeless(after_landing, Rest { steps: rest, last_day }, landing.entry)
     }

@@ -21,7 +21,7 @@ spec fn ways_after(changes: [Point], steps: [Step], now: Progress) -> Int {
   changes.sum(change => change.ways.value() * ways_ahead(steps, now.plus(change.cents)))
 }
 
-proof fn past_landing(landing: Landing, steps: [Step], now: Progress) {
+proof fn ways_past_landing(landing: Landing, steps: [Step], now: Progress) {
   claim ways_ahead([:may_land(landing)] + steps, now)
     == ways_ahead(steps, now)
       + if now.awaits(landing.entry) {
@@ -46,7 +46,7 @@ proof fn changes_past_landing(changes: [Point], landing: Landing, steps: [Step],
 
   if changes.last() is some(change) {
     changes_past_landing(changes[..changes.size - 1], landing, steps, now)
-    past_landing(landing, steps, now.plus(change.cents))
+    ways_past_landing(landing, steps, now.plus(change.cents))
     prove now.plus(change.cents).with_landed(landing.entry)
       == now.with_landed(landing.entry).plus(change.cents)
   }
@@ -62,9 +62,9 @@ proof fn two_commute(a: Landing, b: Landing, steps: [Step], now: Progress) {
   claim ways_ahead([:may_land(a)] + ([:may_land(b)] + steps), now)
     == ways_ahead([:may_land(b)] + ([:may_land(a)] + steps), now)
 
-  past_landing(a, [:may_land(b)] + steps, now)
-  past_landing(b, [:may_land(a)] + steps, now)
-  past_landing(a, steps, now)
+  ways_past_landing(a, [:may_land(b)] + steps, now)
+  ways_past_landing(b, [:may_land(a)] + steps, now)
+  ways_past_landing(a, steps, now)
   changes_past_landing(a.changes, b, steps, now.with_landed(a.entry))
   changes_past_landing(b.changes, a, steps, now.with_landed(b.entry))
   prove now.with_landed(a.entry).with_landed(b.entry)
@@ -135,7 +135,7 @@ pub proof fn may_come_first(landings: [Landing], at: Int, steps: [Step], last_da
 }
 
 proof fn ways_add_up(both: [Point], a: [Point], b: [Point], steps: [Step], now: Progress) {
-  require is_sum_of(both, a, b)
+  require is_joined_from(both, a, b)
   claim ways_after(both, steps, now) == ways_after(a, steps, now) + ways_after(b, steps, now)
   decreases both.size
 
@@ -146,12 +146,12 @@ proof fn ways_add_up(both: [Point], a: [Point], b: [Point], steps: [Step], now: 
 }
 
 proof fn two_join(a: Landing, b: Landing, both: Landing, steps: [Step], now: Progress) {
-  require a.entry == b.entry == both.entry and is_sum_of(both.changes, a.changes, b.changes)
+  require a.entry == b.entry == both.entry and is_joined_from(both.changes, a.changes, b.changes)
   claim ways_ahead([:may_land(both)] + steps, now)
     == ways_ahead([:may_land(a)] + ([:may_land(b)] + steps), now)
 
-  past_landing(both, steps, now)
-  past_landing(a, [:may_land(b)] + steps, now)
+  ways_past_landing(both, steps, now)
+  ways_past_landing(a, [:may_land(b)] + steps, now)
   changes_past_landing(a.changes, b, steps, now.with_landed(a.entry))
   ways_add_up(both.changes, a.changes, b.changes, steps, now.with_landed(a.entry))
 }

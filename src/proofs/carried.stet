@@ -93,7 +93,7 @@ proof fn one_more_point(changes: [Point], points: [Point], future: Future) {
       )
 }
 
-proof fn past_landing(branches: Branches, steps: [Step], landing: Landing, last_day: Int) {
+proof fn branches_past_landing(branches: Branches, steps: [Step], landing: Landing, last_day: Int) {
   require steps.size > 0 and steps[0] == :may_land(landing)
 
   spec rest = Rest { steps: steps[1..], last_day }

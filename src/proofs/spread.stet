@@ -2,7 +2,7 @@
 // same futures. This shows it a cent at a time.
 part of spread
 
-spec fn is_sum_of(all: [Point], kept: [Point], source: [Point], change: Point) -> Bool {
+spec fn is_merged_from(all: [Point], kept: [Point], source: [Point], change: Point) -> Bool {
   every purse: Purse {
     ways_short(all, purse)
       == ways_short(kept, purse)
@@ -38,7 +38,7 @@ proof fn ways_at_from_purses(points: [Point], cents: Int) {
 }
 
 proof fn same_ways_at(all: [Point], kept: [Point], source: [Point], change: Point, cents: Int) {
-  require is_sum_of(all, kept, source, change)
+  require is_merged_from(all, kept, source, change)
   claim ways_at(all, cents)
     == ways_at(kept, cents) + change.ways.value() * ways_at(source, cents - change.cents)
 
@@ -61,7 +61,7 @@ proof fn same_below(
   limit: Int,
   future: Future,
 ) {
-  require is_sum_of(all, kept, source, change)
+  require is_merged_from(all, kept, source, change)
   claim ways_from_below(all, 0, limit, future)
     == ways_from_below(kept, 0, limit, future)
       + change.ways.value() * ways_from_below(source, change.cents, limit, future)
@@ -77,7 +77,7 @@ proof fn same_below(
 }
 
 proof fn same_futures(all: [Point], kept: [Point], source: [Point], change: Point, future: Future) {
-  require is_sum_of(all, kept, source, change)
+  require is_merged_from(all, kept, source, change)
   claim ways_from(all, future)
     == ways_from(kept, future) + change.ways.value() * ways_from(source, future.plus(change.cents))
 

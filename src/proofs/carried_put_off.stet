@@ -30,7 +30,7 @@ proof fn ways_left_in_front(landings: [Landing], steps: [Step]) {
 }
 
 proof fn joined_ways(both: [Point], a: [Point], b: [Point]) {
-  require backlog.is_sum_of(both, a, b)
+  require backlog.is_joined_from(both, a, b)
   claim spread.all_ways(both) == spread.all_ways(a) + spread.all_ways(b)
   decreases both.size
 
