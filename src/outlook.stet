@@ -1,23 +1,17 @@
 // How a month looks as a whole: its chance of running short, and the cushion that it needs.
 //
-// Both follow from how far the balance dips below the opening cash. Working from the last day back
-// to the first finds every possible dip in one pass, whatever the cash is. The balance is only
-// counted before pay and at the end, and an entry lands just once between two counts.
+// Both follow from how far the balance may dip below the opening cash, which dips.stet finds.
 part proofs/outlook
 
 import big { Nat }
-import ./backlog {
-  Backlog, adding_is_alike, alike_after, are_alike, count_is_needless, in_front, may_come_after,
-  only_falls_until_counted,
-}
-import ./branches { Branches }
 import ./chance { Chance }
+import ./dips { are_dips_of, lowest_points }
 import ./meaning { Household, end }
 import ./plan { Plan }
-import ./reckoning { Progress, ways_ahead }
+import ./reckoning
 import ./room { Room }
 import ./spread { Point, Purse, Spread, all_ways, total_ways, ways_short }
-import ./timeline { Landing, Step, Timeline }
+import ./timeline { Timeline }
 
 // `cushion` is the extra opening cash that's needed, in cents.
 pub data Outlook { short: Chance, cushion: Int, short_with_cushion: Chance }
@@ -49,89 +43,6 @@ pub fn Outlook.of_plan(plan: Plan, risk: Chance, room: Room) -> Outlook {
     cushion,
     short_with_cushion: chance_short(dips, plan.cash + cushion),
   }
-}
-
-// The lowest balance that the month reaches, if it starts from zero.
-fn lowest_points(timeline: Timeline, room: Room) -> Spread {
-  claim if succeeds { are_dips_of(result.points, timeline) }
-
-  // The month ends with a count, which sees the balance as it is.
-  last = timeline.steps.size - 1
-  var branches = Branches.new(timeline.entry_count, 0), backlog = Backlog.empty()
-  var may_be_lowest = false  // whether pay may come before the next count
-  spec var made: List<Step> = timeline.steps[last..]
-  for at, step in reverse timeline.steps[..last] {
-    invariant agrees_from(at, timeline, branches, made)
-    invariant are_alike(timeline.steps[at..], in_front(backlog.landings, made), end)
-    invariant every landing in backlog.landings { may_land_in(timeline.steps[..at], landing.entry) }
-    invariant may_be_lowest or only_falls_until_counted(timeline.steps[at..], end)
-
-    spec later = timeline.steps[at + 1..]
-    prove timeline.steps[at..] == [step] + later
-    proof alike_after(step, later, in_front(backlog.landings, made), end)
-    match step {
-      :may_land(landing) => {
-        spec before = backlog
-        backlog.add(landing)
-        proof adding_is_alike(landing, before.landings, backlog.landings, made, end)
-        if landing.may_raise() { may_be_lowest = true }
-
-        // Looking from the end finds a range's day before at once, however late in the month it is.
-        previous =
-          timeline.steps[..at].find_last_where(earlier => earlier.may_land_entry(landing.entry))
-        if previous is none {
-          beside_backlog = room.without(backlog.bytes())
-          joined = backlog.remove(backlog.landings.size - 1)
-          spec unlanded = branches
-          branches.land(joined, beside_backlog)
-          proof agrees_after(joined, at + 1, timeline, unlanded, branches, made)
-          branches.insist_on(landing.entry)
-          proof may_come_after(joined, backlog.landings, made, end)
-          spec made = [:may_land(joined)] + made
-        }
-      }
-      :count(_) if may_be_lowest => {
-        beside_backlog = room.without(backlog.bytes())
-        for done, landing in backlog.landings {
-          invariant agrees_from(at, timeline, branches, in_front(backlog.landings[..done], made))
-
-          spec before = branches
-          branches.land(landing, beside_backlog)
-          proof agrees_after(
-            landing,
-            at,
-            timeline,
-            before,
-            branches,
-            in_front(backlog.landings[..done], made),
-          )
-          prove in_front(backlog.landings[..done + 1], made)
-            == [:may_land(landing)] + in_front(backlog.landings[..done], made)
-        }
-
-        // The lowest balance from here on is never above the one that's counted here.
-        spec uncapped = branches
-        branches.cap_at_zero()
-        proof agrees_at_count(
-          step,
-          at,
-          timeline,
-          uncapped,
-          branches,
-          in_front(backlog.landings, made),
-        )
-        spec made = [step] + in_front(backlog.landings, made)
-        backlog = Backlog.empty()
-        may_be_lowest = false
-      }
-      :count(_) => {
-        proof count_is_needless(step, later, end)
-      }
-    }
-  }
-
-  branches.spreads.swap_remove(List.filled(timeline.entry_count, true))
-    else panic("every entry has a date")
 }
 
 fn chance_short(dips: Spread, cash: Int) -> Chance {
@@ -175,14 +86,4 @@ fn smallest_cushion(dips: Spread, cash: Int, risk: Chance) -> Int {
 spec fn dips_meet_risk(dips: [Point], cash: Int, risk: Chance) -> Bool {
   ways_short(dips, Purse { cash, has_dipped: false }) * risk.out_of.value()
     <= risk.ways.value() * all_ways(dips)
-}
-
-// Cash that covers a dip covers all the shallower ones, and cash that doesn't covers none deeper.
-proof fn split_at(dips: [Point], at: Int, cash: Int) {
-  require spread.is_rising(dips) and 0 <= at < dips.size
-  claim if cash + dips[at].cents >= 0 {
-    ways_short(dips, Purse { cash, has_dipped: false }) <= all_ways(dips[..at])
-  } else {
-    ways_short(dips, Purse { cash, has_dipped: false }) >= all_ways(dips[..at + 1])
-  }
 }
