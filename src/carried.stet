@@ -2,6 +2,9 @@
 //
 // A bill that may land on each of several days in a row waits in a backlog, and lands just once for
 // all of them. On the days between, it's enough to count the balances that it would leave short.
+//
+// The walk back in dips.stet skips those days, so any landing can wait there until payday. Here
+// each day needs its own chance, so a landing often can't wait, as `catch_up` explains.
 part proofs/carried, proofs/carried_put_off, proofs/carried_by_now
 
 import big { Nat }
@@ -133,36 +136,27 @@ pub fn Carried.count(edit self, steps: [Step], room: Room) -> Nat {
   }
 
   @catch_up(steps, room)
-  spec before = @branches
-  bytes_before = @branches.bytes()
-  ways = remove_short(edit @branches, @ways_left)
-  @branches.repack(bytes_before)
-  @short_ways = @short_ways.add(ways)
-  proof past_skipping(@backlog.landings, steps)
-  prove every last_day: Int {
-    if begin_by(steps, last_day) {
-      before.ways_to_dip_in(Rest { steps: in_front(@backlog.landings, steps), last_day })
-        == ways.value()
-          + if begin_by(steps[1..], last_day) {
-            @branches.ways_to_dip_in(Rest {
-              steps: in_front(@backlog.landings, steps[1..]),
-              last_day,
-            })
-          } else if @backlog.landings.is_empty() {
-            0
-          } else {
-            @branches.ways_to_dip_in(Rest { steps: in_front(@backlog.landings, steps), last_day })
-          }
-    }
-  } by {
-    past_count_with_backlog(before, @branches, @backlog.landings, steps, @ways_left, last_day)
-  }
-
+  spec caught_up = self
+  @take_out_short()
+  proof count_loses_no_dip(caught_up, self, steps)
   if @backlog.landings.is_empty() { return @short_ways }
   @short_ways.add(@short_with_backlog(proof_only(steps), room))
 }
 
-// Leaves in the backlog just the bills that may land on the next day too, and none if pay may.
+fn Carried.take_out_short(edit self) {
+  claim is_taken_out(old self, self)
+
+  bytes_before = @branches.bytes()
+  ways = remove_short(edit @branches, @ways_left)
+  @branches.repack(bytes_before)
+  @short_ways = @short_ways.add(ways)
+}
+
+// Makes the landings that can't wait past this count:
+// - pay, since a balance that it would lift mustn't be taken out as short;
+// - any bill, if pay may land on the next day, since that could hide the bill's dip;
+// - a bill that can't land on the next day, since it has nothing there to be joined with, and would
+//   have to be counted again for each day that it waited.
 fn Carried.catch_up(edit self, steps: [Step], room: Room) {
   require steps.size > 0
   proved require @is_before(steps)
@@ -215,6 +209,8 @@ fn Carried.short_with_backlog(self, steps: ProofOnly<[Step]>, room: Room) -> Nat
   }
 
   by_now = @backlog.landings.map(landing => or_later(landing, @ways_left[landing.entry]))
+
+  // The backlog is counted twice, since `by_now` holds a copy of it.
   left = room.without(@branches.bytes() + 2 * @backlog.bytes())
   var ways = Nat.zero()
   for landed, spread in @branches.spreads {

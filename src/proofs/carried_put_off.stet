@@ -193,3 +193,44 @@ proof fn past_count_with_backlog(
     }
   }
 }
+
+// The balances that were below zero have moved from the branches to the ways that are short.
+spec fn is_taken_out(before: Carried, after: Carried) -> Bool {
+  keeps_the_rest(before.branches, after.branches)
+    and after.short_ways.value()
+      == before.short_ways.value() + ways_below_zero(before.branches, before.ways_left)
+    and after.backlog.landings == before.backlog.landings
+    and after.ways_left == before.ways_left
+}
+
+// Each way to dip has been taken out, or is still ahead. If no later day counts, all that's ahead
+// is what the backlog would leave short today.
+spec fn keeps_each_dip(before: Carried, after: Carried, steps: [Step], last_day: Int) -> Bool {
+  if not begin_by(steps, last_day) { return true }
+  before.ways_to_dip(steps, last_day)
+    == if begin_by(steps[1..], last_day) {
+      after.ways_to_dip(steps[1..], last_day)
+    } else if after.backlog.landings.is_empty() {
+      after.short_ways.value()
+    } else {
+      after.ways_to_dip(steps, last_day)
+    }
+}
+
+proof fn count_loses_no_dip(before: Carried, after: Carried, steps: [Step]) {
+  require steps.first() is some(:count(_)) and is_in_order(steps) and ends_each_day(steps)
+  require before.is_before(steps) and may_wait(before.backlog.landings, steps[1..])
+  require is_taken_out(before, after)
+  claim after.is_before(steps[1..])
+  claim every last_day: Int { keeps_each_dip(before, after, steps, last_day) }
+
+  landings = before.backlog.landings
+  past_skipping(landings, steps)
+  prove every last_day: Int {
+    if begin_by(steps, last_day) { keeps_each_dip(before, after, steps, last_day) }
+  } by {
+    past_count_with_backlog(
+      before.branches, after.branches, landings, steps, before.ways_left, last_day,
+    )
+  }
+}
