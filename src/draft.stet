@@ -24,6 +24,7 @@ pub data DraftEntry {
   movable_to: List<Terms>,
 }
 
+// `risk` is that of the plan's own `risk` line, which --risk replaces.
 pub data Draft { cash: Int, risk: Chance?, entries: List<DraftEntry> }
 
 pub fn Draft.plan(self, edit room: Room) -> Plan {
@@ -43,7 +44,7 @@ pub fn Draft.plan(self, edit room: Room) -> Plan {
     movable_to: entry.movable_to,
   })
 
-  Plan { cash: @cash, risk: @risk, entries }
+  Plan { cash: @cash, entries }
 }
 
 // Each of its ranges, with that range's share of the line's whole.

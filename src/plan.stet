@@ -1,7 +1,6 @@
 // What a family expects of its month.
 import big { Nat }
 import time { Date }
-import ./chance { Chance }
 import ./meaning { Household }
 import ./room { block_bytes, digit_bytes }
 
@@ -69,9 +68,8 @@ fn Entry.moved(self, terms: Terms) -> Entry {
   }
 }
 
-// `cash` is the opening balance in cents, which is negative if the account is overdrawn. `risk`
-// is the chance of running short that the family can live with.
-pub data Plan { cash: Int, risk: Chance? = none, entries: List<Entry> }
+// `cash` is the opening balance in cents, which is negative if the account is overdrawn.
+pub data Plan { cash: Int, entries: List<Entry> }
 
 pub fn Plan.bytes(self) -> Size { @entries.sum(entry => entry.bytes()) }
 
@@ -135,5 +133,5 @@ pub fn Plan.after(self, moves: [Move]) -> Plan {
     }
   })
 
-  Plan { cash: @cash, risk: @risk, entries }
+  Plan { cash: @cash, entries }
 }

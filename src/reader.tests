@@ -34,7 +34,7 @@ test "a plan is read with its choices in their proportions" {
   var room = Room.new()
   plan = draft.plan(edit room)
   expect plan.cash == -1230
-  expect plan.risk?.fraction() == "1/40"
+  expect draft.risk?.fraction() == "1/40"
   expect plan.entries == [
     Entry {
       kind: :pay,
