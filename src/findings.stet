@@ -63,9 +63,7 @@ pub fn Findings.of(plan: Plan, risk: Chance, edit room: Room, cores: Int) -> Fin
   // The outlook takes less time than the days to show that a plan is too big.
   outlook = Outlook.of_plan(plan, risk, room)
   room.hold(outlook.bytes())
-  days = forecast.days_of_plan(plan, room)
-  room.hold(days.sum(day => day.bytes()))
-  check_days_add_up(days, outlook)
+  days = checked_days(plan, outlook, edit room)
 
   options = advice.postponements(plan, risk, edit room, cores)
   best = advice.best(options, Score.of(outlook, 0))
@@ -143,14 +141,18 @@ pub fn MovedMonth.best(
 
   room.hold(set.outlook.bytes() + plan.bytes())
   moved = plan.after(set.moves)
-  days = forecast.days_of_plan(moved, room)
-  room.hold(days.sum(day => day.bytes()))
-  check_days_add_up(days, set.outlook)
+  days = checked_days(moved, set.outlook, edit room)
   MovedMonth { set, plan: moved, days }
 }
 
-// The days were worked out forward and the outlook backward, so each is a check on the other.
-fn check_days_add_up(days: [Day], outlook: Outlook) {
+// The days are worked out forward and the outlook backward, so each is a check on the other.
+fn checked_days(plan: Plan, outlook: Outlook, edit room: Room) -> List<Day> {
+  claim if succeeds { are_days_of(result, Household.of(plan)) }
+  claim if succeeds { old room.free - room.free == result.sum(day => day.bytes()) }
+
+  days = forecast.days_of_plan(plan, room)
+  room.hold(days.sum(day => day.bytes()))
   last = days.last() else panic("the start is always counted")
   if last.short_by_then != outlook.short { panic("the days don't add up to the month") }
+  days
 }
