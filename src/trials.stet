@@ -23,11 +23,15 @@ pub fn outlooks_after(
     room.free == old room.free - result.sum(outlook => outlook.bytes())
   }
 
+  // Each set is tried on its own copy of the plan, which counts against the room. Its size is found
+  // just once, since that goes through every day of every range, and there may be thousands of
+  // sets.
+  copy_bytes = plan.bytes()
+
   // The sets of a batch run side by side, each in a share of the room. One that outgrows its share
   // is tried again by itself, as is one whose share has since been used up by the results. So
   // `cores` changes only the speed, and never what's refused.
   var outlooks = List<Outlook>()
-  copy_bytes = plan.bytes()
   while outlooks.size < sets.size {
     spec first = outlooks.size
     batch = sets[outlooks.size..].first_items(cores)
