@@ -1,5 +1,6 @@
 // Chances, as exact fractions.
 import big { Nat }
+import ./arithmetic { quotient }
 import ./room { digit_bytes }
 
 pub data Chance { ways: Nat, out_of: Nat } where not out_of.is_zero() and ways.compare(out_of) <= 0
@@ -149,10 +150,4 @@ proof fn digits_of_hundredths(n: Int) {
   claim if n >= 10 { Int(decimal(n)[decimal(n).size - 2]) == 48 + n / 10 % 10 }
   claim if n >= 100 { Int(decimal(n)[decimal(n).size - 3]) == 48 + n / 100 % 10 }
   claim if n >= 1000 { Int(decimal(n)[0]) == 48 + n / 1000 }
-}
-
-pub fn quotient(dividend: Nat, divisor: Nat) -> Nat {
-  require not divisor.is_zero()
-
-  (dividend.div_rem(divisor) else panic("the divisor isn't zero")).quotient
 }

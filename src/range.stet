@@ -1,7 +1,7 @@
 // One choice on a `date` line, which stands for each of its days.
 import big { Nat }
 import time { Date }
-import ./chance { quotient }
+import ./arithmetic { quotient }
 import ./meaning { day_of }
 import ./plan { Choice }
 import ./room { Room }
