@@ -94,39 +94,3 @@ pub fn DraftEntry.span(self) -> Int {
     @dates.values.map(range => Int(range.last.day_number())).max() else panic("an entry has a date")
   last - first
 }
-
-// The position of the entry whose dates are the most days apart, or none if each has just one.
-pub fn Draft.first_to_narrow(self) -> Size? {
-  claim (result is none) == every entry in @entries { entry.span() == 0 }
-  claim if result is some(at) {
-    at < @entries.size
-      and (every entry in @entries { entry.span() <= @entries[at].span() })
-      and every earlier in @entries[..at] { earlier.span() < @entries[at].span() }
-  }
-
-  at = try @entries.find_max_by(entry => entry.span())
-  if @entries[at].span() > 0 { at } else { none }
-}
-
-// Twelve bills with one move each make this many sets. An ordinary month has no more.
-pub const max_sets = 4096
-
-pub data TooManySets {}
-
-// Each bill may be left where it is, or moved by any one of its lines.
-pub spec fn set_count(entries: [DraftEntry]) -> Int {
-  claim result >= 1
-
-  last = entries.last() else return 1
-  set_count(entries[..entries.size - 1]) * (1 + last.movable_to.size)
-}
-
-pub fn Draft.check_set_count(self) {
-  claim fails == (set_count(@entries) > max_sets)
-
-  var sets = 1
-  for entry in @entries {
-    sets *= 1 + entry.movable_to.size
-    if sets > max_sets { fail TooManySets {} }
-  }
-}

@@ -6,8 +6,8 @@ import cores
 import io
 import system
 import ./chance { Chance }
-import ./draft { TooManySets }
 import ./reader
+import ./refusal { TooManySets }
 import ./report
 import ./room { Room, TooBig }
 
@@ -60,12 +60,12 @@ fn main() -> u8 {
 
   style: report.Style = if options.exact { :fractions } else { :percentages }
   output = report.write(draft, risk, style, Room.new(), cores.count(), options.moves) catch e {
-    refusal = match e {
-      TooBig(_) => report.refusal(draft)
-      TooManySets(_) => report.too_many_sets()
+    reason = match e {
+      TooBig(_) => refusal.too_big(draft)
+      TooManySets(_) => refusal.too_many_sets()
     }
 
-    io.print_error("payday: {refusal}")
+    io.print_error("payday: {reason}")
     return Trouble.too_big.exit_code
   }
 

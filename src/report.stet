@@ -4,12 +4,13 @@ import unicode
 import zone
 import ./chance { Chance }
 import ./columns { Columns, as_printed }
-import ./draft { Draft, max_sets }
+import ./draft { Draft }
 import ./findings { Findings, MovedMonth }
 import ./forecast
 import ./money
 import ./outlook { Outlook }
 import ./plan { Entry, Plan, Terms }
+import ./refusal
 import ./room { Room }
 import ./search { MoveSet }
 
@@ -30,7 +31,7 @@ pub fn write(
   cores: Int,
   with_moves: Bool = false,
 ) -> Text {
-  if with_moves { draft.check_set_count() }
+  if with_moves { refusal.check_set_count(draft.entries) }
 
   var left = room
   plan = draft.plan(edit left)
@@ -61,36 +62,6 @@ pub fn write(
   }
 
   sections.join("\n")
-}
-
-// What's said in place of a report, when the plan is too big.
-pub fn refusal(draft: Draft) -> Text {
-  var text = "this plan is too big to work out exactly.\n"
-  if draft.first_to_narrow() is some(at) {
-    entry = draft.entries[at]
-    name = as_printed(entry.name)
-    text.add("Narrow {name} (line {entry.line}) first, since its dates are the most days apart.\n")
-  }
-
-  text.add("""
-    These make a plan smaller, and can only overstate the risk:
-    - give a bill just its earliest date
-    - give pay just its latest date
-    - round bills up and pay down to whole dollars
-    """)
-  if draft.entries.any(entry => not entry.movable_to.is_empty()) {
-    text.add("\nTaking out 'movable' lines can also make a plan smaller.")
-  }
-
-  text
-}
-
-pub fn too_many_sets() -> Text {
-  """
-    there are too many sets of moves to try.
-    The limit is {max_sets.with_commas()}, which is what twelve bills with one move each make.
-    Remove some 'movable' lines, or leave out --moves.
-    """
 }
 
 fn cushion_advice(outlook: Outlook, risk: Chance, style: Style) -> Text {

@@ -1,10 +1,10 @@
 // The scripts in test/ try the real limit. These try many more kinds of plan in a small room.
 import random { Rng }
 import tasks
-import ./draft { TooManySets }
 import ./drawn { pick }
 import ./model { chance, january }
 import ./reader
+import ./refusal { TooManySets }
 import ./report { Style }
 
 const small_room = 1 << 19
