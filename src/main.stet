@@ -10,6 +10,7 @@ import ./reader
 import ./refusal { TooManySets }
 import ./report
 import ./room { Room, TooBig }
+import ./work
 
 // Finds the exact chance that a household's cash dips below zero, given uncertain bills and pay.
 data Options {
@@ -59,7 +60,7 @@ fn main() -> u8 {
     )
 
   style: report.Style = if options.exact { :fractions } else { :percentages }
-  output = report.write(draft, risk, style, Room.new(), cores.count(), options.moves) catch e {
+  output = work.report_on(draft, risk, style, Room.new(), cores.count(), options.moves) catch e {
     reason = match e {
       TooBig(_) => refusal.too_big(draft)
       TooManySets(_) => refusal.too_many_sets()

@@ -1238,7 +1238,7 @@ test "a damaged plan gets a report or a complaint, and never a crash" (
   draft = reader.read(input.utf8_lossy()) catch _ { return }
   _ = tasks.isolated(
     limits: tasks.Limits { cpu: :total(1s), memory: 1 << 28 },
-    () => report.write(
+    () => work.report_on(
       draft,
       model.chance(1, 20),
       :percentages,

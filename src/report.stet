@@ -4,13 +4,11 @@ import unicode
 import zone
 import ./chance { Chance }
 import ./columns { Columns, as_printed }
-import ./draft { Draft }
 import ./findings { Findings, MovedMonth }
 import ./forecast
 import ./money
 import ./outlook { Outlook }
 import ./plan { Entry, Plan, Terms }
-import ./refusal
 import ./room { Room }
 import ./search { MoveSet }
 
@@ -23,32 +21,22 @@ fn Style.show(self, chance: Chance) -> Text {
   }
 }
 
-pub fn write(
-  draft: Draft,
+pub fn write(plan: Plan, findings: Findings, risk: Chance, style: Style, room: Room) -> Text {
+  var left = room
+  usual_sections(plan, findings, risk, style, edit left).join("\n")
+}
+
+// `moved` is none if it's best to move nothing.
+pub fn write_with_moves(
+  plan: Plan,
+  findings: Findings,
+  moved: MovedMonth?,
   risk: Chance,
   style: Style,
   room: Room,
-  cores: Int,
-  with_moves: Bool = false,
 ) -> Text {
-  if with_moves { refusal.check_set_count(draft.entries) }
-
   var left = room
-  plan = draft.plan(edit left)
-  findings = Findings.of(plan, risk, edit left, cores)
-  moved = if with_moves {
-    MovedMonth.best(plan, risk, findings.outlook, edit left, cores)
-  } else {
-    none
-  }
-
-  var sections: List<Text> = [
-    "Chance of running short: {style.show(findings.outlook.short)}\n",
-    day_table(plan, findings.days, style, edit left),
-    cushion_advice(findings.outlook, risk, style),
-    postponement_advice(plan, findings, style, edit left),
-  ]
-
+  var sections = usual_sections(plan, findings, risk, style, edit left)
   if moved is some(month) {
     sections.append([
       move_list(plan, month.set, edit left),
@@ -56,12 +44,27 @@ pub fn write(
       day_table(month.plan, month.days, style, edit left),
       cushion_advice(month.set.outlook, risk, style),
     ])
-  } else if with_moves {
+  } else {
     verdict = if findings.outlook.cushion == 0 { "none needed" } else { "none worth making" }
     sections.push("Moves to make: {verdict}\n")
   }
 
   sections.join("\n")
+}
+
+fn usual_sections(
+  plan: Plan,
+  findings: Findings,
+  risk: Chance,
+  style: Style,
+  edit room: Room,
+) -> List<Text> {
+  [
+    "Chance of running short: {style.show(findings.outlook.short)}\n",
+    day_table(plan, findings.days, style, edit room),
+    cushion_advice(findings.outlook, risk, style),
+    postponement_advice(plan, findings, style, edit room),
+  ]
 }
 
 fn cushion_advice(outlook: Outlook, risk: Chance, style: Style) -> Text {

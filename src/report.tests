@@ -1,12 +1,14 @@
 import ./model
 import ./reader
+import ./refusal
+import ./work
 import ./written
 
 // Each part of a report, and a refusal, with the movable bill under this name.
 fn all_that_is_said_of(name: Str) -> Text {
   bill = "bill {name}\namount 5\ndate 2027-02-01 or 2027-02-02\nmovable to 2027-02-05"
   draft = reader.read("cash 0\n{bill}\npay Wages\namount 5\ndate 2027-02-05\n")
-  write(draft, model.chance(1, 20), :percentages, Room.new(), 1, with_moves: true)
+  work.report_on(draft, model.chance(1, 20), :percentages, Room.new(), 1, with_moves: true)
     + refusal.too_big(draft)
 }
 

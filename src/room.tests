@@ -6,6 +6,7 @@ import ./model { chance, january }
 import ./reader
 import ./refusal { TooManySets }
 import ./report { Style }
+import ./work
 
 const small_room = 1 << 19
 
@@ -55,10 +56,10 @@ test "no plan takes much more memory than its room, or gets another report for h
   var rng = random.new(seed)
   draft = reader.read(plan_that_may_be_huge(edit rng))
   written = tasks.isolated(limits: tasks.Limits { memory: 4 * small_room }, () => {
-    report.write(draft, chance(1, 20), style, Room.new(small_room), 4, with_moves)
+    work.report_on(draft, chance(1, 20), style, Room.new(small_room), 4, with_moves)
   }) catch TooBig(_) | TooManySets(_) {
     return
   }
 
-  expect written == report.write(draft, chance(1, 20), style, Room.new(), 1, with_moves)
+  expect written == work.report_on(draft, chance(1, 20), style, Room.new(), 1, with_moves)
 }
