@@ -101,15 +101,16 @@ fn postponement_advice(plan: Plan, findings: Findings, style: Style, edit room: 
   "{heading}: {verdict}\n\n{table.text(edit room)}"
 }
 
-// It's a table of one column, so that a name is printed just as it is among the postponements.
 fn move_list(plan: Plan, set: MoveSet, edit room: Room) -> Text {
   labels = told_apart(plan)
-  var list = Columns.new([])
+  var list = ""
   for move in set.moves {
-    list.add(["- {labels[move.entry]} {destination(move.terms)}"], edit room)
+    line = "- {as_printed(labels[move.entry])} {destination(move.terms)}\n"
+    room.hold(2 * line.size)  // It's counted twice, since it's copied into the report.
+    list.add(line)
   }
 
-  "Moves to make:\n{list.text(edit room)}Fees in all: {money.show(set.fees())}\n"
+  "Moves to make:\n{list}Fees in all: {money.show(set.fees())}\n"
 }
 
 fn destination(terms: Terms) -> Text {
