@@ -1,7 +1,8 @@
 // Words the findings for the family.
 import time { Date }
-import unicode
+import unicode { Align }
 import zone
+import ./advice { Postponement }
 import ./chance { Chance }
 import ./columns { Columns, as_printed }
 import ./findings { Findings, MovedMonth }
@@ -86,19 +87,42 @@ fn postponement_advice(plan: Plan, findings: Findings, style: Style, edit room: 
     "none would help"
   }
 
+  "{heading}: {verdict}\n\n{postponement_table(options, labels, style, edit room)}"
+}
+
+table PostponementColumn | heading: Str   | alignment: Align {
+  bill                   | "Bill"         | :left
+  moved_to               | "Moved to"     | :left
+  fee                    | "Fee"          | :right
+  chance_short           | "Chance short" | :right
+  cushion                | "Cushion"      | :right
+}
+
+fn PostponementColumn.cell(self, option: Postponement, label: Str, style: Style) -> Text {
+  match self {
+    :bill => label
+    :moved_to => show_date(option.move.terms.date)
+    :fee => money.show(option.move.terms.fee)
+    :chance_short => style.show(option.outlook.short)
+    :cushion => money.show(option.outlook.cushion)
+  }
+}
+
+fn postponement_table(
+  options: [Postponement],
+  labels: Map<Int, Text>,
+  style: Style,
+  edit room: Room,
+) -> Text {
   has_fees = options.any(option => option.move.terms.fee > 0)
-  var table = Columns.new([:left, :left, :right, :right, :right])
-  var headings: List<Text> = ["Bill", "Moved to", "Chance short", "Cushion"]
-  if has_fees { headings.insert(2, "Fee") }
-  table.add(headings, edit room)
+  shown = PostponementColumn.all.filter(column => has_fees or column is not :fee)
+  var table = Columns.new(shown.map(column => column.alignment))
+  table.add(shown.map(column => "{column.heading}"), edit room)
   for option in options {
-    var row: List<Text> = [labels[option.move.entry], show_date(option.move.terms.date)]
-    if has_fees { row.push(money.show(option.move.terms.fee)) }
-    figures: List<Text> = [style.show(option.outlook.short), money.show(option.outlook.cushion)]
-    table.add(row + figures, edit room)
+    table.add(shown.map(column => column.cell(option, labels[option.move.entry], style)), edit room)
   }
 
-  "{heading}: {verdict}\n\n{table.text(edit room)}"
+  table.text(edit room)
 }
 
 fn move_list(plan: Plan, set: MoveSet, edit room: Room) -> Text {
