@@ -1,4 +1,5 @@
-// These tests run the real main on a simulated machine.
+// These tests run the real main on a simulated machine. Those here are about its options and exit
+// codes. Each other subject has a file in end_to_end/, which shares the helpers below.
 import random
 import tasks
 import server/scenarios { CommandResult, run_command, start_command, write_file }
@@ -24,7 +25,7 @@ const small_plan = """
     movable to 2027-01-31
   """
 
-fn with_tool(scene: fn()) {
+pub fn with_tool(scene: fn()) {
   scenarios.run(main, autostart: false, files: [("plan", small_plan)], scene)
 }
 
@@ -63,81 +64,11 @@ test "the whole report" with scenarios {
   })
 }
 
-const example_plan: [u8] = embed "../examples/january.plan"
-const example_report: [u8] = embed "../test/january.out"
-
-test "the example" with scenarios {
-  with_tool(() => {
-    write_file("january.plan", example_plan)
-    expect run_command("january.plan") == CommandResult { stdout: example_report.utf8_lossy() }
-  })
-}
-
-// The owner's cases for the rules that SPEC.md left open.
-fn expect_report(plan: Str, report: Str, options: Str = "") {
+// Expects just this report, with exit code 0 and nothing on standard error.
+pub fn expect_report(plan: Str, report: Str, options: Str = "") {
   with_tool(() => {
     expect run_command("- {options}", input: plan) == CommandResult { stdout: report }
   })
-}
-
-test "pay covers a bill that lands on the same day" with scenarios {
-  plan = """
-    cash 0
-    risk 5%
-    bill Rent
-      amount 900
-      date 2027-02-05
-    pay Wages
-      amount 900
-      date 2027-02-05
-    """
-
-  report = """
-    Chance of running short: 0%
-
-    Day             First short  Short by then  What may land
-    Start                    0%             0%  Opening cash of $0.00
-    Fri 2027-02-05           0%             0%  Rent, Wages
-
-    Cushion for a risk of at most 5.00%: none needed
-
-    Best bill to postpone: none is marked as movable
-
-    """
-
-  expect_report(plan, report)
-}
-
-test "two paychecks are low independently of each other" with scenarios {
-  plan = """
-    cash 0
-    risk 5%
-    pay Warehouse
-      amount 300 (20%) or 600 (80%)
-      date 2027-02-04
-    pay Care home
-      amount 300 (20%) or 600 (80%)
-      date 2027-02-04
-    bill Rent
-      amount 800
-      date 2027-02-05
-    """
-
-  report = """
-    Chance of running short: 4.00%
-
-    Day             First short  Short by then  What may land
-    Start                    0%             0%  Opening cash of $0.00
-    Thu 2027-02-04           0%             0%  Warehouse, Care home
-    Fri 2027-02-05        4.00%          4.00%  Rent
-
-    Cushion for a risk of at most 5.00%: none needed
-
-    Best bill to postpone: none is marked as movable
-
-    """
-
-  expect_report(plan, report)
 }
 
 test "a lower chance beats a smaller cushion" with scenarios {
@@ -1030,26 +961,6 @@ test "each bill in the advice can be taken for just one in the plan, and the rig
       row = rows.pop() else panic("there's no report")
       expect written.bills_called(row.cut_text("  ").0, month, lines) == [index]
     }
-  })
-}
-
-test "a chance stays exact when it's far too small for a machine's numbers" with scenarios {
-  with_tool(() => {
-    bills = "bill Coin\namount 0 or 1\ndate 2027-01-05\n".repeat(130)
-    output = run_command("- --exact", input: "cash 129\nrisk 0%\n{bills}").stdout
-    expect output.starts_with(
-      "Chance of running short: 1/1361129467683753853853498429727072845824\n"
-    )
-    expect output.contains("at most 0/1: $1.00\n")
-  })
-}
-
-test "the largest sum and the farthest dates are handled" with scenarios {
-  with_tool(() => {
-    debt = "bill Debt\namount 92233720368547758.06\ndate 0001-01-01 or 9999-12-31"
-    output = run_command("-", input: "cash -0.01\nrisk 0%\n{debt}").stdout
-    expect output.contains("at most 0%: $92,233,720,368,547,758.07\n")
-    expect output.contains("Mon 0001-01-01") and output.contains("Fri 9999-12-31")
   })
 }
 
