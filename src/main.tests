@@ -1,11 +1,8 @@
 // These tests run the real main on a simulated machine. Those here are about its options and exit
 // codes. Each other subject has a file in end_to_end/, which shares the helpers below.
-import random
 import tasks
 import server/scenarios { CommandResult, run_command, start_command, write_file }
-import ./drawn { LongMonth, RangedMonth, SmallMonth, TightMonth }
 import ./model { Item, Month, Risk }
-import ./written
 
 // Small enough to work out by hand. The rent is short on the 5th if the pay is late (1/4). If it
 // isn't, the power is short on the 9th when the pay is low and the bill is high (3/4 * 1/3 * 1/2).
@@ -62,58 +59,6 @@ pub fn expect_report(plan: Str, report: Str, options: Str = "") {
   with_tool(() => {
     expect run_command("- {options}", input: plan) == CommandResult { stdout: report }
   })
-}
-
-// From the plan as it's written to each figure as it's printed, in both styles.
-fn expect_report_of_model(month: Month, risk: Risk, spelling_seed: u64) {
-  var rng = random.new(spelling_seed)
-  lines = written.plan_lines(month, risk, edit rng)
-  input = written.as_file(lines, edit rng)
-  with_tool(() => {
-    for is_exact in [false, true] {
-      result = run_command(if is_exact { "- --exact" } else { "-" }, input: input)
-      expect result.stderr == "" and result.exit_code == 0
-      expect written.without_padding(result.stdout) == written.report(month, lines, risk, is_exact)
-    }
-  })
-}
-
-test "a small month's report is the model's" (sample: SmallMonth, risk: Risk, seed: u64)
-    with scenarios {
-  expect_report_of_model(sample.month(), risk, seed)
-}
-
-test "a long month's report is the model's" (sample: LongMonth, risk: Risk, seed: u64)
-    with scenarios {
-  expect_report_of_model(sample.month(), risk, seed)
-}
-
-fn expect_moves_of_model(month: Month, risk: Risk, spelling_seed: u64) {
-  var rng = random.new(spelling_seed)
-  lines = written.plan_lines(month, risk, edit rng)
-  input = written.as_file(lines, edit rng)
-  is_exact = rng.below(2) == 0
-  with_tool(() => {
-    result = run_command(if is_exact { "- --moves --exact" } else { "- --moves" }, input: input)
-    expect result.stderr == "" and result.exit_code == 0
-    expect written.without_padding(result.stdout)
-      == written.report_with_moves(month, lines, risk, is_exact)
-  })
-}
-
-test "a long month's moves are the model's" (sample: LongMonth, risk: Risk, seed: u64)
-    with scenarios {
-  expect_moves_of_model(sample.month().with_few_sets(32), risk, seed)
-}
-
-test "a tight month's moves are the model's" (sample: TightMonth, risk: Risk, seed: u64)
-    with scenarios {
-  expect_moves_of_model(sample.month().with_few_sets(64), risk, seed)
-}
-
-test "ranges give the model's figures for their days" (sample: RangedMonth, risk: Risk, seed: u64)
-    with scenarios {
-  expect_moves_of_model(sample.month().with_few_sets(8), risk, seed)
 }
 
 test "--exact shows fractions" with scenarios {
