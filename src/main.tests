@@ -2,7 +2,7 @@
 // codes. Each other subject has a file in end_to_end/, which shares the helpers below.
 import tasks
 import server/scenarios { CommandResult, run_command, start_command, write_file }
-import ./model { Item, Month, Risk }
+import ./model
 
 // Small enough to work out by hand. The rent is short on the 5th if the pay is late (1/4). If it
 // isn't, the power is short on the 9th when the pay is low and the bill is high (3/4 * 1/3 * 1/2).

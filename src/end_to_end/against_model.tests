@@ -6,16 +6,23 @@ import ../main { with_tool }
 import ../model { Month, Risk }
 import ../written
 
-// From the plan as it's written to each figure as it's printed, in both styles.
-fn expect_report_of_model(month: Month, risk: Risk, spelling_seed: u64) {
+// Tries both styles, on a plan that's spelled in one of the ways that it may be.
+fn expect_report_of_model(month: Month, risk: Risk, spelling_seed: u64, with_moves: Bool = false) {
   var rng = random.new(spelling_seed)
   lines = written.plan_lines(month, risk, edit rng)
   input = written.as_file(lines, edit rng)
+  command = if with_moves { "- --moves" } else { "-" }
   with_tool(() => {
     for is_exact in [false, true] {
-      result = run_command(if is_exact { "- --exact" } else { "-" }, input: input)
+      result = run_command(if is_exact { "{command} --exact" } else { command }, input: input)
+      expected = if with_moves {
+        written.report_with_moves(month, lines, risk, is_exact)
+      } else {
+        written.report(month, lines, risk, is_exact)
+      }
+
       expect result.stderr == "" and result.exit_code == 0
-      expect written.without_padding(result.stdout) == written.report(month, lines, risk, is_exact)
+      expect written.without_padding(result.stdout) == expected
     }
   })
 }
@@ -30,30 +37,17 @@ test "a long month's report is the model's" (sample: LongMonth, risk: Risk, seed
   expect_report_of_model(sample.month(), risk, seed)
 }
 
-fn expect_moves_of_model(month: Month, risk: Risk, spelling_seed: u64) {
-  var rng = random.new(spelling_seed)
-  lines = written.plan_lines(month, risk, edit rng)
-  input = written.as_file(lines, edit rng)
-  is_exact = rng.below(2) == 0
-  with_tool(() => {
-    result = run_command(if is_exact { "- --moves --exact" } else { "- --moves" }, input: input)
-    expect result.stderr == "" and result.exit_code == 0
-    expect written.without_padding(result.stdout)
-      == written.report_with_moves(month, lines, risk, is_exact)
-  })
-}
-
 test "a long month's moves are the model's" (sample: LongMonth, risk: Risk, seed: u64)
     with scenarios {
-  expect_moves_of_model(sample.month().with_few_sets(32), risk, seed)
+  expect_report_of_model(sample.month().with_few_sets(32), risk, seed, with_moves: true)
 }
 
 test "a tight month's moves are the model's" (sample: TightMonth, risk: Risk, seed: u64)
     with scenarios {
-  expect_moves_of_model(sample.month().with_few_sets(64), risk, seed)
+  expect_report_of_model(sample.month().with_few_sets(64), risk, seed, with_moves: true)
 }
 
 test "ranges give the model's figures for their days" (sample: RangedMonth, risk: Risk, seed: u64)
     with scenarios {
-  expect_moves_of_model(sample.month().with_few_sets(8), risk, seed)
+  expect_report_of_model(sample.month().with_few_sets(8), risk, seed, with_moves: true)
 }
