@@ -82,6 +82,52 @@ test "--risk replaces the plan's risk, and one of them has to be given" with sce
   })
 }
 
+test "a file from a Windows editor is read, and --risk gives the risk that it lacks"
+    with scenarios {
+  plan = """
+    \u{FEFF}# February
+    cash $1,250.5
+
+    bill Rent
+    \tdate 2027-02-01
+    \tamount $1,150
+    \tmovable to 2027-02-06 fee $35
+    bill Power
+    \tamount 100.50 (92.5%) or 148.75 (7.5%) or 999 (0%)
+    \tdate 2027-02-03
+      # Late just once last year.
+    pay Shifts
+    \tamount 900
+    \tdate 2027-02-05
+
+    """
+
+  report = """
+    Chance of running short: 7.50%
+
+    Day             First short  Short by then  What may land
+    Start                    0%             0%  Opening cash of $1,250.50
+    Mon 2027-02-01           0%             0%  Rent
+    Wed 2027-02-03        7.50%          7.50%  Power
+    Fri 2027-02-05           0%          7.50%  Shifts
+
+    Cushion for a risk of at most 7.50%: none needed
+
+    Best bill to postpone: Rent, from Mon 2027-02-01 to Sat 2027-02-06, for a fee of $35.00
+
+    Bill  Moved to           Fee  Chance short  Cushion
+    Rent  Sat 2027-02-06  $35.00            0%    $0.00
+
+    Moves to make: none needed
+
+    """
+
+  with_tool(() => {
+    write_file("february.plan", plan.replace("\n", "\r\n"))
+    expect run_command("february.plan --risk 7.5% --moves") == CommandResult { stdout: report }
+  })
+}
+
 test "each trouble has its message and exit code" with scenarios {
   with_tool(() => {
     expect run_command("-", input: "cash 1\ncash 2")
@@ -98,6 +144,36 @@ test "each trouble has its message and exit code" with scenarios {
       == CommandResult { exit_code: 2, stderr: "payday: \"x\": no such file or folder\n" }
     expect run_command("").exit_code == 2
     expect run_command("--help").stdout.contains("usage")
+  })
+}
+
+fn expect_complaint(result: CommandResult, exit_code: Int, words: Str) {
+  expect result.exit_code == exit_code and result.stdout == "" and result.stderr.contains(words)
+}
+
+test "a wrong option is pointed out before a mistake in the plan" with scenarios {
+  plan = """
+    cash 100
+    risk 5%
+    bill Power
+      amount 80 (33%) or 95 (33%) or 120 (33%)
+      date 2027-02-03
+    """
+
+  with_tool(() => {
+    expect_complaint(
+      run_command("-", input: plan),
+      1,
+      "line 4: the chances don't add up to exactly 100%",
+    )
+    expect_complaint(run_command("- --risk 5", input: plan), 2, "--risk takes a chance")
+  })
+}
+
+test "--moves needs a risk too" with scenarios {
+  plan = "cash 100\nbill Power\n  amount 80\n  date 2027-02-03\n"
+  with_tool(() => {
+    expect_complaint(run_command("- --moves", input: plan), 1, "add the chance of running short")
   })
 }
 

@@ -72,6 +72,36 @@ test "two paychecks are low independently of each other" with scenarios {
   expect_report(plan, report)
 }
 
+test "a chance or a risk that would round to 0% or 100% says so" with scenarios {
+  plan = """
+    cash 100
+    risk 0.001%
+    bill Fine
+      amount 0 (99.999%) or 150 (0.001%)
+      date 2027-02-01
+    bill Rent
+      amount 0 (0.002%) or 120 (99.998%)
+      date 2027-02-02
+    """
+
+  report = """
+    Chance of running short: >99.99%
+
+    Day             First short  Short by then  What may land
+    Start                    0%             0%  Opening cash of $100.00
+    Mon 2027-02-01       <0.01%         <0.01%  Fine
+    Tue 2027-02-02      >99.99%        >99.99%  Rent
+
+    Cushion for a risk of at most <0.01%: $20.00
+    With that much more at the start, the chance is <0.01%.
+
+    Best bill to postpone: none is marked as movable
+
+    """
+
+  expect_report(plan, report)
+}
+
 test "a chance stays exact when it's far too small for a machine's numbers" with scenarios {
   with_tool(() => {
     bills = "bill Coin\namount 0 or 1\ndate 2027-01-05\n".repeat(130)

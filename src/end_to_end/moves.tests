@@ -333,6 +333,58 @@ test "of moves that wait for the same pay, the cheapest and then the earliest is
   expect_report(plan, report, "--moves")
 }
 
+test "no move clears an opening overdraft, but one can lower the cushion" with scenarios {
+  plan = """
+    cash -20
+    risk 5%
+    pay Wages
+      amount 300
+      date 2027-02-01
+    bill Rent
+      amount 250 or 400
+      date 2027-02-02
+      movable to 2027-02-08 fee 15
+    pay Wages
+      amount 300
+      date 2027-02-08
+    """
+
+  report = """
+    Chance of running short: 100%
+
+    Day             First short  Short by then  What may land
+    Start                  100%           100%  Opening cash of -$20.00
+    Mon 2027-02-01           0%           100%  Wages
+    Tue 2027-02-02           0%           100%  Rent
+    Mon 2027-02-08           0%           100%  Wages
+
+    Cushion for a risk of at most 5.00%: $120.00
+    With that much more at the start, the chance is 0%.
+
+    Best bill to postpone: Rent, from Tue 2027-02-02 to Mon 2027-02-08, for a fee of $15.00
+
+    Bill  Moved to           Fee  Chance short  Cushion
+    Rent  Mon 2027-02-08  $15.00          100%   $20.00
+
+    Moves to make:
+    - Rent to Mon 2027-02-08, for a fee of $15.00
+    Fees in all: $15.00
+
+    Chance of running short after these moves: 100%
+
+    Day             First short  Short by then  What may land
+    Start                  100%           100%  Opening cash of -$20.00
+    Mon 2027-02-01           0%           100%  Wages
+    Mon 2027-02-08           0%           100%  Rent, Wages
+
+    Cushion for a risk of at most 5.00%: $20.00
+    With that much more at the start, the chance is 0%.
+
+    """
+
+  expect_report(plan, report, "--moves")
+}
+
 test "no move is worth making" with scenarios {
   plan = """
     cash 100

@@ -143,3 +143,70 @@ test "the advice leaves out a name's direction mark, as the tables do" with scen
     options: "--moves",
   )
 }
+
+test "wide, shared and overridden names read the same in the moves as in the tables"
+    with scenarios {
+  plan = """
+    cash 30
+    risk 0%
+    bill 家賃
+      amount 500
+      date 2027-02-01
+      movable to 2027-02-05
+    bill Card
+      amount 20
+      date 2027-02-02
+      movable to 2027-02-05 fee 3
+    bill CARD
+      amount 25
+      date 2027-02-02
+      movable to 2027-02-05 fee 2
+    bill Ga\u{202E}s
+      amount 600
+      date 2027-02-03
+      movable to 2027-02-05
+    pay Wages
+      amount 1,200
+      date 2027-02-05
+    """
+
+  report = """
+    Chance of running short: 100%
+
+    Day             First short  Short by then  What may land
+    Start                    0%             0%  Opening cash of $30.00
+    Mon 2027-02-01         100%           100%  家賃
+    Tue 2027-02-02           0%           100%  Card, CARD
+    Wed 2027-02-03           0%           100%  Ga\u{FFFD}s
+    Fri 2027-02-05           0%           100%  Wages
+
+    Cushion for a risk of at most 0%: $1,115.00
+    With that much more at the start, the chance is 0%.
+
+    Best bill to postpone: Ga\u{FFFD}s, from Wed 2027-02-03 to Fri 2027-02-05
+
+    Bill            Moved to          Fee  Chance short    Cushion
+    家賃            Fri 2027-02-05  $0.00          100%    $615.00
+    Card (line 7)   Fri 2027-02-05  $3.00          100%  $1,095.00
+    CARD (line 11)  Fri 2027-02-05  $2.00          100%  $1,090.00
+    Ga\u{FFFD}s            Fri 2027-02-05  $0.00          100%    $515.00
+
+    Moves to make:
+    - 家賃 to Fri 2027-02-05
+    - CARD (line 11) to Fri 2027-02-05, for a fee of $2.00
+    - Ga\u{FFFD}s to Fri 2027-02-05
+    Fees in all: $2.00
+
+    Chance of running short after these moves: 0%
+
+    Day             First short  Short by then  What may land
+    Start                    0%             0%  Opening cash of $30.00
+    Tue 2027-02-02           0%             0%  Card
+    Fri 2027-02-05           0%             0%  家賃, CARD, Ga\u{FFFD}s, Wages
+
+    Cushion for a risk of at most 0%: none needed
+
+    """
+
+  expect_report(plan, report, "--moves")
+}

@@ -227,6 +227,74 @@ test "ranges that overlap each other and two paydays have each day's chance" wit
   expect_report(plan, report, "--exact")
 }
 
+test "a bill is moved past the last day of its pay's range, among ranges with a gap"
+    with scenarios {
+  plan = """
+    cash 120
+    risk 1/10
+    bill Vet
+      amount 0 or 90
+      date 2027-02-01 to 2027-02-02 or 2027-02-04 to 2027-02-07
+    bill Fuel
+      amount 45 or 60
+      date 2027-02-02 to 2027-02-05
+      movable to 2027-02-06
+      movable to 2027-02-07
+      movable to 2027-02-08
+    pay Tips
+      amount 0 or 25
+      date 2027-02-03
+    pay Shifts
+      amount 200
+      date 2027-02-06 to 2027-02-07
+    """
+
+  report = """
+    Chance of running short: 41/128
+
+    Day             First short  Short by then  What may land
+    Start                   0/1            0/1  Opening cash of $120.00
+    Mon 2027-02-01          0/1            0/1  Vet
+    Tue 2027-02-02         1/16           1/16  Vet, Fuel
+    Wed 2027-02-03         3/64           7/64  Fuel, Tips
+    Thu 2027-02-04       21/256         49/256  Vet, Fuel
+    Fri 2027-02-05       27/256          19/64  Vet, Fuel
+    Sat 2027-02-06        3/128         41/128  Vet, Shifts
+    Sun 2027-02-07          0/1         41/128  Vet, Shifts
+
+    Cushion for a risk of at most 1/10: $30.00
+    With that much more at the start, the chance is 0/1.
+
+    Best bill to postpone: Fuel, from Tue 2027-02-02 or Wed 2027-02-03 or Thu 2027-02-04 or Fri 2027-02-05 to Sun 2027-02-07
+
+    Bill  Moved to        Chance short  Cushion
+    Fuel  Sat 2027-02-06        21/128   $15.00
+    Fuel  Sun 2027-02-07           0/1    $0.00
+    Fuel  Mon 2027-02-08           0/1    $0.00
+
+    Moves to make:
+    - Fuel to Sun 2027-02-07
+    Fees in all: $0.00
+
+    Chance of running short after these moves: 0/1
+
+    Day             First short  Short by then  What may land
+    Start                   0/1            0/1  Opening cash of $120.00
+    Mon 2027-02-01          0/1            0/1  Vet
+    Tue 2027-02-02          0/1            0/1  Vet
+    Wed 2027-02-03          0/1            0/1  Tips
+    Thu 2027-02-04          0/1            0/1  Vet
+    Fri 2027-02-05          0/1            0/1  Vet
+    Sat 2027-02-06          0/1            0/1  Vet, Shifts
+    Sun 2027-02-07          0/1            0/1  Vet, Fuel, Shifts
+
+    Cushion for a risk of at most 1/10: none needed
+
+    """
+
+  expect_report(plan, report, "--exact --moves")
+}
+
 // Whichever of its days it lands on, and however many ranges have that day, a bill that came twice
 // would leave us short, and so would pay that never came. With a cent less, we're sure to be short.
 test "a bill or a paycheck with ranges lands just once" (sample: RangedMonth, seed: u64)
