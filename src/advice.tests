@@ -1,5 +1,6 @@
 import ./drawn { LongMonth, SmallMonth }
-import ./model { Item, Month, Offer, Risk, chance }
+import ./items { bill, can_wait, only, pay }
+import ./model { Item, Month, Risk, chance }
 import ./room { TooBig }
 
 fn options_of(plan: Plan, risk: Chance) -> List<Postponement> {
@@ -15,55 +16,46 @@ fn advised_move(month: Month, risk: Chance) -> Move? {
 
 fn advised_item(month: Month, risk: Chance) -> Int? { (try advised_move(month, risk)).entry }
 
-fn movable_bill(amounts: model.Choices, to: Int, fee: Int = 0) -> Item {
-  Item { kind: :bill, amounts, days: [(1, 1)], movable_to: [Offer { day: to, fee }] }
-}
-
-fn payday() -> Item { Item { kind: :pay, amounts: [(9, 1)], days: [(3, 1)] } }
-
 test "a small bill that can wait for payday beats a large one that can't" {
-  items: List<Item> = [movable_bill([(6, 1)], 2), movable_bill([(2, 1)], 3), payday()]
+  items: List<Item> = [can_wait(only(6), until: 2), can_wait(only(2)), pay(only(9))]
   expect advised_item(Month { cash: 6, items }, chance(0, 1)) == 1
 }
 
 test "the chance counts before the cushion does" {
   // Moving the first leaves a 1/4 chance of lacking 7 cents, and the second a 1/2 chance of
   // lacking 1.
-  items: List<Item> = [
-    movable_bill([(0, 1), (3, 1)], 3),
-    movable_bill([(0, 3), (9, 1)], 3),
-    payday(),
-  ]
+  items: List<Item> = [can_wait([(0, 1), (3, 1)]), can_wait([(0, 3), (9, 1)]), pay(only(9))]
   expect advised_item(Month { cash: 2, items }, chance(0, 1)) == 0
 }
 
 test "equal chances go to the smaller cushion, and then to the first bill" {
-  small = movable_bill([(2, 1)], 3)
-  large = movable_bill([(4, 1)], 3)
-  expect advised_item(Month { cash: 0, items: [small, large, large, payday()] }, chance(0, 1)) == 1
+  small = can_wait(only(2))
+  large = can_wait(only(4))
+  expect advised_item(Month { cash: 0, items: [small, large, large, pay(only(9))] }, chance(0, 1))
+    == 1
 }
 
 test "at the same chance, a move has to save more than its fee" {
-  rent = Item { kind: :bill, amounts: [(3, 1)], days: [(1, 1)] }
+  rent = bill(only(3))
   fee = each(1, 2, 3)
-  month = Month { cash: 0, items: [rent, movable_bill([(2, 1)], 3, fee), payday()] }
+  month = Month { cash: 0, items: [rent, can_wait(only(2), fee: fee), pay(only(9))] }
   expect (advised_item(month, chance(0, 1)) == 1) == (fee < 2)
 }
 
 test "a fee is paid with its bill, unless the bill is 0" {
-  month = Month { cash: 4, items: [movable_bill([(0, 2), (1, 1)], 5, fee: 7)] }
+  month = Month { cash: 4, items: [can_wait([(0, 2), (1, 1)], until: 5, fee: 7)] }
   outlook = options_of(month.plan(), chance(0, 1))[0].outlook
   expect outlook.short.fraction() == "1/3" and outlook.cushion == 4
 }
 
 test "a bill that's moved past every other date is still paid" {
-  month = Month { cash: 4, items: [movable_bill([(5, 1)], 5)] }
+  month = Month { cash: 4, items: [can_wait(only(5), until: 5)] }
   expect options_of(month.plan(), chance(0, 1))[0].outlook.short.fraction() == "1/1"
   expect advised_item(month, chance(0, 1)) is none
 }
 
 test "the last of many movable bills is tried too" {
-  items = List.filled(40, movable_bill([(0, 1)], 3)) + [movable_bill([(2, 1)], 3), payday()]
+  items = List.filled(40, can_wait(only(0))) + [can_wait(only(2)), pay(only(9))]
   expect advised_item(Month { cash: 0, items }, chance(0, 1)) == 40
 }
 

@@ -1,6 +1,4 @@
-fn chance(ways: u64, out_of: u64) -> Chance {
-  Chance { ways: Nat.from_u64(ways), out_of: Nat.from_u64(out_of) }
-}
+import ./model { chance }
 
 test "chances are compared by their values" {
   expect chance(1, 3).compare(chance(2, 6)) == 0

@@ -1,5 +1,6 @@
 import ./drawn { LongMonth, RangedMonth, SmallMonth }
-import ./model { Item, Month, Risk, chance }
+import ./items { bill, only, pay }
+import ./model { Month, Risk, chance }
 
 fn outlook(month: Month, risk: Chance) -> Outlook {
   Outlook.of_plan(month.plan(), risk, Room.new())
@@ -7,8 +8,8 @@ fn outlook(month: Month, risk: Chance) -> Outlook {
 
 // The bill is 3, 5 or 9 cents, with chances of 1/2, 1/4 and 1/4. Pay comes too late to help.
 fn tight_month(cash: Int) -> Month {
-  bill = Item { kind: :bill, amounts: [(3, 2), (5, 1), (9, 1)], days: [(1, 1)] }
-  Month { cash, items: [bill, Item { kind: :pay, amounts: [(9, 1)], days: [(2, 1)] }] }
+  gas = bill([(3, 2), (5, 1), (9, 1)])
+  Month { cash, items: [gas, pay(only(9), on: only(2))] }
 }
 
 test "a chance that's exactly the chosen risk meets it" {
@@ -30,9 +31,9 @@ test "a cushion has to clear an opening overdraft" {
 }
 
 test "a bill's days on either side of payday aren't taken as one" {
-  bill = Item { kind: :bill, amounts: [(5, 1)], days: [(1, 1), (2, 2), (3, 4), (4, 8)] }
-  pay = Item { kind: :pay, amounts: [(0, 1), (5, 1)], days: [(3, 1)] }
-  expect outlook(Month { cash: 0, items: [bill, pay] }, chance(0, 1)).short == chance(18, 30)
+  gas = bill(only(5), on: [(1, 1), (2, 2), (3, 4), (4, 8)])
+  tips = pay([(0, 1), (5, 1)])
+  expect outlook(Month { cash: 0, items: [gas, tips] }, chance(0, 1)).short == chance(18, 30)
 }
 
 fn expect_outlook_of_model(month: Month, risk: Risk) {

@@ -1,5 +1,6 @@
 import ./drawn { LongMonth, SmallMonth, TightMonth }
-import ./model { Choices, Item, Month, Offer, Risk, chance }
+import ./items { bill, can_wait, only, pay }
+import ./model { Item, Month, Offer, Risk, chance }
 import ./room { TooBig }
 
 fn best_of(month: Month, risk: Chance) -> MoveSet {
@@ -9,51 +10,57 @@ fn best_of(month: Month, risk: Chance) -> MoveSet {
 
 // The best moves for bills that are due on day 1, as in "0 to 3". Pay comes on day 3.
 fn advised(cash: Int, bills: List<Item>, risk: Chance = chance(0, 1)) -> List<Text> {
-  pay = Item { kind: :pay, amounts: [(1000, 1)], days: [(3, 1)] }
-  best_of(Month { cash, items: bills + [pay] }, risk).moves
+  best_of(Month { cash, items: bills + [pay(only(1000))] }, risk).moves
     .map(move => "{move.entry} to {move.terms.date.day}")
 }
 
-fn bill(amounts: Choices, movable_to: List<Offer>) -> Item {
-  Item { kind: :bill, amounts, days: [(1, 1)], movable_to }
-}
-
-fn can_wait(cents: Int, fee: Int) -> Item { bill([(cents, 1)], [Offer { day: 3, fee }]) }
-
 test "meeting the risk comes first, whatever it costs" {
-  expect advised(0, [can_wait(1, 400), can_wait(1, 400)]) == ["0 to 3", "1 to 3"]
+  expect advised(0, [can_wait(only(1), fee: 400), can_wait(only(1), fee: 400)])
+    == ["0 to 3", "1 to 3"]
 }
 
 test "the least cushion plus fees comes before the fewest bills" {
-  expect advised(9, [can_wait(9, 3), can_wait(4, 1), can_wait(4, 1)]) == ["1 to 3", "2 to 3"]
-  expect advised(-1, [can_wait(5, 4), can_wait(5, 5), can_wait(5, 6)]) == ["0 to 3"]
+  expect advised(9, [
+    can_wait(only(9), fee: 3),
+    can_wait(only(4), fee: 1),
+    can_wait(only(4), fee: 1),
+  ]) == ["1 to 3", "2 to 3"]
+  expect advised(-1, [
+    can_wait(only(5), fee: 4),
+    can_wait(only(5), fee: 5),
+    can_wait(only(5), fee: 6),
+  ]) == ["0 to 3"]
 }
 
 test "the fewest bills come before the lowest chance" {
-  seldom = bill([(0, 9), (5, 1)], [Offer { day: 3 }])
-  expect advised(0, [seldom, can_wait(5, 0)], chance(1, 10)) == ["1 to 3"]
+  seldom = can_wait([(0, 9), (5, 1)])
+  expect advised(0, [seldom, can_wait(only(5))], chance(1, 10)) == ["1 to 3"]
 }
 
 test "the lowest chance comes before the earlier line" {
-  seldom = bill([(0, 9), (5, 1)], [Offer { day: 3 }])
-  often = bill([(0, 8), (5, 2)], [Offer { day: 3 }])
+  seldom = can_wait([(0, 9), (5, 1)])
+  often = can_wait([(0, 8), (5, 2)])
   expect advised(0, [seldom, often], chance(1, 5)) == ["1 to 3"]
 }
 
 test "a tie goes to the earlier line, where the sets first differ" {
-  either = bill([(5, 1)], [Offer { day: 2 }, Offer { day: 4, fee: 1 }, Offer { day: 5, fee: 1 }])
+  either = bill(only(5), movable_to: [
+    Offer { day: 2 },
+    Offer { day: 4, fee: 1 },
+    Offer { day: 5, fee: 1 },
+  ])
   expect advised(5, [either, either, either]) == ["0 to 4", "1 to 4"]
 }
 
 test "a move is passed over just if it has the last one's fee, and waits for no pay" {
   offers = [(1, 0), (2, 0), (3, 0), (4, 0), (5, 1)].map(((day, fee)) => Offer { day, fee })
-  maybe_pay = Item { kind: :pay, amounts: [(0, 9), (5, 1)], days: [(1, 9), (3, 1)] }
-  plan = Month { cash: 0, items: [bill([(5, 1)], offers), maybe_pay] }.plan()
+  maybe_pay = pay([(0, 9), (5, 1)], on: [(1, 9), (3, 1)])
+  plan = Month { cash: 0, items: [bill(only(5), movable_to: offers), maybe_pay] }.plan()
   expect without_ties(plan, plan.entries[0].movable_to).map(terms => terms.date.day) == [1, 3, 5]
 }
 
 test "two moves are found that meet the risk only together" {
-  maybe = bill([(0, 1), (5, 1)], [Offer { day: 3 }])
+  maybe = can_wait([(0, 1), (5, 1)])
   expect advised(0, [maybe, maybe], chance(1, 4)) == ["0 to 3", "1 to 3"]
 }
 
