@@ -1,7 +1,7 @@
 import ./drawn { LongMonth, SmallMonth }
 import ./items { bill, can_wait, only, pay }
 import ./model { Item, Month, Risk, chance }
-import ./room { TooBig }
+import ./room { TooBig, least_room }
 
 fn options_of(plan: Plan, risk: Chance) -> List<Postponement> {
   var room = Room.new()
@@ -90,16 +90,11 @@ fn options_within(plan: Plan, bytes: Size, cores: Int) -> List<Postponement>? {
 
 test "the line is at the same byte on any number of cores" (sample: LongMonth) {
   plan = sample.month().plan()
-  var too_few = -1, enough = 1 << 20
-  while enough - too_few > 1 {
-    middle = (too_few + enough) / 2
-    if options_within(plan, middle, 1) is none { too_few = middle } else { enough = middle }
-  }
-
+  enough = least_room(bytes => options_within(plan, bytes, 1) is not none)
   expected = options_of(plan, chance(1, 20))
   for cores in [1, 2, 3, 256] {
     expect options_within(plan, enough, cores) == expected
     expect options_within(plan, 2 * enough, cores) == expected
-    if too_few >= 0 { expect options_within(plan, too_few, cores) is none }
+    if enough > 0 { expect options_within(plan, enough - 1, cores) is none }
   }
 }

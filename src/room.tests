@@ -8,6 +8,17 @@ import ./refusal { TooManySets }
 import ./report { Style }
 import ./work
 
+// The fewest bytes in which some small piece of work fits. With one less, it's refused.
+pub fn least_room(fits: fn(Size) -> Bool) -> Size {
+  var too_few = -1, enough = 1 << 20
+  while enough - too_few > 1 {
+    middle = (too_few + enough) / 2
+    if fits(middle) { enough = middle } else { too_few = middle }
+  }
+
+  enough
+}
+
 const small_room = 1 << 19
 
 // Any of a plan's amounts, dates, ranges, chances' digits, names and movable bills may be many or

@@ -1,7 +1,7 @@
 import ./drawn { LongMonth, SmallMonth, TightMonth }
 import ./items { bill, can_wait, only, pay }
 import ./model { Item, Month, Offer, Risk, chance }
-import ./room { TooBig }
+import ./room { TooBig, least_room }
 
 fn best_of(month: Month, risk: Chance) -> MoveSet {
   plan = month.plan()
@@ -95,15 +95,10 @@ fn best_within(plan: Plan, bytes: Size, cores: Int) -> MoveSet? {
 test "the search's line is at the same byte on any number of cores" (sample: TightMonth) {
   month = sample.month().with_few_sets(32)
   plan = month.plan()
-  var too_few = -1, enough = 1 << 20
-  while enough - too_few > 1 {
-    middle = (too_few + enough) / 2
-    if best_within(plan, middle, 1) is none { too_few = middle } else { enough = middle }
-  }
-
+  enough = least_room(bytes => best_within(plan, bytes, 1) is not none)
   expected = best_of(month, chance(1, 20))
   for cores in [1, 2, 3, 256] {
     expect best_within(plan, enough, cores) == expected
-    if too_few >= 0 { expect best_within(plan, too_few, cores) is none }
+    if enough > 0 { expect best_within(plan, enough - 1, cores) is none }
   }
 }
