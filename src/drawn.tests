@@ -1,4 +1,7 @@
 // Generated months, for comparing the program with the model.
+//
+// The model lists every outcome, so a month is drawn within a `budget`: how many times over its
+// outcomes may still be multiplied.
 import random { Rng }
 import time { Date }
 import ./model { Choices, Item, Month, Offer }
@@ -57,11 +60,11 @@ pub fn LongMonth.month(self) -> Month {
   day_count = rng.between(6, 16)
   largest = pick(edit rng, [9, 2_000, 300_000, 500_000_000_000])
   largest_fee = pick(edit rng, [0, 2, largest / 8, largest])
-  var items = List<Item>(), room = max_outcomes
+  var items = List<Item>(), budget = max_outcomes
   for _ in 0..rng.between(5, 16) {
     kind: Kind = if rng.below(3) == 0 { :pay } else { :bill }
-    amounts = choices(edit rng, 0, if kind is :pay { 2 * largest } else { largest }, edit room)
-    days = choices(edit rng, 1, day_count, edit room)
+    amounts = choices(edit rng, 0, if kind is :pay { 2 * largest } else { largest }, edit budget)
+    days = choices(edit rng, 1, day_count, edit budget)
     last = days.map(((day, _)) => day).max() else panic("an item has a day")
     is_movable = kind is :bill and rng.below(4) > 0
     offers = List.filled_by(if is_movable { pick(edit rng, [1, 1, 2, 3]) } else { 0 }, _ => Offer {
@@ -82,21 +85,21 @@ pub fn LongMonth.month(self) -> Month {
 pub type TightMonth { seed: u64 }
 
 pub fn TightMonth.month(self) -> Month {
-  var rng = random.new(@seed), room = 12
+  var rng = random.new(@seed), budget = 12
   largest_fee = pick(edit rng, [0, 1, 3, 8])
   var items = List.filled_by(rng.between(3, 7), _ => Item {
     kind: :bill,
-    amounts: choices(edit rng, 0, 6, edit room),
-    days: choices(edit rng, 1, 3, edit room),
+    amounts: choices(edit rng, 0, 6, edit budget),
+    days: choices(edit rng, 1, 3, edit budget),
     movable_to: in_order(List.filled_by(rng.between(0, 3), _ => {
       Offer { day: rng.between(3, 7), fee: rng.between(0, largest_fee) }
     })),
   })
 
-  room *= 4
+  budget *= 4
   for _ in 0..2 {
-    amounts = choices(edit rng, 5, 25, edit room)
-    items.push(Item { kind: :pay, amounts, days: choices(edit rng, 3, 6, edit room) })
+    amounts = choices(edit rng, 5, 25, edit budget)
+    items.push(Item { kind: :pay, amounts, days: choices(edit rng, 3, 6, edit budget) })
   }
 
   rng.shuffle(edit items)
@@ -109,20 +112,20 @@ pub type RangedMonth { seed: u64 }
 const ranged_day_count = 12
 
 pub fn RangedMonth.month(self) -> Month {
-  var rng = random.new(@seed), room = 600
+  var rng = random.new(@seed), budget = 600
   items = List.filled_by(rng.between(2, 4), _ => {
     kind: Kind = if rng.below(3) == 0 { :pay } else { :bill }
-    days = runs(edit rng, edit room)
+    days = runs(edit rng, edit budget)
     last = days.map(((day, _)) => day).max() else panic("an item has a day")
     offers = List.filled_by(if kind is :bill { rng.between(0, 2) } else { 0 }, _ => {
       Offer { day: rng.between(last, ranged_day_count), fee: rng.between(0, 1) }
     })
 
-    amounts = List.filled_by(min(rng.between(1, 2), room), _ => {
+    amounts = List.filled_by(min(rng.between(1, 2), budget), _ => {
       (rng.between(0, if kind is :pay { 20 } else { 9 }), 1)
     })
 
-    room /= amounts.size
+    budget /= amounts.size
     Item { kind, amounts, days, movable_to: in_order(offers) }
   })
 
@@ -133,25 +136,24 @@ pub fn RangedMonth.month(self) -> Month {
 }
 
 // Each run's weight is shared equally by its days. Any of the lengths divides 60.
-fn runs(edit rng: Rng, edit room: Int) -> Choices {
+fn runs(edit rng: Rng, edit budget: Int) -> Choices {
   var days = Choices()
   heaviest = pick(edit rng, [1, 4])
   for _ in 0..rng.between(1, 3) {
-    if days.size == room { break }
-    length = rng.between(1, min(6, room - days.size))
+    if days.size == budget { break }
+    length = rng.between(1, min(6, budget - days.size))
     first = rng.between(1, ranged_day_count - length)
     weight = 60 * rng.between(1, heaviest)
     for day in first..first + length { days.push((day, weight / length)) }
   }
 
-  room /= days.size
+  budget /= days.size
   days
 }
 
-// `room` is how many times over the month's outcomes may still be multiplied.
-fn choices(edit rng: Rng, low: Int, high: Int, edit room: Int) -> Choices {
-  count = min(pick(edit rng, [1, 1, 1, 2, 2, 3, 5]), room)
-  room /= count
+fn choices(edit rng: Rng, low: Int, high: Int, edit budget: Int) -> Choices {
+  count = min(pick(edit rng, [1, 1, 1, 2, 2, 3, 5]), budget)
+  budget /= count
   if count == 1 { return [(rng.between(low, high), 1)] }
 
   // Most of these wholes have parts that can be written as percentages.

@@ -186,10 +186,10 @@ pub fn Month.best_set(self, risk: Risk) -> List<(Int, Offer)> {
 
 // Leaves out the `movable` lines that would make more sets than this.
 pub fn Month.with_few_sets(self, most: Int) -> Month {
-  var month = copy self, room = most
+  var month = copy self, budget = most
   for edit item in month.items {
-    item.movable_to.truncate(room - 1)
-    room /= item.movable_to.size + 1
+    item.movable_to.truncate(budget - 1)
+    budget /= item.movable_to.size + 1
   }
 
   month
