@@ -8,7 +8,7 @@ from itertools import accumulate
 from math import prod
 
 import plans
-from runs import expect, expect_report, finish, run
+from runs import expect, expect_report, finish, printed, run
 
 # The owner's limit. Each takes a small part of a second.
 MAX_SECONDS = 5
@@ -68,8 +68,7 @@ for seed in range(24):
         for bill in bills
     ]
     result = run(plans.plan(0, first + written), ["--exact"], max_seconds=MAX_SECONDS)
-    with open("out", encoding="utf-8") as out:
-        report = out.read()
+    report = printed()
 
     short_by = [Fraction(row.split()[3]) for row in report.splitlines() if " 2027-02-" in row]
     expected = [chance_over(spare, [by_day(bill, day) for bill in bills]) for day in range(1, 29)]

@@ -1,27 +1,18 @@
 #!/usr/bin/env python3
 """--moves is quick on an ordinary month, and at the limit on sets."""
-import hashlib
-
 import plans
-from runs import expect, finish, run
+from runs import expect, expect_reports, finish, printed, run
 
 # Each takes about a second at most. This leaves time for a slow and busy machine.
 MAX_SECONDS = 10
 
 # The checksums are of the reports that came from trying every set, before any was ruled out.
 for moves, checksum in [(1, "0f6845278af8"), (2, "a0a4a90fda1d"), (3, "81cadf79304c")]:
-    reports = hashlib.sha256()
-    for seed in range(40):
-        result = run(plans.six_movable(seed, moves), ["--moves"])
-        is_quick = result.exit_code == 0 and result.seconds < MAX_SECONDS
-        expect(f"month {seed}, with {moves} moves for each of six bills", result, is_quick)
-        with open("out", "rb") as out:
-            reports.update(out.read())
-    expect(f"the reports with {moves} moves", result, reports.hexdigest().startswith(checksum))
+    months = [plans.six_movable(seed, moves) for seed in range(40)]
+    expect_reports(f"six bills with {moves} moves", months, checksum, ["--moves"], MAX_SECONDS)
 
 result = run(plans.one_bill(4095), ["--moves"])
-with open("out", encoding="utf-8") as out:
-    is_right = "Moves to make:\n- Rent to Sun 2038-04-18\nFees in all: $0.00\n" in out.read()
+is_right = "Moves to make:\n- Rent to Sun 2038-04-18\nFees in all: $0.00\n" in printed()
 expect("4,096 sets from one bill", result, is_right)
 
 for title, plan in [

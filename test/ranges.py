@@ -1,16 +1,10 @@
 #!/usr/bin/env python3
 """A range gets the report of its days, a long one is quick, and a huge one is refused."""
 import plans
-from runs import expect, expect_refusal, finish, is_refusal, run
+from runs import expect, expect_refusal, finish, is_refusal, printed, run
 
 # Each takes about 7 s at most. It would take hours if each day were compared with every other.
 MAX_SECONDS = 60
-
-
-def printed():
-    with open("out", encoding="utf-8") as out:
-        return out.read()
-
 
 for seed in range(30):
     month = plans.ordinary_month(seed)

@@ -53,6 +53,19 @@ def run(plan, options=(), cores=4, max_seconds=float("inf")):
     return Run(child.returncode, os.path.getsize("out"), errors, peak_bytes, seconds, usage.ru_utime)
 
 
+def printed():
+    """The last run's output."""
+    with open("out", encoding="utf-8") as out:
+        return out.read()
+
+
+def add_printed(digest):
+    """Adds the last run's output a piece at a time, since it may be a gigabyte."""
+    with open("out", "rb") as out:
+        while piece := out.read(1 << 20):
+            digest.update(piece)
+
+
 def is_refusal(result):
     return (
         result.exit_code == 4
@@ -84,11 +97,22 @@ def expect_refusal(title, plan, options=(), cores=4):
 def expect_report(title, plan, checksum, options=(), cores=4, max_seconds=float("inf")):
     """`checksum` is how the SHA-256 of the right report begins."""
     result = run(plan, options, cores, max_seconds)
-    printed = hashlib.sha256()
-    with open("out", "rb") as out:
-        while piece := out.read(1 << 20):
-            printed.update(piece)
-    expect(title, result, result.exit_code == 0 and printed.hexdigest().startswith(checksum))
+    digest = hashlib.sha256()
+    add_printed(digest)
+    expect(title, result, result.exit_code == 0 and digest.hexdigest().startswith(checksum))
+
+
+def expect_reports(title, plans, checksum, options=(), max_seconds=float("inf")):
+    """`checksum` is of all the reports, and `max_seconds` is for each. Returns the runs."""
+    digest, results = hashlib.sha256(), []
+    for number, plan in enumerate(plans):
+        result = run(plan, options, max_seconds=max_seconds)
+        is_in_time = result.exit_code == 0 and result.seconds < max_seconds
+        expect(f"{title}, number {number}", result, is_in_time)
+        add_printed(digest)
+        results.append(result)
+    expect(f"{title}, by their checksum", results[-1], digest.hexdigest().startswith(checksum))
+    return results
 
 
 def finish():

@@ -1,10 +1,9 @@
 #!/usr/bin/env python3
 """--moves is quick on a month whose pay about covers its bills, where many sets of moves tie."""
-import hashlib
 import os
 
 import plans
-from runs import expect, finish, run
+from runs import expect, expect_reports, finish, run
 
 # Work is measured against this plan's, so that the limits hold on a slow or busy machine too.
 yardstick = run(plans.plan(300, [plans.entry("bill B", ["0", "10"], [0])] * 4000)).cpu_seconds
@@ -12,14 +11,9 @@ yardstick = run(plans.plan(300, [plans.entry("bill B", ["0", "10"], [0])] * 4000
 
 def expect_moves(title, months, checksum, most_work):
     """The checksum is of the reports that came from a search that took no shortcuts with dates."""
-    reports, work = hashlib.sha256(), 0
-    for month in months:
-        result = run(month, ["--moves"])
-        work += result.cpu_seconds / yardstick
-        with open("out", "rb") as out:
-            reports.update(out.read())
-    is_right = reports.hexdigest().startswith(checksum) and work <= most_work
-    expect(f"{title}, with work of {work:.1f}", result, is_right)
+    results = expect_reports(title, months, checksum, ["--moves"])
+    work = sum(result.cpu_seconds for result in results) / yardstick
+    expect(f"{title}, with work of {work:.1f}", results[-1], work <= most_work)
 
 
 with open(os.path.join(os.path.dirname(__file__), "tight.plan"), encoding="utf-8") as file:
