@@ -7,10 +7,10 @@ import os
 import sys
 
 sys.path.insert(0, os.path.join(os.path.dirname(__file__), "..", "test"))
-import plans
+import growing
 from runs import expect, finish, is_refusal, run
 
-for title, make, too_big, options in plans.GROWING:
+for title, make, too_big, options in growing.GROWING:
     fits = 0
     while too_big - fits > max(1, fits // 20):
         size = (fits + too_big) // 2

@@ -1,5 +1,7 @@
 #!/usr/bin/env python3
 """A range gets the report of its days, a long one is quick, and a huge one is refused."""
+import growing
+import months
 import plans
 from runs import expect, expect_refusal, finish, is_refusal, printed, run
 
@@ -7,7 +9,7 @@ from runs import expect, expect_refusal, finish, is_refusal, printed, run
 MAX_SECONDS = 60
 
 for seed in range(30):
-    month = plans.ordinary_month(seed)
+    month = months.ordinary_month(seed)
     run(month + plans.entry("bill Vet", ["0", "180.25"], range(28)), ["--exact"])
     written_out = printed()
     vet = "bill Vet\namount 0 or 180.25\ndate 2027-02-01 to 2027-02-28\n"
@@ -17,7 +19,7 @@ for seed in range(30):
 
 # The second bill comes before the pay on all but the last of its days.
 days = 400_000
-result = run(plans.two_ranges(days), ["--exact"])
+result = run(growing.two_ranges(days), ["--exact"])
 report = printed()
 is_right = (
     report.startswith(f"Chance of running short: {days - 1}/{days}\n")
@@ -27,20 +29,20 @@ is_right = (
 )
 expect("two long ranges in a row", result, is_right and result.seconds < MAX_SECONDS)
 
-result = run(plans.long_range(3_000_000))
+result = run(growing.long_range(3_000_000))
 expect("a range of over 8,000 years", result, result.exit_code == 0 and result.seconds < MAX_SECONDS)
 
-huge = plans.overlapping(37_000, 3_600_000)
+huge = growing.overlapping(37_000, 3_600_000)
 result = run(huge)
 expect("a megabyte of huge ranges", result, is_refusal(result) and "Vet (line 3)" in result.errors)
-expect_refusal("a megabyte of ranges of every length", plans.overlapping(37_000, 37_000))
-expect_refusal("huge ranges on many lines", plans.plan(0, [plans.ranged("bill V", 3_600_000)] * 20_000))
+expect_refusal("a megabyte of ranges of every length", growing.overlapping(37_000, 37_000))
+expect_refusal("huge ranges on many lines", plans.plan(0, [growing.ranged("bill V", 3_600_000)] * 20_000))
 
-last_day = plans.EARLIEST + 3_600_000
+last_day = growing.EARLIEST + 3_600_000
 moves = "".join(f"movable to {plans.day(last_day + later)}\n" for later in range(40_000))
-result = run(plans.long_range(3_600_000) + moves)
+result = run(growing.long_range(3_600_000) + moves)
 expect("a long range with many moves", result, result.exit_code == 0 and result.seconds < MAX_SECONDS)
-result = run(plans.long_range(3_600_000, "1 or 2") + moves)
+result = run(growing.long_range(3_600_000, "1 or 2") + moves)
 expect("a huge range with many moves", result, is_refusal(result) and result.seconds < MAX_SECONDS)
 
 for title, plan, complaint in [

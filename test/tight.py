@@ -2,6 +2,7 @@
 """--moves is quick on a month whose pay about covers its bills, where many sets of moves tie."""
 import os
 
+import months
 import plans
 from runs import expect, expect_reports, finish, run
 
@@ -9,9 +10,9 @@ from runs import expect, expect_reports, finish, run
 yardstick = run(plans.plan(300, [plans.entry("bill B", ["0", "10"], [0])] * 4000)).cpu_seconds
 
 
-def expect_moves(title, months, checksum, most_work):
+def expect_moves(title, drawn, checksum, most_work):
     """The checksum is of the reports that came from a search that took no shortcuts with dates."""
-    results = expect_reports(title, months, checksum, ["--moves"])
+    results = expect_reports(title, drawn, checksum, ["--moves"])
     work = sum(result.cpu_seconds for result in results) / yardstick
     expect(f"{title}, with work of {work:.1f}", results[-1], work <= most_work)
 
@@ -20,10 +21,9 @@ with open(os.path.join(os.path.dirname(__file__), "tight.plan"), encoding="utf-8
     month = file.read()
 
 # The owner asked for a third of what these took, which was 18 and 99.
-vet = plans.on_any_day("Vet", ["0", "85.50", "320.25"])
 expect_moves("the owner's month", [month], "487da170b923", 6)
-expect_moves("the same, with a bill on any day", [month + vet], "fedcc85274b8", 33)
+expect_moves("the same, with a bill on any day", [month + months.VET], "fedcc85274b8", 33)
 
 # These took 99 between them, and now take about 30.
-expect_moves("30 drawn months", map(plans.tight_month, range(30)), "95ed4f23f675", 50)
+expect_moves("30 drawn months", map(months.tight_month, range(30)), "95ed4f23f675", 50)
 finish()
