@@ -53,12 +53,23 @@ expect("too big with --moves, but run without", result, result.exit_code == 0)
 result = run(growing.big_if_all_moved(7), ["--moves"])
 expect("a large search that fits", result, result.exit_code == 0)
 
+ranges = growing.overlapping(37_000, 3_600_000)
+result = run(ranges)
+expect("a megabyte of huge ranges", result, is_refusal(result) and "Vet (line 3)" in result.errors)
+expect_refusal("a megabyte of ranges of every length", growing.overlapping(37_000, 37_000))
+many_lines = plans.plan(0, [growing.ranged("bill V", 3_600_000)] * 20_000)
+expect_refusal("huge ranges on many lines", many_lines)
+
+# A mistake is pointed out however big the plan is.
 fine = growing.fine_shares(150, 35_000)
 for title, plan, complaint in [
     ("too big, with no such date", huge + "bill Water\namount 40\ndate 2027-02-30", "line 125"),
     ("too big, and doesn't add up", growing.fine_shares(400, 35_000, False), "line 4: the chances"),
     ("too big, and then a mistake", fine + "cash 1", "line 6: this is a second 'cash' line"),
     ("too big, with no risk", fine.replace("risk 5%", ""), "add the chance of running short"),
+    ("huge ranges, and then a mistake", ranges + "cash 1", "line 6: this is a second 'cash' line"),
+    ("huge ranges, moved too early", ranges + "movable to 9000-01-01", "line 6: 9000-01-01 is before"),
+    ("huge ranges, with no risk", ranges.replace("risk 5%", ""), "add the chance of running short"),
 ]:
     result = run(plan)
     expect(title, result, result.exit_code == 1 and complaint in result.errors)

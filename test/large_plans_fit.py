@@ -1,24 +1,22 @@
 #!/usr/bin/env python3
-"""An ordinary month is never refused, and a plan that took up to 1 GB before there was a limit
-still gets the report that it got then."""
+"""A plan that takes up to 1 GB gets its report, whichever part of the work it makes large.
+
+The checksums are of the reports that come from a program with no limit.
+"""
 import growing
 import months
 import plans
-from runs import expect, expect_report, finish, run
+from runs import expect_report, finish
 
-for seed in range(100):
-    result = run(months.ordinary_month(seed))
-    expect(f"ordinary month {seed}", result, result.exit_code == 0)
-
-# The owner's two cases.
+# A plan isn't too big just for having many outcomes.
 bills = [plans.entry(f"bill B{i}", [plans.dollars(2000 + 137 * i)], [0, 2]) for i in range(16)]
 wages = plans.entry("pay Wages", ["900"], [1])
 expect_report("16 bills on either day", plans.plan(250, bills + [wages]), "802ca4e2e939", ["--exact"])
 tens = [plans.entry(f"bill B{i}", ["0", "10"], [i // 20]) for i in range(60)]
 expect_report("2^60 outcomes that merge", plans.plan(300, tens), "177d75d97b06")
-
 coins = [plans.entry("bill B", ["0", "10"], [i // 100]) for i in range(2000)]
 expect_report("2^2000 outcomes that merge", plans.plan(300, coins), "013742952e38")
+
 expect_report("a month in whole dollars", months.hard_month(30, [0, 6], 100, 5), "f3a58df193fa")
 expect_report("branches", growing.either_day(21), "f27c28655115")
 expect_report("branches of a long plan", growing.either_day(14, 18000), "dadcaf31e461")

@@ -10,7 +10,7 @@ from math import prod
 import plans
 from runs import expect, expect_report, finish, printed, run
 
-# The owner's limit. Each takes a small part of a second.
+# Each takes a small part of a second. Landing each bill on each of its days would take minutes.
 MAX_SECONDS = 5
 
 first = [plans.entry("pay Salary", ["2,400"], [0]), plans.entry("bill Rent", ["1,150"], [0])]
@@ -23,7 +23,7 @@ bills = [
     ])
 ]
 plan = plans.plan(100, first + bills)
-expect_report("the owner's month", plan, "ce7a3f39b314", ["--exact"], max_seconds=MAX_SECONDS)
+expect_report("eleven bills on any day", plan, "ce7a3f39b314", ["--exact"], max_seconds=MAX_SECONDS)
 
 
 def totals(bills):

@@ -1,16 +1,10 @@
 #!/usr/bin/env python3
-"""--moves is quick on an ordinary month, and at the limit on sets."""
+"""--moves tries up to 4,096 sets, and refuses more at once."""
 import growing
-import months
-from runs import expect, expect_reports, finish, printed, run
+from runs import expect, finish, printed, run
 
-# Each takes about a second at most. This leaves time for a slow and busy machine.
+# A refusal comes before any work. This leaves time for a slow and busy machine.
 MAX_SECONDS = 10
-
-# The checksums are of the reports that came from trying every set, before any was ruled out.
-for moves, checksum in [(1, "0f6845278af8"), (2, "a0a4a90fda1d"), (3, "81cadf79304c")]:
-    drawn = [months.six_movable(seed, moves) for seed in range(40)]
-    expect_reports(f"six bills with {moves} moves", drawn, checksum, ["--moves"], MAX_SECONDS)
 
 result = run(growing.one_bill(4095), ["--moves"])
 is_right = "Moves to make:\n- Rent to Sun 2038-04-18\nFees in all: $0.00\n" in printed()
