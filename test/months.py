@@ -1,4 +1,4 @@
-"""Months of the kind that a family might have. Each is the same for the same seed."""
+"""Months of the kind that a family might have, and harder ones. A seed always gives the same month."""
 import random
 from collections import namedtuple
 
@@ -10,16 +10,22 @@ REPAIR = on_any_day("Repair", ["0", "180.35", "640.10"])
 Drawn = namedtuple("Drawn", "heading amounts days movable_to")
 
 
-def hard_month(size, dates, unit=1, movable_every=None):
-    """Entries with three amounts, in multiples of `unit` cents. `dates` counts from each one's first."""
-    entries = []
+def hard_entries(size):
+    """Each entry's number, heading and three amounts in odd cents. One in six is pay."""
     for i in range(size):
         is_pay = i % 6 == 3
         usual = 70000 + i * 331 if is_pay else 5000 + i * 7919 % 20000
-        amounts = [usual - usual // 7, usual, usual + usual // 9]
-        is_movable = movable_every and not is_pay and i % movable_every == 0
+        heading = f"{'pay' if is_pay else 'bill'} Entry {i}"
+        yield i, heading, [usual - usual // 7, usual, usual + usual // 9]
+
+
+def hard_month(size, dates, unit=1, movable_every=None):
+    """Amounts are in multiples of `unit` cents, and `dates` counts from each entry's first."""
+    entries = []
+    for i, heading, amounts in hard_entries(size):
+        is_movable = movable_every and heading.startswith("bill") and i % movable_every == 0
         entries.append(entry(
-            f"{'pay' if is_pay else 'bill'} Entry {i}",
+            heading,
             [dollars(cents // unit * unit) for cents in amounts],
             [i * 20 // size + later for later in dates],
             40 if is_movable else None,

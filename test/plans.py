@@ -15,8 +15,8 @@ def entry(heading, amounts, days, movable_to=None):
     return text if movable_to is None else f"{text}movable to {day(movable_to)}\n"
 
 
-def plan(cash, entries):
-    return f"cash {cash}\nrisk 5%\n" + "".join(entries)
+def plan(cash, entries, risk="5%"):
+    return f"cash {cash}\nrisk {risk}\n" + "".join(entries)
 
 
 def days_from(first, days):

@@ -23,6 +23,9 @@ expect_exit 0 "$PROGRAM" plan
 expect_text out 'Chance of running short: 30.00%'
 expect_text out 'at most 5.00%: $0.01'
 
+expect_exit 0 sh -c 'cat plan | "$PROGRAM" -'
+expect_text out 'Chance of running short: 30.00%'
+
 if [ -w /dev/full ]; then
   expect_exit 3 sh -c '"$PROGRAM" plan > /dev/full'
   expect_text err 'the output is incomplete'
