@@ -123,10 +123,7 @@ fn Walk.land_all(edit self, at: ProofOnly<Size>, timeline: ProofOnly<Timeline>, 
   }
 
   beside_backlog = room.without(@backlog.bytes())
-  for done, landing in @backlog.landings {
-    invariant agrees_from(at, timeline, @branches, @made)
-    invariant @made == in_front(@backlog.landings[..done], old @made)
-
+  for landing in @backlog.landings {
     spec before = @branches
     @branches.land(landing, beside_backlog)
     proof agrees_after(landing, at, timeline, before, @branches, @made)

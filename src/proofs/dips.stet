@@ -78,10 +78,6 @@ proof fn agrees_after(
       }
     }
   } by {
-    prove if landed.get(landing.entry) == true {
-      is_possible(timeline.steps[..at], landed.with_item_at(landing.entry, false))
-    }
-
     prove every purse: Purse {
       ways_short(after.points(landed), purse)
         == ways_ahead([:may_land(landing)] + made, going_forward(landed, purse))
@@ -107,13 +103,6 @@ proof fn agrees_at_count(
   }
 
   claim agrees_from(at, timeline, after, [count] + made)
-
-  prove every landed: List<Bool> {
-    every purse: Purse {
-      ways_ahead([count] + made, going_forward(landed, purse))
-        == ways_ahead(made, going_forward(landed, purse.counted()))
-    }
-  }
 }
 
 spec fn may_all_land_in(steps: [Step], landings: [Landing]) -> Bool {
@@ -158,7 +147,6 @@ proof fn waiting_is_alike(
   claim after.stands_for(at, timeline)
 
   later = timeline.steps[at + 1..]
-  prove timeline.steps[at..] == [:may_land(landing)] + later
   alike_after(:may_land(landing), later, in_front(before.backlog.landings, before.made), end)
   adding_is_alike(landing, before.backlog.landings, after.backlog.landings, before.made, end)
 }
@@ -172,7 +160,5 @@ proof fn counting_is_alike(at: Int, timeline: Timeline, walk: Walk) {
   claim walk.is_before_pay or walk.stands_for(at, timeline)
 
   later = timeline.steps[at + 1..]
-  prove timeline.steps[at..] == [count] + later
-  alike_after(count, later, in_front(walk.backlog.landings, walk.made), end)
   if not walk.is_before_pay { count_is_needless(count, later, end) }
 }
