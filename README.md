@@ -1,238 +1,200 @@
 # Making It to Payday
 
-Finds the exact chance that a household's cash dips below zero, given uncertain bills and irregular
-pay. It shows the chance of first running short on each day, the smallest cushion that meets the
-family's risk, which movable bill is best postponed, and the best set of bills to move, late fees
-included.
+`payday` is for a family that knows roughly what's coming this month, but can't be sure of the amounts
+or the days. It finds the exact chance that their cash dips below zero, the chance of that first
+happening on each day, the smallest cushion that meets their risk, and which bills are best postponed.
+
+## An example
+
+You write down your month in a plan. This one is examples/january.plan:
+
+    # Sam works shifts, and Alex is paid twice a month.
+    cash 840.00
+    risk 5%
+
+    pay Sam
+      amount 610 (20%) or 820 (50%) or 960 (30%)
+      date 2027-01-14 (70%) or 2027-01-18 (30%)
+    pay Alex
+      amount 735.40
+      date 2027-01-15
+    pay Sam
+      amount 610 (20%) or 820 (50%) or 960 (30%)
+      date 2027-01-28
+
+    bill Groceries
+      amount 140 or 175 or 210
+      date 2027-01-09
+    bill Power
+      amount 96.20 (60%) or 148.75 (40%)
+      date 2027-01-12 or 2027-01-14
+      movable to 2027-01-22
+    bill Rent
+      amount 1,150
+      date 2027-01-15
+    bill Car loan
+      amount 265
+      date 2027-01-15
+      movable to 2027-01-25
+    bill Groceries
+      amount 140 or 175 or 210
+      date 2027-01-23
+    bill Car repair
+      amount 0 (90%) or 380 (10%)
+      date 2027-01-25
+      movable to 2027-01-29
+
+Build the program, and give it the plan:
 
     stet release -o out/payday
     out/payday examples/january.plan
-    out/payday examples/january.plan --risk 1% --exact
-    out/payday examples/january.plan --moves
 
-`--risk` replaces the plan's risk, `--exact` shows chances as fractions, `--moves` adds the best set
-of moves, and `-` reads the plan from standard input. It exits with 0 after any report, 1 for a
-mistake in the plan, 2 for a wrong option or an unreadable file, 3 if the output couldn't be written
-(or 141 if a pipe was closed early), and 4 if the plan is too big to work out exactly, or has too
-many sets of moves to try.
+It prints this report:
 
-## A plan
+    Chance of running short: 31.31%
 
-    # A line that begins with # is a comment. Indenting is optional.
-    cash 100
-    risk 25%
+    Day             First short  Short by then  What may land
+    Start                    0%             0%  Opening cash of $840.00
+    Sat 2027-01-09           0%             0%  Groceries
+    Tue 2027-01-12           0%             0%  Power
+    Thu 2027-01-14           0%             0%  Sam, Power
+    Fri 2027-01-15       30.00%         30.00%  Alex, Rent, Car loan
+    Mon 2027-01-18           0%         30.00%  Sam
+    Sat 2027-01-23           0%         30.00%  Groceries
+    Mon 2027-01-25        1.31%         31.31%  Car repair
+    Thu 2027-01-28           0%         31.31%  Sam
 
-    pay Shifts
-      amount 500 (1/3) or 700 (2/3)
-      date 2027-01-04 (75%) or 2027-01-06 (25%)
+    Cushion for a risk of at most 5.00%: $163.35
+    With that much more at the start, the chance is 4.06%.
 
-    bill Rent
-      amount 550
-      date 2027-01-05
-      movable to 2027-01-06
+    Best bill to postpone: Car loan, from Fri 2027-01-15 to Mon 2027-01-25
 
-    bill Power
-      amount 50 or 80.25
-      date 2027-01-09
+    Bill        Moved to        Chance short  Cushion
+    Power       Fri 2027-01-22        21.47%   $49.60
+    Car loan    Mon 2027-01-25         1.87%    $0.00
+    Car repair  Fri 2027-01-29        30.00%  $163.35
 
-- `cash` is what you have at the start, and `risk` is the chance of running short that you can live
-  with.
+The balance is counted at the end of each day, so pay covers a bill on the same day. All amounts and
+dates are taken to be independent. A day on which nothing can land isn't listed.
+
+`--risk 1%` replaces the plan's risk, `--exact` shows chances as fractions, and `--moves` adds the best
+set of bills to move. To read the plan from standard input, give `-` as its name.
+
+The exit code is 0 after any report, 1 for a mistake in the plan, and 2 for a wrong option or an
+unreadable file. It's 3 if the output couldn't be written, or 141 if a pipe was closed early. It's 4 if
+the plan is too big or has too many sets of moves.
+
+## Writing a plan
+
+- `cash` is what you have at the start. `risk` is the chance of running short that you can live with,
+  and has to be given here or by `--risk`. Indenting is optional, and a line that begins with `#` is a
+  comment.
 - Each `bill` or `pay` lands once, for one of its amounts and on one of its dates. List a weekly bill
   once for each week. For one that may not come at all, make 0 one of its amounts.
-- The chances on a line have to add up to exactly 100%. With none, the choices are equally likely.
-- `date 2027-02-01 to 2027-02-28` is a range. It includes both ends, and its days are equally likely.
-  It's one choice, so in `date 2027-02-05 (85%) or 2027-02-08 to 2027-02-10 (15%)` each of the three
-  days has 5%. Choices may overlap, and a day then has its share of each. Only dates can be a range.
-- `movable to` gives a date to which a bill could be postponed, which can't be before any of its
+- A chance is written as `(30%)` or `(1/3)`, and those on a line have to add up to exactly 100%. With
+  none, the choices are equally likely.
+- Dates, but not amounts, can be a range. It includes both ends and is one choice, so in
+  `date 2027-02-05 (85%) or 2027-02-08 to 2027-02-10 (15%)` each of the three days has 5%. Choices may
+  overlap, and a day then has its share of each.
+- `movable to` gives one date to which a bill could be postponed, which can't be before any of its
   possible days. It may end with a fee, as in `movable to 2027-01-12 fee 50`. A bill may have several
   such lines, each later than the last.
 
-That plan gives:
-
-    Chance of running short: 37.50%
-
-    Day             First short  Short by then  What may land
-    Start                    0%             0%  Opening cash of $100.00
-    Mon 2027-01-04           0%             0%  Shifts
-    Tue 2027-01-05       25.00%         25.00%  Rent
-    Wed 2027-01-06           0%         25.00%  Shifts
-    Sat 2027-01-09       12.50%         37.50%  Power
-
-    Cushion for a risk of at most 25.00%: $30.25
-    With that much more at the start, the chance is 25.00%.
-
-    Best bill to postpone: Rent, from Tue 2027-01-05 to Wed 2027-01-06
-
-    Bill  Moved to        Chance short  Cushion
-    Rent  Wed 2027-01-06        16.67%    $0.00
-
-The balance is counted at the end of each day, and all amounts and dates are taken to be independent.
-Days on which nothing can land aren't listed, since you can't first run short on one. Movable bills
-that share a name are shown with their line in the plan, as in `Card (line 7)`.
-
-## Moving bills
+## How moves are chosen
 
 A move is one `movable` line. The bill lands on that date, with that line's fee alone added, unless
-its amount turns out to be 0. The table of postponements has a row for each move, and a `Fee` column
-if any has a fee. The best one leaves the lowest chance, and then the least cushion plus fee.
+its amount turns out to be 0. The report has a row for each move, with a `Fee` column if any has a fee.
+Movable bills that share a name are shown with their line in the plan, as in `Card (line 7)`.
+
+The best bill to postpone leaves the lowest chance, then has the least cushion plus fee, and then is
+listed first. It has to beat moving nothing.
 
 `--moves` finds the best set of moves, with at most one for each bill. Moving nothing is a set too.
 In order, it prefers the set that:
 
 1. meets your risk with no cushion;
-2. has the least cushion plus fees, counting each fee as written;
+2. has the least cushion plus fees;
 3. moves the fewest bills;
 4. leaves the lowest chance of running short, without the cushion;
 5. has the earlier `movable` line, at the first place where two sets differ.
 
-After the usual report it prints the moves, and then the day table and the cushion as they'd be with
-those moves made:
+It then prints those moves, and the chance, the days and the cushion as they'd be afterward. If it's
+best to move nothing, it says `none needed` if you already meet your risk, and otherwise
+`none worth making`. It refuses more than 4,096 sets, which is what twelve bills with one move each make.
 
-    Moves to make:
-    - Power to Fri 2027-02-12, for a fee of $8.50
-    - Phone to Tue 2027-02-09
-    Fees in all: $8.50
+## What is proved, and what is only tested
 
-    Chance of running short after these moves: 0%
+src/meaning.stet says what the figures mean: an outcome picks one amount and one date for each bill and
+paycheck, and is short if any day ends below zero. These are **proved** of every report that's given,
+mostly by the claims in src/findings.stet:
 
-If it's best to move nothing, it says `none needed` if you already meet your risk, and otherwise
-`none worth making`.
-
-`--moves` refuses a plan of more than 4,096 sets at once, with exit code 4. Twelve bills with one move
-each make that many, and so do six with three. Sets that can't win are ruled out without being worked
-out, and so is a move that waits longer for the same fee when no pay could come in the meantime.
-"How long it takes", below, has the times.
-
-## How far to trust it
-
-src/meaning.stet says what the figures mean. An outcome picks one amount and one date for each bill
-and paycheck, so each lands exactly once. It's short if any day ends below zero, even if it recovers.
-
-**Proved** against that, for every report that's given (see `Findings.of` in src/findings.stet):
-- The month's chance of running short is exactly what you'd get by listing every outcome.
-- So are each day's chances of first running short, and of being short by then. The days are in
-  calendar order, none on which you could first run short is left out, and they add up to the month.
-- The cushion meets your risk, and no smaller one does. The chance with that cushion is exact.
+- The month's chance and each day's are exactly what you'd get by listing every outcome. The days are
+  in order, none on which you could first run short is left out, and they add up to the month.
+- The cushion meets your risk, no smaller one does, and the chance with it is exact.
 - Every move is listed once, with its exact chance and smallest cushion, fee included.
-- The bill that you're told to postpone lowers the chance, or else keeps it and costs less than moving
-  nothing. No move does better, even on an earlier day for the same fee, and a tie goes to the one
-  listed first. If you're told that none would help, none would by that measure. That this cost is the
-  cushion plus the fee is only tested.
-
-And with `--moves` (see `MovedMonth.best` there, and `MoveSet.beats` in src/search.stet):
-- The moves are your plan's own, with at most one for each bill. No set is better by the five rules
-  above, including those that were ruled out. If you're told to move nothing, that's the best set.
-- The chance, the days and the cushion after the moves are as exact as those before, for the month in
-  which each moved bill is paid once, on its new date and with its fee.
-- With the moves and that cushion, you meet your risk. Either no cushion is needed, or the cushion
-  and the fees together are less than the cushion that you'd need without moving anything.
-- A plan is counted as having too many sets just when it has more than the limit. That the limit is
-  4,096 is only tested.
-
-Also proved:
-- A range stands for just its days, and its bill or paycheck still lands once. The days share the
-  range's chance equally, with nothing rounded (see `Draft.plan` in src/draft.stet).
+- The bill that you're told to postpone is the best by the rule above, and no move would do better on
+  an earlier day for the same fee. If you're told that none would help, none would. That the cost
+  which is compared there is the cushion plus the fee is only tested.
+- With `--moves`, the moves are your plan's own, no set is better by the five rules, and the figures
+  after them are as exact as those before. With those moves and that cushion, you meet your risk.
+  Either no cushion is needed, or the cushion and fees come to less than the cushion you'd need anyway.
+- A plan has too many sets just when it's over the limit. That the limit is 4,096 is only tested.
+- A range stands for just its days, which share its chance equally, and its entry still lands once.
 - A percentage is written to the nearest hundredth, and never as 0% if it can happen, or as 100% if it
   might not. Those that would round to either are `<0.01%` and `>99.99%`.
-- When a plan is too big, the entry that's picked for you to narrow is the first of those whose dates
-  are the most days apart. None is picked just when each entry has one possible date.
+- The entry that's picked for you to narrow is the first of those whose dates are the most days apart.
+  None is picked just when each entry has one possible date.
 
-The 3 GB limit isn't proved. The program keeps its own count of bytes, and it's proved that this takes
-in the balances after each entry lands, and the chances that are kept for the report. The rest of the
-count is only tested, including the sums of the bills that may or may not have come by a day.
-
-**Where the proofs stop.** They begin with the plan as the program holds it. That it has the cash,
-amounts, fees, dates and chances that you wrote is only tested, and so is laying out the report. The
-proofs are about runs that finish, and don't rule out a crash, running out of memory, a long wait or a
+The proofs begin with the plan as the program holds it, and end before the report is laid out. They
+are about runs that finish, so they don't rule out a crash, running out of memory, a long wait or a
 needless refusal. They assume the claims of Stet's own libraries, such as its big numbers and dates.
 
-**Checked on every run:** the days' chances add up to the month's, before the moves and after, and with
-the outcomes that never run short they make exactly 100%.
-A sum that overflowed would stop the program.
+Every run **checks** that the days' chances add up to the month's, before the moves and after, and that
+no outcome was lost. A sum that overflowed would stop the program.
 
-**Only tested:**
-- Reading a plan's lines, sums, fees, chances, dates and ranges, writing out sums and `--exact`
-  fractions, and printing each figure, name and date in its place. Generated plans are written out in
-  many spellings, and each whole report is compared with that of a model that lists every outcome, and
-  for `--moves`, every set. They have up to 16 entries, on dates and ranges that cross months and years.
-- That each bill in the advice can be taken for just one in the plan, even if bills share a name.
-- That a name of any characters reads the same everywhere in a report or a refusal.
-- That mistakes are pointed out. Besides examples, five kinds of slip are tried on each line of
-  generated plans.
-- That no run holds 3 GB. Scripts measure the built program on plans that make each part of the work
-  huge, and generated plans are run under a small limit. The most that's been seen is 2.3 GB.
-- That 100 generated ordinary months aren't refused, that plans of up to 1 GB of each kind get the
-  reports they got before there was a limit, and that the number of cores doesn't move the line.
-- That `--moves` is quick, on 120 generated ordinary months with up to 4,096 sets, on 31 tight ones,
-  and on one of those with a bill on any day.
-- That 25 months with pay on the 1st and eleven bills on any day each take under 5 s, whether their
-  amounts are small or huge.
-- That 22 ordinary months with two bills on any day aren't refused, two of them with `--moves`.
-- That 30 ordinary months with a bill on any day of February get the report that they get with its 28
-  dates written out, and that a range of thousands of years takes only seconds.
-- By examples alone: `--risk`, the exit codes, a refusal's words, which trouble is reported first, how
+These are **only tested**:
+
+- The plan is read as you wrote it, and each figure, name and date is printed rightly and in its place.
+  Generated plans of up to 16 entries are compared with a model that lists every outcome and every set.
+- Mistakes are pointed out, a name reads the same everywhere, and each bill in the advice can be taken
+  for just one in the plan.
+- No run holds 3 GB, and the most that's been seen is 2.3 GB. It's proved that the program's count of
+  bytes takes in the balances after each entry lands and the chances that are kept for the report, but
+  the rest of that count is only tested.
+- An ordinary month isn't refused, nor is a plan that takes up to 1 GB, and the number of cores doesn't
+  change which plans are.
+- An ordinary month is quick even with `--moves`, and so are very long ranges, and eleven bills on any
+  day after pay.
+- Only examples test `--risk`, the exit codes, a refusal's words, which trouble is reported first, how
   the columns line up, and that a plan is refused before its sums could overflow.
 
-## Plans that are too big
+## Plans that are slow or too big
 
-No run on a plan file of up to 1 MB holds more than 3 GB. The program counts the bytes that its work
-needs, including the postponements, the search for moves and the report's text, and refuses the plan
-if that passes 1.4 GB. The count doesn't depend on the machine, its free memory or the clock, and
-nothing is ever estimated. A refusal exits with 4, prints nothing on standard output, and says this
-on standard error:
+The example takes a few milliseconds, and an ordinary month usually takes under a second, even with
+`--moves`. There's no limit on time, and no warning while a plan runs. These are slow on four cores:
 
-    payday: this plan is too big to work out exactly.
-    Narrow Vet (line 9) first, since its dates are the most days apart.
-    These make a plan smaller, and can only overstate the risk:
-    - give a bill just its earliest date
-    - give pay just its latest date
-    - round bills up and pay down to whole dollars
+- A month whose pay barely covers its bills can take 3 s with `--moves`. Each bill that may come on any
+  day makes that about three times as long, so a month with two can take 20 to 35 s.
+- Time and memory double with each entry that may land on either side of the same payday. With pay on
+  the 15th, 16 fixed bills on any day take 1.5 s, 20 take 34 s, and 22 take minutes. An ordinary month
+  may have two bills on any day. With six, it can take a minute, or be refused.
+- Pay that may come on any day takes 16 s among nine bills that may too.
+- Dozens of bills on any day are slow even if pay comes first. 20 take 1.5 s, and 40 take 17 s.
 
-If every entry has just one possible date, none is named. If the plan has any `movable` line, one more
-line follows, since a plan is refused whole if just one postponement is too big:
-
-    Taking out 'movable' lines can also make a plan smaller.
-
-A mistake in the plan or a wrong option is pointed out in place of a refusal.
-
-Time and memory double with each further entry that may land either before or after the same payday.
-Amounts in whole dollars merge far more often than odd cents do. These show roughly where the line is:
+The program counts the bytes that its work needs, and refuses the plan if that passes 1.4 GB, so that a
+plan file of up to 1 MB never takes 3 GB. The count is the same on every machine. The whole plan is
+refused if just one postponement, or one step of the search for moves, is too big. These show roughly
+where the line is:
 
 | Plan | Gets its report | Is refused |
 |-|-|-|
-| 30 entries with three amounts each, in odd cents | on three neighboring dates each (1.5 s, 150 MB), or five (30 s, 1.4 GB) | on two dates a week apart |
-| The same, in whole dollars | on two dates a week apart (3 s, 500 MB) | on two dates nine days apart |
-| A paycheck, and fixed bills that may each land the day before or after it | 22 bills (13 s, 1.2 GB) | 23 bills |
-| Bills of two amounts and one date each | 2,000 whose balances merge (0.2 s, 20 MB) | 24 whose balances never do |
-| One bill with two amounts and one long range | 9,000 years (5 s, 1.7 GB) | 9,500 years |
+| 30 entries with three amounts each, in odd cents | on three neighboring dates each (1.5 s), or five (30 s) | on two dates a week apart |
+| The same, in whole dollars | on two dates a week apart (3 s) | on two dates nine days apart |
+| Fixed bills that may each land the day before or after pay | 22 bills (13 s) | 23 bills |
+| Bills of two amounts and one date each | 2,000 whose balances merge (0.2 s) | 24 whose balances never do |
+| One bill with two amounts and one long range | 9,000 years (5 s) | 9,500 years |
 
-A range takes what its days would if they were written out, even where ranges overlap.
-
-## How long it takes
-
-There's no limit on time, and no warning while a plan runs. The example takes a few milliseconds, a
-refusal usually comes within 20 seconds, and each move adds to the time that a report takes.
-
-These times are on four cores. A tight month has 26 entries, pay in most weeks that about covers the
-bills, and six bills with three free moves each. A bill on any day has three amounts and 28 dates.
-
-| Plan | Report | With `--moves` |
-|-|-|-|
-| 400 ordinary months, with three moves for each of six bills | | 1 s at most |
-| 120 tight months | | usually 0.5 s, and 3 s at most |
-| The tight month in test/tight.plan | 0.2 s | 2 s |
-| The same, with a bill on any day | 0.6 s | 6 s |
-| The same, with two | 2 s | 20 s |
-| Pay and rent on the 1st, and eleven bills on any day, whatever their amounts | 0.05 s | |
-
-A bill's days cost little until pay may come among them. So these plans are still slow:
-- **A tight month with `--moves` and bills on any day.** Each such bill takes it about three times as
-  long. With two, the slowest of 30 took 34 s, and the month above takes 47 s with three.
-- **Many bills whose dates are on both sides of a payday.** With pay on the 15th, 16 fixed bills on any
-  day take 1.5 s, 20 take 34 s, and 22 take minutes. An ordinary month may have two bills on any day.
-  With six, it can take a minute, or be refused.
-- **Pay that may come on any day,** among bills that may too. With nine such bills, it takes 16 s.
-- **Many entries that are each uncertain in both amount and date,** as in the first row of the table
-  of big plans.
-- **Dozens of bills on any day,** even if pay comes first. 20 take 1.5 s, and 40 take 17 s. If all
-  are for the same fixed sum, 3,000 take 11 s, and 15,000 take many minutes.
+A refusal usually comes within 20 seconds, and prints nothing on standard output. It names an entry to
+narrow, and suggests changes that can only overstate the risk: give a bill just its earliest date, give
+pay just its latest, and round bills up and pay down to whole dollars. If the plan has `movable` lines,
+it says that taking some out can help too.

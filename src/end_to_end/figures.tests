@@ -4,12 +4,18 @@ import ../main { expect_report, with_tool }
 
 const example_plan: [u8] = embed "../../examples/january.plan"
 const example_report: [u8] = embed "../../test/january.out"
+const readme: [u8] = embed "../../README.md"
 
 test "the example" with scenarios {
   with_tool(() => {
     write_file("january.plan", example_plan)
     expect run_command("january.plan") == CommandResult { stdout: example_report.utf8_lossy() }
   })
+}
+
+test "README.md shows the example's plan and report as they are" {
+  shown = readme.utf8_lossy().replace("\n    ", "\n")
+  expect shown.contains(example_plan.utf8_lossy()) and shown.contains(example_report.utf8_lossy())
 }
 
 test "pay covers a bill that lands on the same day" with scenarios {
