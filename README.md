@@ -163,8 +163,8 @@ These are **only tested**:
   the rest of that count is only tested.
 - An ordinary month isn't refused, nor is a plan that takes up to 1 GB, and the number of cores doesn't
   change which plans are.
-- An ordinary month is quick even with `--moves`, and so are very long ranges, and eleven bills on any
-  day after pay.
+- Apart from the slow plans below, an ordinary month is quick even with `--moves`. So are very long
+  ranges, and eleven bills on any day after pay.
 - Only examples test `--risk`, the exit codes, a refusal's words, which trouble is reported first, how
   the columns line up, and that a plan is refused before its sums could overflow.
 
@@ -195,6 +195,6 @@ where the line is:
 | One bill with two amounts and one long range | 9,000 years (5 s) | 9,500 years |
 
 A refusal usually comes within 20 seconds, and prints nothing on standard output. It names an entry to
-narrow, and suggests changes that can only overstate the risk: give a bill just its earliest date, give
-pay just its latest, and round bills up and pay down to whole dollars. If the plan has `movable` lines,
-it says that taking some out can help too.
+narrow, if any has several dates. It suggests changes that can only overstate the risk: give a bill just
+its earliest date, give pay just its latest, and round bills up and pay down to whole dollars. If the
+plan has `movable` lines, it says that taking some out can help too.
